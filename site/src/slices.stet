@@ -1,0 +1,88 @@
+// Divides the road into short slices, each with the whole cubic meters that it gives and needs.
+import ./chainage { Chainage }
+import ./soils { Soil, soil_named }
+import ./survey { River, Station, Survey }
+import ./volumes { Section, Slopes }
+
+const longest_slice = 20
+
+// In whole cubic meters. The deepest and widest slice that a survey allows is under half of this.
+pub type Volume = Int where 0 <= it <= 10_000_000
+
+// `dug` is measured as the soil lies in the ground, and `needed` as it's packed in the embankment.
+pub data Slice { from: Chainage, to: Chainage, soil: Soil, dug: Volume, needed: Volume }
+  where from < to
+
+// The packed fill that can be made of what's dug here. It's rounded down, so it's never overstated.
+pub fn Slice.supply(self) -> Int {
+  claim if not @soil.is_suitable { result == 0 }
+  claim if @soil.is_suitable { result * 100 <= @dug * @soil.packs_to < (result + 1) * 100 }
+
+  if @soil.is_suitable { @dug * @soil.packs_to / 100 } else { 0 }
+}
+
+// Slices are hauled between from middle to middle. In half meters, that's always a whole number.
+pub fn Slice.middle_in_halves(self) -> Int { @from + @to }
+
+// Rounds each volume to whole cubic meters and carries the difference on to the next, so that the
+// errors don't add up along the road.
+type Rounder { carried: F64 = 0.0 }
+
+fn Rounder.round(edit self, exact: F64) -> Volume {
+  if exact <= 0.0 { return 0 }
+  whole = (exact + @carried + 0.5).floor().to_int() else panic("a volume is finite")
+  @carried += exact - F64(whole)
+  Volume(whole)
+}
+
+pub fn slice_road(survey: Survey, rivers: [River], soils: [Soil], slopes: Slopes) -> List<Slice> {
+  var slices = List<Slice>(), dug = Rounder {}, needed = Rounder {}
+  for i in 1..survey.stations.size {
+    (before, after) = (survey.stations[i - 1], survey.stations[i])
+    soil = soil_named(before.soil, soils)
+    var from = before.at
+    while from < after.at {
+      to = slice_end(from, after.at, rivers)
+      (cut, fill) = measure(before, after, from, to, rivers, slopes)
+      slices.push(Slice { from, to, soil, dug: dug.round(cut), needed: needed.round(fill) })
+      from = to
+    }
+  }
+
+  slices
+}
+
+// A slice ends at a river and at each of its banks, so it's wholly on one side of each.
+fn slice_end(from: Chainage, next_station: Chainage, rivers: [River]) -> Chainage {
+  require from < next_station
+  claim from < result <= next_station
+
+  var end = min((from / longest_slice + 1) * longest_slice, next_station)
+  for river in rivers {
+    for edge in [river.near_bank(), river.at, river.far_bank()] {
+      if from < edge < end { end = edge }
+    }
+  }
+
+  end
+}
+
+// The exact volumes of cutting and of embankment, for a slice between two neighboring stations.
+fn measure(
+  before: Station,
+  after: Station,
+  from: Int,
+  to: Int,
+  rivers: [River],
+  slopes: Slopes,
+) -> (F64, F64) {
+  if rivers.any(river => river.near_bank() <= from and to <= river.far_bank()) { return (0.0, 0.0) }
+
+  (first, last) = (section_at(from, before, after), section_at(to, before, after))
+  length = F64(to - from)
+  (volumes.cutting(first, last, length, slopes), volumes.embankment(first, last, length, slopes))
+}
+
+fn section_at(at: Int, before: Station, after: Station) -> Section {
+  Section.of(before).toward(Section.of(after), F64(at - before.at) / F64(after.at - before.at))
+}

@@ -1,0 +1,26 @@
+fn section(depth: F64, width: F64 = 10.0) -> Section { Section { depth, width } }
+
+fn both(first: Section, last: Section, length: F64) -> (Text, Text) {
+  (
+    cutting(first, last, length, Slopes {}).to_fixed(2),
+    embankment(first, last, length, Slopes {}).to_fixed(2),
+  )
+}
+
+test "an even cutting or embankment is its trapezoid times its length" {
+  // 2 × (10 + 1.5 × 2) = 26, and 2 × (10 + 2 × 2) = 28.
+  expect both(section(2.0), section(2.0), 100.0) == ("2600.00", "0.00")
+  expect both(section(-2.0), section(-2.0), 100.0) == ("0.00", "2800.00")
+  expect both(section(0.0), section(0.0), 100.0) == ("0.00", "0.00")
+}
+
+test "a road that widens is measured at its mean width" {
+  expect both(section(2.0, width: 10.0), section(2.0, width: 20.0), 100.0) == ("3600.00", "0.00")
+}
+
+test "a road that comes out of the ground has a wedge and two pyramids on either side" {
+  // 60 m of cutting is 10 × 6 × 60 / 2 + 1.5 × 36 × 60 / 3.
+  // 30 m of embankment is 10 × 3 × 30 / 2 + 2 × 9 × 30 / 3.
+  expect both(section(6.0), section(-3.0), 90.0) == ("2880.00", "630.00")
+  expect both(section(-3.0), section(6.0), 90.0) == ("2880.00", "630.00")
+}
