@@ -75,6 +75,9 @@ pub fn Plan.new(take job: Job) -> Plan {
 pub fn Plan.haul(edit self, source: Size, target: Size, most: Int) {
   require source < @leftovers.size and target < @leftovers.size
   claim identical(@job, old @job)
+  claim every i, now in @leftovers {
+    now.spare <= old @leftovers[i].spare and now.bought <= old @leftovers[i].bought
+  }
 
   packed = min(most, min(@leftovers[source].spare, @leftovers[target].bought))
   if packed <= 0 or not @job.can_haul(@job.slices[source], @job.slices[target]) { return }
