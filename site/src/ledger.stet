@@ -1,0 +1,152 @@
+// Adds up a plan between two cursors.
+import ./chainage { Chainage }
+import ./plan { Plan }
+import ./slices { Volume }
+import ./soils { Soil }
+
+// A part of the road, in meters of chainage.
+pub data Stretch { from: Int, to: Int } where from <= to
+
+pub fn Stretch.overlaps(self, other: Stretch) -> Bool { @from < other.to and other.from < @to }
+
+// The first three are what becomes of dug soil, measured in the ground. The last two are where fill
+// comes from, measured packed.
+pub type Column = placed | surplus | unsuitable | hauled | bought
+
+// One slice's line in the ledger.
+pub data Entry {
+  from: Chainage,
+  to: Chainage,
+  soil: Soil,
+  placed: Volume,
+  dumped: Volume,
+  hauled: Volume,
+  bought: Volume,
+} where from < to
+
+pub fn entries_of(plan: Plan) -> List<Entry> {
+  claim result.size == plan.job.slices.size
+  claim every i, slice in plan.job.slices {
+    (result[i].from, result[i].to, result[i].soil) == (slice.from, slice.to, slice.soil)
+      and (result[i].dumped, result[i].bought)
+        == (plan.leftovers[i].dumped, plan.leftovers[i].bought)
+      and result[i].placed + result[i].dumped == slice.dug
+      and result[i].hauled + result[i].bought == slice.needed
+  }
+
+  List.filled_by(plan.leftovers.size, i => {
+    (slice, leftover) = (plan.job.slices[i], plan.leftovers[i])
+    Entry {
+      from: slice.from,
+      to: slice.to,
+      soil: slice.soil,
+      placed: slice.dug - leftover.dumped,
+      dumped: leftover.dumped,
+      hauled: slice.needed - leftover.bought,
+      bought: leftover.bought,
+    }
+  })
+}
+
+pub fn Entry.amount(self, column: Column) -> Int {
+  match column {
+    :placed => @placed
+    :surplus => if @soil.is_suitable { @dumped } else { 0 }
+    :unsuitable => if @soil.is_suitable { 0 } else { @dumped }
+    :hauled => @hauled
+    :bought => @bought
+  }
+}
+
+// A cursor inside a slice divides it by length, in whole cubic meters.
+pub fn Entry.share(self, column: Column, stretch: Stretch) -> Int {
+  claim 0 <= result <= @amount(column)
+  claim if stretch.from <= @from and @to <= stretch.to { result == @amount(column) }
+  claim if stretch.to <= @from or @to <= stretch.from { result == 0 }
+
+  @before(column, stretch.to) - @before(column, stretch.from)
+}
+
+fn Entry.before(self, column: Column, at: Int) -> Int {
+  if at <= @from { return 0 }
+  if at >= @to { return @amount(column) }
+  @amount(column) * (at - @from) / (@to - @from)
+}
+
+pub fn total(entries: [Entry], column: Column, stretch: Stretch) -> Int {
+  claim result >= 0
+
+  entries.sum(entry => entry.share(column, stretch))
+}
+
+// Wherever a cursor is put, no cubic meter is lost at it or counted on both sides.
+pub proof fn neighbors_add_up(
+  entries: [Entry],
+  column: Column,
+  first: Stretch,
+  second: Stretch,
+  both: Stretch,
+) {
+  require first.to == second.from and both.from == first.from and both.to == second.to
+  claim total(entries, column, first) + total(entries, column, second)
+    == total(entries, column, both)
+}
+
+pub data Tally { placed: Int, surplus: Int, unsuitable: Int, hauled: Int, bought: Int }
+
+pub fn Tally.dumped(self) -> Int { @surplus + @unsuitable }
+
+pub fn Tally.dug(self) -> Int { @placed + @dumped() }
+
+pub fn Tally.needed(self) -> Int { @hauled + @bought }
+
+pub fn tally(entries: [Entry], stretch: Stretch) -> Tally {
+  spec is_whole_road = every entry in entries {
+    stretch.from <= entry.from and entry.to <= stretch.to
+  }
+
+  claim if is_whole_road {
+    result.placed == entries.sum(entry => entry.placed)
+      and result.dumped() == entries.sum(entry => entry.dumped)
+      and result.hauled == entries.sum(entry => entry.hauled)
+      and result.bought == entries.sum(entry => entry.bought)
+  }
+
+  Tally {
+    placed: total(entries, :placed, stretch),
+    surplus: total(entries, :surplus, stretch),
+    unsuitable: total(entries, :unsuitable, stretch),
+    hauled: total(entries, :hauled, stretch),
+    bought: total(entries, :bought, stretch),
+  }
+}
+
+// An unbroken run of road where fill is bought, or where one soil is dumped.
+pub data Place { column: Column, stretch: Stretch, soil: Text, volume: Int }
+
+pub fn places(entries: [Entry], column: Column, stretch: Stretch) -> List<Place> {
+  claim result.sum(place => place.volume) == total(entries, column, stretch)
+
+  var found = List<Place>()
+  for i, entry in entries {
+    invariant found.sum(place => place.volume)
+      == entries[..i].sum(done => done.share(column, stretch))
+
+    volume = entry.share(column, stretch)
+    if volume == 0 { continue }
+
+    (from, to) = (max(entry.from, stretch.from), min(entry.to, stretch.to))
+    soil: Str = if column == :bought { "" } else { entry.soil.name }
+    if found.last() is some(last) and last.stretch.to == from and last.soil == soil {
+      found[found.size - 1] = Place {
+        ..last,
+        stretch: Stretch { from: last.stretch.from, to },
+        volume: last.volume + volume,
+      }
+    } else {
+      found.push(Place { column, stretch: Stretch { from, to }, soil, volume })
+    }
+  }
+
+  found
+}
