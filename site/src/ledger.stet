@@ -9,6 +9,10 @@ pub data Stretch { from: Int, to: Int } where from <= to
 
 pub fn Stretch.overlaps(self, other: Stretch) -> Bool { @from < other.to and other.from < @to }
 
+pub fn Stretch.within(self, limits: Stretch) -> Stretch {
+  Stretch { from: @from.clamp(limits.from, limits.to), to: @to.clamp(limits.from, limits.to) }
+}
+
 // The first three are what becomes of dug soil, measured in the ground. The last two are where fill
 // comes from, measured packed.
 pub type Column = placed | surplus | unsuitable | hauled | bought

@@ -1,0 +1,27 @@
+// All that the purchaser has loaded or chosen. The rest of the page is worked out from it.
+import json { Json }
+import ./job { Reach }
+import ./soils { Soil, usual_soils }
+import ./survey { River, Survey }
+import ./volumes { Slopes }
+
+// In tonnes for each packed cubic meter.
+pub type Density = Decimal(2) where 1 <= it <= 3, "Enter a weight from 1 to 3 tonnes."
+
+pub data Project {
+  name: Text,
+  survey: Survey,
+  rivers: List<River> = [],
+  soils: List<Soil> = usual_soils,
+  slopes: Slopes = Slopes {},
+  reach: Reach = 1500,
+  gravel_density: Density = 2.1,
+}
+
+Project is Json
+
+// Gravel is sold by weight. This rounds up, so that an order isn't short.
+pub fn tonnes(packed: Int, density: Density) -> Int { (packed * density.units).ceil_div(100) }
+
+expect tonnes(1000, 2.1) == 2100
+expect tonnes(1, 2.1) == 3

@@ -1,0 +1,100 @@
+// The answer: how much to buy and to dump between the cursors, and how that's arrived at.
+import ./chainage
+import ./cursors { Cursor }
+import ./ledger { Column }
+import ./project { tonnes }
+import ./state
+import ./words
+
+pub view Summary() {
+  live tally = cursors.tally
+  live weight = tonnes(@tally.bought, state.current.gravel_density)
+
+  <section class="summary" aria-label="Amounts between the cursors">
+    <div class="between">
+      <h2>"Between the cursors"</h2>
+      <div class="cursor-fields">
+        <CursorField cursor={:from} label="From"/>
+        <CursorField cursor={:to} label="To"/>
+      </div>
+      <p>
+        <span id="length">{words.distance(cursors.stretch.to - cursors.stretch.from)}</span>
+        <button class="link" disabled={cursors.is_whole_road} on.click={cursors.reset()}>
+          "Whole road"
+        </button>
+      </p>
+    </div>
+    <div class="account buy">
+      <h2>"Fill to buy"</h2>
+      <p class="headline">
+        <strong id="to-buy">{words.volume(@tally.bought)}</strong>
+        <span id="tonnes">"{@weight.with_commas()} t of gravel"</span>
+      </p>
+      <Bar
+        parts={[(:hauled, @tally.hauled), (:bought, @tally.bought)]}
+        whole={@tally.needed()}
+        caption="needed, packed"
+      />
+    </div>
+    <div class="account dump">
+      <h2>"Earth to dump"</h2>
+      <p class="headline"><strong id="to-dump">{words.volume(@tally.dumped())}</strong></p>
+      <Bar
+        parts={[
+          (:placed, @tally.placed),
+          (:surplus, @tally.surplus),
+          (:unsuitable, @tally.unsuitable),
+        ]}
+        whole={@tally.dug()}
+        caption="dug, in the ground"
+      />
+    </div>
+  </section>
+}
+
+view Bar(parts: [(Column, Int)], whole: Int, caption: Str) {
+  <div class="bar" aria-hidden="true">
+    for (column, amount) in parts key column {
+      if amount > 0 {
+        <span class="tone-{column.name}" style.flex-grow={amount}></span>
+      }
+    }
+  </div>
+  <dl>
+    for (column, amount) in parts key column {
+      <div>
+        <dt><i class="swatch tone-{column.name}"></i>{column.name}</dt>
+        <dd>{amount.with_commas()}</dd>
+      </div>
+    }
+    <div class="sum"><dt>{caption}</dt><dd>{whole.with_commas()}</dd></div>
+  </dl>
+}
+
+view CursorField(cursor: Cursor, label: Str) {
+  var is_refused = false
+
+  fn enter(text: Str) {
+    at = chainage.parse(text)
+    @is_refused = at is none
+    cursors.move(cursor, at else return)
+  }
+
+  task forget_refusal {
+    restart on cursors.stretch
+
+    @is_refused = false
+  }
+
+  <label>
+    {label}
+    <input
+      value={chainage.label(cursors.position(cursor))}
+      autocomplete="off"
+      on.change={enter(value)}
+    />
+  </label>
+  if @is_refused {
+    <small role="alert" class="danger">"Write it like 4+250, or 4250."</small>
+  }
+}

@@ -1,0 +1,45 @@
+import test_tabs { css, role }
+import ./small_road { enter, headlines, open_small_road }
+
+with test_tabs
+
+test "the whole road's amounts" {
+  tab = open_small_road()
+
+  // The sand makes 5,490 + 90, the peat is no use, and the rock is across the river.
+  expect headlines(tab) == ["5,820 m³", "6,000 m³"]
+  expect tab.texts(css("#tonnes, #length")) == ["1,200 m", "12,222 t of gravel"]
+  expect tab.texts(css(".buy dt")) == ["hauled", "bought", "needed, packed"]
+  expect tab.texts(css(".buy dd")) == ["5,580", "5,820", "11,400"]
+  expect tab.texts(css(".dump dt")) == ["placed", "surplus", "unsuitable", "dug, in the ground"]
+  expect tab.texts(css(".dump dd")) == ["6,200", "4,000", "2,000", "12,200"]
+}
+
+test "the amounts follow the cursors, to the meter" {
+  tab = open_small_road()
+  enter(tab, "From", "0+803")
+  enter(tab, "To", "900")
+  expect headlines(tab) == ["1,940 m³", "0 m³"]
+  expect [tab.value("From"), tab.value("To")] == ["0+803", "0+900"]
+  tab.click("Whole road")
+  expect headlines(tab) == ["5,820 m³", "6,000 m³"] and tab.is_disabled("Whole road")
+}
+
+test "cursors that cross trade places, and one that's off the road stops at its end" {
+  tab = open_small_road()
+  enter(tab, "To", "1+050")
+  enter(tab, "From", "7+000")
+  expect [tab.value("From"), tab.value("To")] == ["1+050", "1+200"]
+  expect headlines(tab) == ["0 m³", "3,000 m³"]
+  enter(tab, "From", "1200")
+  expect headlines(tab) == ["0 m³", "0 m³"]
+}
+
+test "a cursor stays put if its entry can't be read" {
+  tab = open_small_road()
+  enter(tab, "From", "the bridge")
+  expect tab.texts(role(:alert)) == ["Write it like 4+250, or 4250."]
+  expect tab.value("From") == "0+000"
+  enter(tab, "To", "50")
+  expect tab.count(role(:alert)) == 0
+}
