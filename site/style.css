@@ -14,12 +14,23 @@
   --bought: light-dark(#c93d1c, #ff8462);
   --surplus: light-dark(#6f5bb0, #ad9bee);
   --unsuitable: light-dark(#4a3f3a, #a89a92);
+  --water: light-dark(#2470b8, #6db3f2);
 }
 
 .tone-hauled, .tone-placed { --tone: var(--hauled) }
 .tone-bought { --tone: var(--bought) }
 .tone-surplus { --tone: var(--surplus) }
 .tone-unsuitable { --tone: var(--unsuitable) }
+
+.soil-rock { --tone: #8e97a3 }
+.soil-gravel { --tone: #b9b092 }
+.soil-till { --tone: #c39a45 }
+.soil-sand { --tone: #ecc95e }
+.soil-clay { --tone: #b98468 }
+.soil-silt { --tone: #a9b077 }
+.soil-topsoil { --tone: #7f7a4a }
+.soil-peat { --tone: #83624b }
+.soil-other { --tone: #c9a3b4 }
 
 .swatch { display: inline-block; flex: none; width: 0.7em; height: 0.7em; margin-right: 0.4em; border-radius: 2px; background: var(--tone) }
 

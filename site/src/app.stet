@@ -1,4 +1,5 @@
 import icons { Icon }
+import ./chart { Chart }
 import ./state
 import ./summary { Summary }
 
@@ -9,7 +10,7 @@ view Page() {
       <hgroup><h1>"Dirt Along the Road"</h1><p id="road-name">{state.current.name}</p></hgroup>
     </header>
     <main>
-      <div class="sheet drawing"><Summary/></div>
+      <div class="sheet"><Summary/><Chart/></div>
     </main>
   </div>
 }

@@ -125,7 +125,7 @@ pub fn tally(entries: [Entry], stretch: Stretch) -> Tally {
   }
 }
 
-// An unbroken run of road where fill is bought, or where one soil is dumped.
+// An unbroken run of road with something in one column. Where that's dug, it's all of one soil.
 pub data Place { column: Column, stretch: Stretch, soil: Text, volume: Int }
 
 pub fn places(entries: [Entry], column: Column, stretch: Stretch) -> List<Place> {
@@ -140,7 +140,7 @@ pub fn places(entries: [Entry], column: Column, stretch: Stretch) -> List<Place>
     if volume == 0 { continue }
 
     (from, to) = (max(entry.from, stretch.from), min(entry.to, stretch.to))
-    soil: Str = if column == :bought { "" } else { entry.soil.name }
+    soil: Str = if column is :hauled | :bought { "" } else { entry.soil.name }
     if found.last() is some(last) and last.stretch.to == from and last.soil == soil {
       found[found.size - 1] = Place {
         ..last,

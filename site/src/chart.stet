@@ -1,0 +1,21 @@
+// The drawings, one above another on the same scale of distance.
+import ./camera
+import ./chainage
+import ./profile { Profile }
+
+pub view Chart() {
+  <section class="chart" aria-label="Drawings">
+    <div id="plot">
+      <Profile/>
+      <Axis/>
+    </div>
+  </section>
+}
+
+view Axis() {
+  <div class="axis">
+    for at in camera.across.ticks(camera.label_spacing) {
+      <span style.left="{camera.across.at(at)}px">{chainage.label(at)}</span>
+    }
+  </div>
+}

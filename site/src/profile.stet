@@ -1,0 +1,112 @@
+// The long profile: the ground, the road, and the earthworks between them.
+import ./camera
+import ./ledger { Column, Place }
+import ./panel { Panel, ticks_of }
+import ./scale { Scale, point }
+import ./soil_colors { hue }
+import ./state
+import ./survey { River }
+import ./terrain { Levels, levels_at, outline }
+
+const height = 230.0
+
+live points = outline(state.survey, camera.in_view)
+live up = Scale.upright(@points.flat_map(it => [it.ground, it.road]), 6.0, height, 24.0, 16.0)
+
+pub view Profile() {
+  live dug = in_view(:placed) + in_view(:surplus) + in_view(:unsuitable)
+  live ground = line(@points, it => it.ground)
+
+  <Panel
+    id="profile"
+    title="Long profile"
+    aria-label="The heights of the ground and the road"
+    height={height}
+    ticks={ticks_of(@up, meters => "{meters} m")}
+  >
+    view legend() {
+      <span><i class="swatch cutting"></i>"cutting, colored by soil"</span>
+      <span><i class="swatch cutting hatched"></i>"unsuitable"</span>
+      <span><i class="swatch tone-hauled"></i>"hauled fill"</span>
+      <span><i class="swatch tone-bought"></i>"bought fill"</span>
+    }
+    <defs>
+      <pattern
+        id="hatching"
+        width="5"
+        height="5"
+        patternUnits="userSpaceOnUse"
+        patternTransform="rotate(45)"
+      >
+        <path class="hatch" d="M1,0V5"/>
+      </pattern>
+    </defs>
+    <path class="earth" d="M{@ground} V{height} H0 Z"/>
+    for soil in Set.of(@dug.map(place => place.soil)) {
+      <path
+        class="cut soil-{hue(soil)}"
+        d={shapes(@dug.filter(place => place.soil == soil), :cutting)}
+      />
+    }
+    <path class="unsuitable" fill="url(#hatching)" d={shapes(in_view(:unsuitable), :cutting)}/>
+    <path class="fill tone-hauled" d={shapes(in_view(:hauled), :embankment)}/>
+    <path class="fill tone-bought" d={shapes(in_view(:bought), :embankment)}/>
+    for i, river in state.rivers key i {
+      if state.road.from <= river.at <= state.road.to { <Crossing river={river}/> }
+    }
+    <path class="ground" d="M{@ground}"/>
+    <path class="road" d="M{line(@points, it => it.road)}"/>
+  </Panel>
+}
+
+// A river, with its bridge or the gap that's left for one.
+view Crossing(river: River) {
+  live levels = levels_at(state.survey, river.at)
+  live x = camera.across.at(river.at)
+  live half = max(camera.across.at(river.far_bank()) - @x, 4.0)
+  live deck = @up.pixel(@levels.road)
+  live bed = @up.pixel(@levels.ground)
+
+  <g class="river" class.unbridged={not river.has_bridge}>
+    <path class="water" d="M{@x - @half},{@bed - 3.0} q{@half},16 {2.0 * @half},0 Z"/>
+    <path class="bridge" d="M{@x - @half},{@bed} V{@deck + 3.0} h{2.0 * @half} V{@bed}"/>
+    <path class="marker" d="M{@x},20 V{@deck - 3.0}"/>
+    if 0.0 <= @x <= camera.width {
+      <text
+        x={@x}
+        y="14"
+        text-anchor={
+          if @x < 80.0 { "start" } else if @x > camera.width - 80.0 { "end" } else { "middle" }
+        }
+      >
+        {river.name}
+        if not river.has_bridge { ", no bridge yet" }
+      </text>
+    }
+  </g>
+}
+
+fn in_view(column: Column) -> List<Place> { ledger.places(state.entries, column, camera.in_view) }
+
+fn line(levels: [Levels], height_of: fn(Levels) -> F64) -> Text {
+  levels.map(it => point(camera.across.pixel(it.at), @up.pixel(height_of(it)))).join(" ")
+}
+
+type Side = cutting | embankment
+
+// The area between the road and the ground at each place, on one side of the road only.
+fn shapes(places: [Place], side: Side) -> Text {
+  var path = ""
+  for place in places {
+    levels = outline(state.survey, place.stretch)
+    out = line(levels, it => if side == :cutting {
+      max(it.ground, it.road)
+    } else {
+      min(it.ground, it.road)
+    })
+
+    path.add("M{out} {line(levels.reversed(), it => it.road)}Z")
+  }
+
+  path
+}

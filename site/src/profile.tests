@@ -1,0 +1,37 @@
+import test_tabs { BrowserTab, css }
+import ./drawings { points_of }
+import ./scale { nearest }
+import ./small_road { open_small_road }
+
+with test_tabs
+
+fn drawn(tab: BrowserTab, path: Str) -> List<(Int, Int)> {
+  points_of(tab, "#profile", path).map(((at, meters)) => (at, nearest(meters)))
+}
+
+// The least and greatest chainage of a shape, and then its least and greatest height.
+fn bounds(tab: BrowserTab, path: Str) -> List<Int?> {
+  (across, heights) = (drawn(tab, path).map(it => it.0), drawn(tab, path).map(it => it.1))
+  [across.min(), across.max(), heights.min(), heights.max()]
+}
+
+test "the ground and the road are drawn at their heights" {
+  tab = open_small_road()
+  expect drawn(tab, ".ground") == [
+    (0, 102), (100, 102), (400, 102), (410, 100), (420, 98), (980, 98), (990, 100), (1000, 102),
+    (1200, 102),
+  ]
+  expect bounds(tab, ".road") == [0, 1200, 100, 100]
+  expect tab.texts(css(".river text")) == ["Tarn, no bridge yet"]
+}
+
+test "cuttings are colored by their soil, and embankments by where their fill comes from" {
+  tab = open_small_road()
+  expect bounds(tab, ".soil-peat") == [0, 100, 100, 102]
+  expect bounds(tab, ".unsuitable") == [0, 100, 100, 102]
+  expect bounds(tab, ".soil-rock") == [1000, 1200, 100, 102]
+
+  // The sand's 5,490 m³ fills the wedge and 269.5 m more, so it runs out in the slice from 680.
+  expect bounds(tab, ".fill.tone-bought") == [680, 1000, 98, 100]
+  expect bounds(tab, ".fill.tone-hauled")[0] == 400
+}
