@@ -34,7 +34,7 @@
 
 .swatch { display: inline-block; flex: none; width: 0.7em; height: 0.7em; margin-right: 0.4em; border-radius: 2px; background: var(--tone) }
 
-body { background: var(--desk) }
+html, body { background: var(--desk) }
 
 .page { max-width: 110rem; margin: 0 auto; padding: 0 1.25rem 2rem }
 

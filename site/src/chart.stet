@@ -1,4 +1,5 @@
 // The drawings, one above another on the same scale of distance.
+import ./balance { Balance }
 import ./camera
 import ./chainage
 import ./profile { Profile }
@@ -7,6 +8,7 @@ pub view Chart() {
   <section class="chart" aria-label="Drawings">
     <div id="plot">
       <Profile/>
+      <Balance/>
       <Axis/>
     </div>
   </section>

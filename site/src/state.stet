@@ -4,6 +4,7 @@ import ./job { Job }
 import ./ledger { Stretch }
 import ./pairing
 import ./project { Project }
+import ./running_balance { readings_of }
 import ./sample
 import ./slices { slice_road }
 
@@ -17,3 +18,4 @@ pub live road = Stretch { from: @survey.start(), to: @survey.end() }
 pub live sliced = slice_road(@survey, @rivers, @current.soils, @current.slopes)
 pub live plan = pairing.pair(Job { slices: @sliced, rivers: @rivers, reach: @current.reach })
 pub live entries = ledger.entries_of(@plan)
+pub live readings = readings_of(@plan)

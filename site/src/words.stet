@@ -9,3 +9,16 @@ pub fn distance(meters: Int) -> Text { "{meters.with_commas()} m" }
 pub fn extent(stretch: Stretch) -> Text {
   "{chainage.label(stretch.from)} to {chainage.label(stretch.to)}"
 }
+
+// For the marks on a scale, where 150,000 is "150k".
+pub fn brief(amount: Int) -> Text {
+  digits = if amount != 0 and amount % 1000 == 0 {
+    "{(amount.abs() / 1000).with_commas()}k"
+  } else {
+    amount.abs().with_commas()
+  }
+
+  if amount < 0 { "−{digits}" } else { digits }
+}
+
+expect [0, 1500, -150_000].map(brief) == ["0", "1,500", "−150k"]
