@@ -1,4 +1,5 @@
 // The drawings, one above another on the same scale of distance.
+import ./arches { Arches }
 import ./balance { Balance }
 import ./camera
 import ./chainage
@@ -8,6 +9,7 @@ pub view Chart() {
   <section class="chart" aria-label="Drawings">
     <div id="plot">
       <Profile/>
+      <Arches/>
       <Balance/>
       <Axis/>
     </div>

@@ -9,6 +9,12 @@ pub data Stretch { from: Int, to: Int } where from <= to
 
 pub fn Stretch.overlaps(self, other: Stretch) -> Bool { @from < other.to and other.from < @to }
 
+pub fn Stretch.length(self) -> Int { @to - @from }
+
+pub fn Stretch.joined(self, other: Stretch) -> Stretch {
+  Stretch { from: min(@from, other.from), to: max(@to, other.to) }
+}
+
 pub fn Stretch.within(self, limits: Stretch) -> Stretch {
   Stretch { from: @from.clamp(limits.from, limits.to), to: @to.clamp(limits.from, limits.to) }
 }

@@ -7,6 +7,7 @@ import ./project { Project }
 import ./running_balance { readings_of }
 import ./sample
 import ./slices { slice_road }
+import ./works { flows_of, works_of }
 
 live saved = storage.slot("project", sample.project())
 
@@ -19,3 +20,6 @@ pub live sliced = slice_road(@survey, @rivers, @current.soils, @current.slopes)
 pub live plan = pairing.pair(Job { slices: @sliced, rivers: @rivers, reach: @current.reach })
 pub live entries = ledger.entries_of(@plan)
 pub live readings = readings_of(@plan)
+pub live cuttings = works_of(@plan.job, :cutting)
+pub live embankments = works_of(@plan.job, :embankment)
+pub live flows = flows_of(@plan, @cuttings, @embankments)

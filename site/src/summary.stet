@@ -18,7 +18,7 @@ pub view Summary() {
         <CursorField cursor={:to} label="To"/>
       </div>
       <p>
-        <span id="length">{words.distance(cursors.stretch.to - cursors.stretch.from)}</span>
+        <span id="length">{words.distance(cursors.stretch.length())}</span>
         <button class="link" disabled={cursors.is_whole_road} on.click={cursors.reset()}>
           "Whole road"
         </button>

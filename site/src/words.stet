@@ -22,3 +22,10 @@ pub fn brief(amount: Int) -> Text {
 }
 
 expect [0, 1500, -150_000].map(brief) == ["0", "1,500", "−150k"]
+
+// For a label with little room, where 45,610 is "46k".
+pub fn rounded(amount: Int) -> Text {
+  brief(if amount < 10_000 { amount } else { (amount + 500) / 1000 * 1000 })
+}
+
+expect [9999, 45_610].map(rounded) == ["9,999", "46k"]
