@@ -1,0 +1,87 @@
+// What the pointer and the keys do in the drawings.
+import extra/gestures
+import ./camera
+import ./cursors { Cursor }
+import ./ledger { Stretch }
+import ./state
+import ./works { work_at }
+
+// A cursor that's being dragged. `offset` is the pixels from the pointer to it, and `before` is
+// where to put the cursors back if the drag is broken off.
+data Grip { pointer: Int, cursor: Cursor, offset: F64, before: Stretch }
+
+var pointers = gestures.Pointers.new()
+var grip: Grip? = none
+var touched: Cursor? = none
+
+// Where the pointer is resting, in pixels from the left of the drawings.
+pub var hovered: F64? = none
+
+// A cursor's handle calls this, just before the same event reaches `press`.
+pub fn touch(cursor: Cursor) { @touched = cursor }
+
+pub fn press(event: PointerEvent) {
+  handle = @touched.take()
+  if event.button != 0 or @grip is not none { return }
+
+  @hovered = none
+  if handle is some(cursor) {
+    offset = camera.across.at(cursors.position(cursor)).clamp(0.0, camera.width) - event.x
+    @grip = Grip { pointer: event.id, cursor, offset, before: cursors.stretch }
+  } else {
+    @pointers.press(event)
+  }
+}
+
+pub fn move(event: PointerEvent) {
+  if @grip is some(held) {
+    if held.pointer != event.id { return }
+    at = camera.chainage_at((event.x + held.offset).clamp(0.0, camera.width))
+    cursors.set(at, if held.cursor == :from { held.before.to } else { held.before.from })
+  } else if @pointers.move(event) is some(motion) {
+    camera.follow(motion)
+  } else if @pointers.count() == 0 {
+    @hovered = event.x.clamp(0.0, camera.width)
+  }
+}
+
+pub fn lift(event: PointerEvent) {
+  if @grip?.pointer == event.id { @grip = none }
+  if @pointers.lift(event) { pick_work(camera.chainage_at(event.x)) }
+}
+
+pub fn cancel(event: PointerEvent) {
+  if @grip?.pointer == event.id { let_go() }
+  @pointers.cancel(event)
+}
+
+pub fn leave() { @hovered = none }
+
+// A plain turn of the wheel is left to scroll the page.
+pub fn turn_wheel(event: PointerEvent) {
+  if not (event.ctrl or event.meta or event.dx.abs() > event.dy.abs()) { return }
+  event.prevent_default()
+  camera.follow(gestures.wheel(event))
+}
+
+pub fn press_key(event: KeyEvent) {
+  if event.key == "Escape" { let_go() }
+  motion = gestures.key(event, camera.width, 1.0) else return
+  if motion.dy != 0.0 { return }
+  event.prevent_default()
+  camera.follow(motion)
+}
+
+fn let_go() {
+  if @grip.take() is some(held) { cursors.set(held.before.from, held.before.to) }
+}
+
+// A click puts the cursors round a cutting or an embankment, and a second one takes them off again.
+fn pick_work(at: Int) {
+  work = (work_at(state.cuttings, at) else work_at(state.embankments, at)) else return
+  if work.stretch == cursors.stretch {
+    cursors.reset()
+  } else {
+    cursors.set(work.stretch.from, work.stretch.to)
+  }
+}
