@@ -20,7 +20,7 @@
 .cursor-from.at-edge span { top: 1.1rem }
 
 .controls { display: flex; flex-wrap: wrap; align-items: center; justify-content: end; gap: 0.5rem }
-.controls p { flex: 1 1 16rem; margin: 0; font-size: 0.8rem; color: var(--muted-foreground) }
+.hint { margin: 0.2rem 0 0; font-size: 0.8rem; color: var(--muted-foreground) }
 .controls :global(.zoomable-buttons) { position: static }
 
 @media (max-width: 56rem) {

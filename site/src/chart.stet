@@ -5,8 +5,10 @@ import ./balance { Balance }
 import ./camera
 import ./chainage
 import ./cursors { Cursor }
+import ./overview { Overview }
 import ./pointing
 import ./profile { Profile }
+import ./readout { Readout }
 
 pub view Chart() {
   <section class="chart" aria-label="Drawings">
@@ -30,8 +32,12 @@ pub view Chart() {
       <div class="shade" style.left="0" style.width="{on_screen(:from)}px"></div>
       <div class="shade" style.left="{on_screen(:to)}px" style.right="0"></div>
       for cursor in Cursor.all { <Handle cursor={cursor}/> }
+      if pointing.hovered is some(x) { <Readout x={x}/> }
     </div>
     <Controls/>
+    <p class="hint">
+      "Drag the cursors, or click a cutting or an embankment. Pinch or Ctrl+scroll to zoom, and drag to pan."
+    </p>
   </section>
 }
 
@@ -65,9 +71,7 @@ view Axis() {
 
 view Controls() {
   <div class="controls">
-    <p>
-      "Drag a cursor, or click a cutting or an embankment. Pinch or Ctrl+scroll to zoom, and drag to pan."
-    </p>
+    <Overview/>
     <button class="small" disabled={cursors.is_whole_road} on.click={camera.show(cursors.stretch)}>
       "Zoom to cursors"
     </button>

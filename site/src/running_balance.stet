@@ -32,3 +32,15 @@ pub fn covering(readings: [Reading], stretch: Stretch) -> [Reading] {
   end = min(readings.partition_point(reading => reading.at < stretch.to) + 1, readings.size)
   readings[first..end]
 }
+
+// Inside a slice, the figures are taken to change evenly.
+pub fn reading_at(readings: [Reading], at: Int) -> Reading {
+  around = covering(readings, Stretch { from: at, to: at })
+  [before, after] = around else return around[0]
+  (done, length) = (at - before.at, after.at - before.at)
+  Reading {
+    at,
+    balance: before.balance + (after.balance - before.balance) * done / length,
+    line: before.line + (after.line - before.line) * done / length,
+  }
+}

@@ -1,0 +1,19 @@
+import test_tabs { css }
+import ./drawings { axis_of }
+import ./small_road { open_small_road }
+
+with test_tabs
+
+test "the card gives the figures under the pointer, until that leaves" {
+  tab = open_small_road()
+  tab.point_at(css("#plot"), axis_of(tab).at(250), 120.0)
+  expect tab.texts(css(".readout p > *")) == ["0+250", "cutting C1, 2.0 m deep"]
+  expect tab.texts(css(".readout dd")) == ["102.00 m, sand", "100.00 m", "2,700 m³", "2,700 m³ →"]
+
+  tab.point_at(css("#plot"), axis_of(tab).at(800), 120.0)
+  expect tab.texts(css(".readout p > *")) == ["0+800", "embankment E1, 2.0 m high"]
+  expect tab.texts(css(".readout dd")) == ["98.00 m, sand", "100.00 m", "-2,210 m³", "0 m³"]
+
+  tab.hover(css("h1"))
+  expect tab.count(css(".readout")) == 0
+}
