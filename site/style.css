@@ -44,7 +44,28 @@ html, body { background: var(--desk) }
 .masthead h1 { margin: 0; font-size: 1.45rem }
 .masthead p { margin: 0; color: var(--muted-foreground); overflow-wrap: anywhere }
 
+.commands { display: flex; flex-wrap: wrap; gap: 0.35rem }
+
+main { display: grid; grid-template-columns: minmax(0, 1fr) 18.5rem; grid-template-rows: auto 1fr; align-items: start; gap: 1rem }
+
+.settings { grid-area: 1 / 2 / span 2 }
+.settings section { padding: 0.85rem 1rem }
+.settings section + section { border-top: 1px solid var(--border) }
+.settings h2 { margin: 0 0 0.4rem; font: 600 0.75rem var(--font-sans); letter-spacing: 0.06em; text-transform: uppercase; color: var(--muted-foreground) }
+.settings small { display: block; font-size: 0.78rem; line-height: 1.35; color: var(--muted-foreground) }
+.setting { display: flex; align-items: center; justify-content: space-between; gap: 0.5rem; font-weight: 400 }
+.setting + .setting { margin-top: 0.35rem }
+.settings .input { flex: none; width: 6.2rem }
+.settings .input input { width: 100%; min-width: 0; text-align: right; font-variant-numeric: tabular-nums }
+.input:has(:invalid) { border-color: var(--destructive) }
+
 .sheet { min-width: 0; background: var(--paper); border: 1px solid var(--border); border-radius: 10px }
+
+@media (max-width: 72rem) {
+  main { grid-template-columns: minmax(0, 1fr) }
+  .settings { grid-area: auto; display: grid; grid-template-columns: repeat(auto-fit, minmax(17rem, 1fr)) }
+  .settings section + section { border-top: 0 }
+}
 
 @media (max-width: 56rem) {
   .page { padding: 0 0.5rem 1rem }

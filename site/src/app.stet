@@ -1,16 +1,35 @@
-import icons { Icon }
+import widgets/shortcuts { Command }
+import widgets/tooltips { Tooltips }
 import ./chart { Chart }
+import ./reach { ReachSetting }
 import ./state
 import ./summary { Summary }
+import ./toolbar { Toolbar }
+
+type Shortcut = undo | redo
+
+const commands: List<Command<Shortcut>> = [
+  Command { id: Shortcut.undo, label: "Undo", keys: "mod+z" },
+  Command { id: Shortcut.redo, label: "Redo", keys: "mod+shift+z" },
+]
 
 view Page() {
-  <div class="page">
-    <header class="masthead">
-      <Icon name={icons.mountain}/>
-      <hgroup><h1>"Dirt Along the Road"</h1><p id="road-name">{state.current.name}</p></hgroup>
-    </header>
+  var listener = shortcuts.Listener()
+
+  fn press_key(event: KeyEvent) {
+    shortcut = @listener.press(event, commands) else return
+    match shortcut {
+      :undo => state.undo()
+      :redo => state.redo()
+    }
+  }
+
+  <div class="page" on.keydown={press_key(event)}>
+    <Toolbar/>
     <main>
       <div class="sheet"><Summary/><Chart/></div>
+      <aside class="sheet settings" aria-label="Settings"><ReachSetting/></aside>
     </main>
+    <Tooltips/>
   </div>
 }

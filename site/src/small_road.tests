@@ -38,6 +38,7 @@ pub fn small_project() -> Project {
 
 pub fn open_small_road() -> BrowserTab {
   tab = open_blank_tab()
+  tab.resize(1500, 900)
   tab.store(:local, "project", json.encode(small_project()))
   tab.visit("/")
   tab

@@ -1,6 +1,7 @@
 // The project, which is kept in the browser, and the plan that follows from it.
 import storage
-import ./job { Job }
+import extra/undo { History }
+import ./job { Job, Reach }
 import ./ledger { Stretch }
 import ./pairing
 import ./project { Project }
@@ -9,17 +10,57 @@ import ./sample
 import ./slices { slice_road }
 import ./works { flows_of, works_of }
 
-live saved = storage.slot("project", sample.project())
+live saved = storage.slot("project", sample.project(), on.outside_change: forget_history())
+var history = History<Project>.new(max_steps: 100)
+
+// Where the reach's slider is while it's being dragged. It's saved when that's let go.
+var trial_reach: Reach? = none
 
 pub live current: Project = @saved.value
+pub live reach: Reach = @trial_reach else @current.reach
 pub live survey = @current.survey
 pub live rivers = @current.rivers
 pub live road = Stretch { from: @survey.start(), to: @survey.end() }
 
 pub live sliced = slice_road(@survey, @rivers, @current.soils, @current.slopes)
-pub live plan = pairing.pair(Job { slices: @sliced, rivers: @rivers, reach: @current.reach })
+pub live plan = pairing.pair(Job { slices: @sliced, rivers: @rivers, reach: @reach })
 pub live entries = ledger.entries_of(@plan)
 pub live readings = readings_of(@plan)
 pub live cuttings = works_of(@plan.job, :cutting)
 pub live embankments = works_of(@plan.job, :embankment)
 pub live flows = flows_of(@plan, @cuttings, @embankments)
+
+pub live can_undo = @history.can_undo()
+pub live can_redo = @history.can_redo()
+
+// Makes a change that Undo takes back as one step.
+pub fn change(make_change: fn(edit Project)) {
+  var next = copy @current
+  @history.change(edit next, make_change)
+  save(next)
+}
+
+pub fn undo() {
+  var next = copy @current
+  if @history.undo(edit next) { save(next) }
+}
+
+pub fn redo() {
+  var next = copy @current
+  if @history.redo(edit next) { save(next) }
+}
+
+pub fn try_reach(meters: Reach) { @trial_reach = meters }
+
+pub fn set_reach(meters: Reach) { change(it => it.reach = meters) }
+
+fn save(next: Project) {
+  @trial_reach = none
+  @saved.set(next)
+}
+
+// Otherwise Undo would erase what was done in another tab.
+fn forget_history() {
+  @history.clear()
+  @trial_reach = none
+}
