@@ -2,6 +2,7 @@ import widgets/shortcuts { Command }
 import widgets/tooltips { Tooltips }
 import ./chart { Chart }
 import ./reach { ReachSetting }
+import ./soil_settings { ShapeSettings, SoilSettings }
 import ./state
 import ./summary { Summary }
 import ./toolbar { Toolbar }
@@ -28,7 +29,11 @@ view Page() {
     <Toolbar/>
     <main>
       <div class="sheet"><Summary/><Chart/></div>
-      <aside class="sheet settings" aria-label="Settings"><ReachSetting/></aside>
+      <aside class="sheet settings" aria-label="Settings">
+        <ReachSetting/>
+        <SoilSettings/>
+        <ShapeSettings/>
+      </aside>
     </main>
     <Tooltips/>
   </div>

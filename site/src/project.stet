@@ -20,6 +20,14 @@ pub data Project {
 
 Project is Json
 
+pub fn Project.set_soil(edit self, soil: Soil) {
+  if @soils.find_where(other => other.name == soil.name) is some(i) {
+    @soils[i] = soil
+  } else {
+    @soils.push(soil)
+  }
+}
+
 // Gravel is sold by weight. This rounds up, so that an order isn't short.
 pub fn tonnes(packed: Int, density: Density) -> Int { (packed * density.units).ceil_div(100) }
 
