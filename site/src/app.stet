@@ -2,6 +2,7 @@ import widgets/shortcuts { Command }
 import widgets/tooltips { Tooltips }
 import ./chart { Chart }
 import ./reach { ReachSetting }
+import ./river_settings { RiverSettings }
 import ./soil_settings { ShapeSettings, SoilSettings }
 import ./state
 import ./summary { Summary }
@@ -31,6 +32,7 @@ view Page() {
       <div class="sheet"><Summary/><Chart/></div>
       <aside class="sheet settings" aria-label="Settings">
         <ReachSetting/>
+        <RiverSettings/>
         <SoilSettings/>
         <ShapeSettings/>
       </aside>

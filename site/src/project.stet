@@ -28,6 +28,17 @@ pub fn Project.set_soil(edit self, soil: Soil) {
   }
 }
 
+// Adds a river, in place of `replaced` if that's given, and keeps the rivers in order.
+pub fn Project.put_river(edit self, replaced: River?, river: River) {
+  if replaced is some(former) { @remove_river(former) }
+  @rivers.push(river)
+  @rivers.sort_by(it => (it.at, it.name[..]))
+}
+
+pub fn Project.remove_river(edit self, river: River) {
+  if @rivers.find(river) is some(i) { _ = @rivers.remove(i) }
+}
+
 // Gravel is sold by weight. This rounds up, so that an order isn't short.
 pub fn tonnes(packed: Int, density: Density) -> Int { (packed * density.units).ceil_div(100) }
 

@@ -1,0 +1,54 @@
+import test_tabs { css, role }
+import ./small_road { headlines, open_small_road }
+
+with test_tabs
+
+test "a bridge saves what the page said it would" {
+  tab = open_small_road()
+  expect tab.texts(css(".saving")) == ["No haul crosses. With a bridge you'd buy 5,000 m³ less."]
+  expect tab.count(css(".barrier")) == 1
+  tab.click("Bridge over Tarn")
+  expect headlines(tab) == ["820 m³", "2,000 m³"]
+  expect tab.count(css(".saving, .barrier")) == 0
+  expect tab.texts(css("#arches .load")) == ["5,490 →", "← 5,090"]
+}
+
+test "a new river has no bridge, and its span needs no fill" {
+  tab = open_small_road()
+  tab.click("Add a river")
+  tab.type("Name", "Beck")
+  tab.type("Chainage", "0+500")
+  tab.type("Span", "40")
+  tab.click("Save")
+
+  // The sand only gets to the near bank at 0+480, which takes 1,300 m³, and 800 m³ isn't needed.
+  expect tab.texts(css(".buy dd")) == ["1,390", "9,210", "10,600"]
+  expect tab.texts(css(".river strong")) == ["Beck", "Tarn"]
+}
+
+test "a river needs a name and a place on the road, and a canceled one is forgotten" {
+  tab = open_small_road()
+  tab.click("Add a river")
+  tab.click("Save")
+  expect tab.texts(role(:alert)) == ["Give the river a name."]
+  tab.type("Name", "Beck")
+  tab.type("Chainage", "1201")
+  tab.click("Save")
+  expect tab.texts(role(:alert)) == ["Enter a chainage from 0+000 to 1+200."]
+  tab.click("Cancel")
+  expect tab.is_disabled("Undo")
+  tab.click("Add a river")
+  expect tab.value("Name") == ""
+}
+
+test "a river can be moved, and removed" {
+  tab = open_small_road()
+  tab.click("Change Tarn")
+  tab.type("Chainage", "1+100")
+  tab.click("Save")
+  expect headlines(tab) == ["3,320 m³", "4,000 m³"]
+  tab.click("Change Tarn")
+  tab.click("Remove")
+  expect headlines(tab) == ["820 m³", "2,000 m³"]
+  expect tab.is_visible("There are none, so nothing is in the trucks' way.")
+}
