@@ -7,17 +7,24 @@ pub const max_length = 200_000
 pub const max_stations = 10_001
 const max_depth_millimeters = 200_000
 
-pub type Height = Decimal(3) where -1000 <= it <= 9000, "must be from -1000 to 9000 meters"
-pub type Width = Decimal(2) where 0 < it <= 100, "must be above 0 and at most 100 meters"
+pub type Hundredths = Decimal(2)
+pub type Thousandths = Decimal(3)
+
+pub type Height = Thousandths where -1000 <= it <= 9000, "must be from -1000 to 9000 meters"
+pub type Width = Hundredths where 0 < it <= 100, "must be above 0 and at most 100 meters"
 pub type Span = Int where 0 <= it <= 5000, "must be from 0 to 5000 meters"
 
 // A surveyed cross-section. Heights and widths change evenly from one station to the next, and the
 // soil holds until the next.
 pub data Station { at: Chainage, ground: Height, road: Height, width: Width, soil: Text }
-  where (ground.units - road.units).abs() <= max_depth_millimeters,
+  where are_close(ground, road),
     "The road must be within 200 meters of the ground."
 
 Station is Json
+
+pub fn are_close(ground: Height, road: Height) -> Bool {
+  (ground.units - road.units).abs() <= max_depth_millimeters
+}
 
 // How far the road is below the ground. It's negative on an embankment.
 pub fn Station.depth(self) -> F64 { F64(@ground.units - @road.units) / 1000.0 }

@@ -1,0 +1,85 @@
+import ./sample
+
+const header = "chainage,ground,road,width,soil,river,span,bridge\n"
+
+fn refusal(text: Str) -> Text {
+  _ = read(text) catch e { return e.message }
+  "accepted"
+}
+
+test "the sample is written and read back the same" {
+  road = sample.project()
+  file = SurveyFile { survey: road.survey, rivers: road.rivers }
+  expect read(write(file)) == file
+}
+
+test "heights below the sea, and names that look like formulas, are read back the same" {
+  low = Station { at: 0, ground: -3.5, road: -1, width: 7, soil: "=clay" }
+  file = SurveyFile {
+    survey: Survey { stations: [low, Station { ..low, at: 50 }] },
+    rivers: [River { name: "-Å, the \"big\" one", at: 20 }],
+  }
+
+  expect read(write(file)) == file
+}
+
+test "a spreadsheet's own headings, order, separator and decimal commas are understood" {
+  for separator in [";", "\t"] {
+    text = "Soil type|Note|Station|Road level (m)|Ground_level|Width\r\n Rock |x|0+000|10,5|12,3456|8\r\n|||||\r\nsand||0+019,6|10|9|8,25\r\n"
+    expect read(text.replace("|", separator)).survey.stations == [
+      Station { at: 0, ground: 12.346, road: 10.5, width: 8, soil: "rock" },
+      Station { at: 20, ground: 9, road: 10, width: 8.25, soil: "sand" },
+    ]
+  }
+}
+
+test "a river is on a station's row or its own, and has no bridge unless it says so" {
+  file = read(header + "0,1,1,8,sand\n90,1,1,8,sand,Tarn\n40,,,,,Beck,12,Yes\n")
+  expect file.survey.stations.size == 2
+  expect file.rivers
+    == [River { name: "Beck", at: 40, span: 12, has_bridge: true }, River { name: "Tarn", at: 90 }]
+}
+
+test "a bad row is refused, with its line" {
+  for (row, message) in [
+    ("0,1,1,8,sand", "the chainage has to be at least a meter past the one before, 0+000"),
+    (
+      "\"1,250\",1,1,8,sand",
+      "chainage is \"1,250\", but should be in meters, such as 1250 or 1+250",
+    ),
+    ("9,NaN,1,8,sand", "ground is \"NaN\", but should be a height from -1000 to 9000 meters"),
+    ("9,1,,8,sand", "road is blank, but should be a height from -1000 to 9000 meters"),
+    ("9,1,1,0,sand", "width is \"0\", but should be above 0 and at most 100 meters"),
+    ("9,1,1,8", "soil is blank, but should be a name such as sand or rock"),
+    ("9,1025,102.5,8,sand", "the road is over 200 meters from the ground"),
+    ("9,1,1,8,sand,Tarn,5,soon", "bridge is \"soon\", but should be yes or no"),
+    (
+      "9,1,1,8,sand,,,no",
+      "river is blank, but should be a name, since the row has a span or a bridge",
+    ),
+    ("9,1,5,1,5,8,5,sand,x", "there are more cells than headings"),
+  ] {
+    expect refusal("{header}0,1,1,8,sand\n{row}\n") == "Line 3: {message}."
+  }
+}
+
+test "a table that isn't a road is refused" {
+  expect refusal("") == "There's nothing in this to read."
+  expect refusal("chainage,ground (ft),road,width,soil")
+    == "The first row has no heading \"ground\"."
+  expect refusal("chainage,station,ground,road,width,soil")
+    == "More than one column could be \"chainage\". Rename the others."
+  expect refusal(header + "0,1,1,8,sand")
+    == "A road needs from 2 to 10,001 stations, and this has 1."
+  expect refusal(header + "0,1,1,8,sand\n200001,1,1,8,sand")
+    == "This road is over 200 km long. Load it in parts."
+  expect refusal(header + "0,1,1,8,sand\n9,1,1,8,sand\n10,,,,,Tarn")
+    == "Tarn is at 0+010, which isn't on the road."
+  expect refusal(header + "0,\"1").starts_with("This can't be read as a table")
+}
+
+test "no cells make the reader panic" (cells: [Text; 8], kept: [Bool; 8]) {
+  good = ["9", "1", "1", "8", "sand", "Tarn", "5", "no"]
+  row = List.filled_by(8, i => if kept[i] { "{good[i]}" } else { "{cells[i]}" })
+  _ = refusal("{header}0,1,1,8,sand\n{row.join(",")}")
+}
