@@ -1,4 +1,5 @@
 import widgets/shortcuts { Command }
+import widgets/toasts { ToastList }
 import widgets/tooltips { Tooltips }
 import ./chart { Chart }
 import ./reach { ReachSetting }
@@ -37,6 +38,7 @@ view Page() {
         <ShapeSettings/>
       </aside>
     </main>
+    <ToastList/>
     <Tooltips/>
   </div>
 }

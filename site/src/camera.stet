@@ -51,3 +51,10 @@ task measure {
     @width = box.width
   })
 }
+
+// Undo, or another tab, may bring in a different road.
+task follow_road {
+  restart on state.road
+
+  reset()
+}

@@ -26,3 +26,10 @@ pub fn position(cursor: Cursor) -> Int {
 pub fn move(cursor: Cursor, at: Int) {
   set(at, if cursor == :from { @stretch.to } else { @stretch.from })
 }
+
+// Undo, or another tab, may bring in a different road.
+task follow_road {
+  restart on state.road
+
+  reset()
+}

@@ -20,6 +20,15 @@ pub data Project {
 
 Project is Json
 
+// The names of the soils on the road, in the order that they're first met.
+pub fn Project.soil_names(self) -> List<Text> {
+  Set.of(@survey.stations.map(station => station.soil)).keys()
+}
+
+pub fn Project.unknown_soils(self) -> List<Text> {
+  @soil_names().filter(name => not @soils.any(soil => soil.name == name))
+}
+
 pub fn Project.set_soil(edit self, soil: Soil) {
   if @soils.find_where(other => other.name == soil.name) is some(i) {
     @soils[i] = soil

@@ -5,7 +5,7 @@ import ./state
 import ./words
 
 pub view SoilSettings() {
-  live names = Set.of(state.survey.stations.map(station => station.soil))
+  live names = state.current.soil_names()
 
   <section>
     <h2>"Soils"</h2>

@@ -17,8 +17,7 @@ pub type Span = Int where 0 <= it <= 5000, "must be from 0 to 5000 meters"
 // A surveyed cross-section. Heights and widths change evenly from one station to the next, and the
 // soil holds until the next.
 pub data Station { at: Chainage, ground: Height, road: Height, width: Width, soil: Text }
-  where are_close(ground, road),
-    "The road must be within 200 meters of the ground."
+  where are_close(ground, road), "The road must be within 200 meters of the ground."
 
 Station is Json
 

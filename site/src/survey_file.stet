@@ -24,6 +24,17 @@ table Heading | is_required: Bool | synonyms: Str {
 
 data Row { line: Int, cells: Map<Heading, Text>, has_decimal_commas: Bool }
 
+// Returns none for a file that isn't text. One that isn't UTF-8 is taken to be Latin-1, which is
+// near enough to what Excel saves in western Europe.
+pub fn text_of(bytes: [u8]) -> Text? {
+  if bytes.has(0) { return none }
+  if bytes.utf8() is some(text) { return text }
+
+  var text = ""
+  for byte in bytes { text.push_char(Char(byte)) }
+  text
+}
+
 pub fn read(text: Str) -> SurveyFile fails Refusal {
   var stations = List<Station>(), rivers = List<River>()
   rows = rows_of(text) catch csv.ParseError(e) {

@@ -83,3 +83,9 @@ test "no cells make the reader panic" (cells: [Text; 8], kept: [Bool; 8]) {
   row = List.filled_by(8, i => if kept[i] { "{good[i]}" } else { "{cells[i]}" })
   _ = refusal("{header}0,1,1,8,sand\n{row.join(",")}")
 }
+
+expect text_of("Älv".bytes) == "Älv" and text_of([0xC4, 'l', 'v']) == "Älv"
+
+test "a byte-order mark isn't part of the first heading" {
+  expect refusal("\u{feff}{header}0,1,1,8,sand\n9,1,1,8,sand") == "accepted"
+}

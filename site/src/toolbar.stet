@@ -1,8 +1,11 @@
 // The page's title, and the commands that apply to the whole project.
 import icons { Icon }
+import ./loading { LoadDialog }
 import ./state
 
 pub view Toolbar() {
+  var is_loading = false
+
   <header class="masthead">
     <Icon name={icons.mountain}/>
     <hgroup><h1>"Dirt Along the Road"</h1><p id="road-name">{state.current.name}</p></hgroup>
@@ -25,6 +28,10 @@ pub view Toolbar() {
       >
         <Icon name={icons.redo_2}/>
       </button>
+      <button class="primary" on.click={@is_loading = true}>
+        <Icon name={icons.upload}/>"Load a survey"
+      </button>
     </div>
   </header>
+  if @is_loading { <LoadDialog on.close={@is_loading = false}/> }
 }

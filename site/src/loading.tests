@@ -1,0 +1,62 @@
+import test_tabs { BrowserTab, css }
+import ./small_road { enter, headlines, open_small_road }
+
+with test_tabs
+
+// With the small road's upright banks, this needs 3 × 8 × 250 = 6,000 m³.
+const causeway = "chainage,ground,road,width,soil\n5000,1,4,8,sand\n5250,1,4,8,sand\n"
+
+fn drop(tab: BrowserTab, name: Str, bytes: [u8]) {
+  tab.add_file(name, "text/csv", bytes)
+  tab.drop_files(css(".drop-zone"), [name])
+}
+
+test "a file replaces the road and its rivers, keeps the settings, and can be undone" {
+  tab = open_small_road()
+  enter(tab, "To", "300")
+  tab.click("Zoom in")
+  tab.click("Load a survey")
+  drop(tab, "causeway.csv", causeway.bytes)
+  expect tab.is_visible("Loaded 2 stations and 0 rivers.") and tab.count(css("dialog")) == 0
+  expect tab.texts(css("#road-name, .cursor")) == ["causeway.csv", "5+000", "5+250"]
+  expect headlines(tab) == ["6,000 m³", "0 m³"] and tab.count(css(".river")) == 0
+
+  enter(tab, "To", "5100")
+  tab.click("Undo")
+  expect headlines(tab) == ["5,820 m³", "6,000 m³"]
+}
+
+test "a bad file leaves the road as it was, and a mended one can follow it" {
+  tab = open_small_road()
+  tab.click("Load a survey")
+  drop(tab, "book.xlsx", [80, 75, 3, 4, 0, 0])
+  expect tab.texts(css("dialog .alert"))
+    == ["That isn't a text file. In your spreadsheet, save it as CSV."]
+  drop(tab, "road.csv", causeway.replace("5250", "4000").bytes)
+  expect tab.has_text(css("dialog .alert"), "Line 3: the chainage has to be")
+  expect headlines(tab) == ["5,820 m³", "6,000 m³"]
+  drop(tab, "road.csv", causeway.bytes)
+  expect headlines(tab) == ["6,000 m³", "0 m³"]
+}
+
+test "a soil that the page doesn't know is dumped until it's ticked" {
+  tab = open_small_road()
+  tab.click("Load a survey")
+  tab.type(css("textarea"), "chainage,ground,road,width,soil\n0,2,0,10,Loess\n20,-2,0,10,loess")
+  tab.click("Load pasted rows")
+  expect tab.is_visible("New soils count as unsuitable until you tick them: loess.")
+  expect headlines(tab) == ["100 m³", "100 m³"]
+  tab.click("Use loess as fill")
+  expect headlines(tab) == ["10 m³", "0 m³"]
+}
+
+test "the dialog's own example loads, and so does the sample" {
+  tab = open_small_road()
+  tab.click("Load a survey")
+  tab.type(css("textarea"), example)
+  tab.click("Load pasted rows")
+  expect tab.texts(css("#length, .river strong")) == ["900 m", "Mill Beck"]
+  tab.click("Load a survey")
+  tab.click("Use the sample road")
+  expect tab.texts(css("#length, .river strong")) == ["20,000 m", "Alder Beck", "River Tarn"]
+}
