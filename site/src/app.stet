@@ -7,6 +7,7 @@ import ./river_settings { RiverSettings }
 import ./soil_settings { ShapeSettings, SoilSettings }
 import ./state
 import ./summary { Summary }
+import ./tables { Tables }
 import ./toolbar { Toolbar }
 
 type Shortcut = undo | redo
@@ -37,6 +38,7 @@ view Page() {
         <SoilSettings/>
         <ShapeSettings/>
       </aside>
+      <Tables/>
     </main>
     <ToastList/>
     <Tooltips/>

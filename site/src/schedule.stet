@@ -1,0 +1,133 @@
+// The rows of the tables, as they're shown and as they're downloaded.
+import csv
+import fields
+import ./ledger { Entry, Place, Stretch }
+import ./project { Density, tonnes }
+import ./works { Flow }
+
+// One place to buy or to dump. Each row has only one of the two, so that the columns can be summed.
+pub data Order {
+  from: Int,
+  to: Int,
+  what: Text,
+  buy: Int? = none,
+  tonnes: Int? = none,
+  dump: Int? = none,
+}
+
+pub Order is fields.Fields
+
+pub fn Order.stretch(self) -> Stretch { Stretch { from: @from, to: @to } }
+
+pub fn orders(entries: [Entry], stretch: Stretch, density: Density) -> List<Order> {
+  var rows = List<Order>(), bought = 0
+  for place in ledger.places(entries, :bought, stretch) {
+    // Weighing the running total keeps the rows' rounding from adding up to more than the whole.
+    weight = tonnes(bought + place.volume, density) - tonnes(bought, density)
+    bought += place.volume
+    rows.push(Order {
+      from: place.stretch.from,
+      to: place.stretch.to,
+      what: "Buy fill",
+      buy: place.volume,
+      tonnes: weight,
+    })
+  }
+
+  dumps = ledger.places(entries, :surplus, stretch) + ledger.places(entries, :unsuitable, stretch)
+  (rows + dumps.map(dump_order)).sorted_by(row => row.from)
+}
+
+fn dump_order(place: Place) -> Order {
+  Order {
+    from: place.stretch.from,
+    to: place.stretch.to,
+    what: "Dump {place.column.name} {place.soil}",
+    dump: place.volume,
+  }
+}
+
+pub fn orders_as_csv(rows: [Order]) -> Text {
+  var out = csv.Writer.for_people(',')
+  out.write_row([
+    "from (m)",
+    "to (m)",
+    "what",
+    "buy (packed m3)",
+    "buy (t)",
+    "dump (m3 in the ground)",
+  ])
+  for row in rows {
+    out.write_row([
+      "{row.from}",
+      "{row.to}",
+      row.what,
+      cell(row.buy),
+      cell(row.tonnes),
+      cell(row.dump),
+    ])
+  }
+
+  out.take_text()
+}
+
+fn cell(amount: Int?) -> Text { amount.map(it => "{it}") else "" }
+
+// A flow, with its fields laid out as columns.
+pub data Trip {
+  cutting: Text,
+  cut_from: Int,
+  cut_to: Int,
+  embankment: Text,
+  fill_from: Int,
+  fill_to: Int,
+  dug: Int,
+  packed: Int,
+  distance: Int,
+}
+
+pub Trip is fields.Fields
+
+pub fn Trip.source(self) -> Stretch { Stretch { from: @cut_from, to: @cut_to } }
+
+pub fn Trip.target(self) -> Stretch { Stretch { from: @fill_from, to: @fill_to } }
+
+// The flows that start or end in the stretch, each in full.
+pub fn trips(flows: [Flow], stretch: Stretch) -> List<Trip> {
+  flows
+    .filter(flow => flow.source.overlaps(stretch) or flow.target.overlaps(stretch))
+    .map(flow => Trip {
+      cutting: flow.cutting,
+      cut_from: flow.source.from,
+      cut_to: flow.source.to,
+      embankment: flow.embankment,
+      fill_from: flow.target.from,
+      fill_to: flow.target.to,
+      dug: flow.dug,
+      packed: flow.packed,
+      distance: flow.mean_distance(),
+    })
+}
+
+pub fn trips_as_csv(rows: [Trip]) -> Text {
+  var out = csv.Writer.for_people(',')
+  out.write_row([
+    "cutting", "cut from (m)", "cut to (m)", "embankment", "fill from (m)", "fill to (m)",
+    "dug (m3)", "packed (m3)", "mean haul (m)",
+  ])
+  for row in rows {
+    out.write_row([
+      row.cutting,
+      "{row.cut_from}",
+      "{row.cut_to}",
+      row.embankment,
+      "{row.fill_from}",
+      "{row.fill_to}",
+      "{row.dug}",
+      "{row.packed}",
+      "{row.distance}",
+    ])
+  }
+
+  out.take_text()
+}

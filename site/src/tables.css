@@ -1,0 +1,7 @@
+.tables { padding: 0.5rem 1.25rem 1rem }
+.caption { display: flex; align-items: center; justify-content: space-between; gap: 1rem; margin-bottom: 0.6rem }
+.caption p { margin: 0; font-size: 0.85rem; color: var(--muted-foreground) }
+.caption button { flex: none }
+.link { font-variant-numeric: tabular-nums }
+.buying { font-weight: 600; color: var(--bought) }
+b { display: inline-block; min-width: 2.3em }

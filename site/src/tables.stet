@@ -1,0 +1,119 @@
+// The plan as lists, under the drawings.
+import browser
+import icons { Icon }
+import extra/data_table { Footer, Table, column }
+import widgets/tabs { Panel, Tabs }
+import ./camera
+import ./cursors
+import ./ledger { Stretch }
+import ./schedule
+import ./state
+import ./words
+
+table Tab | title: Str {
+  orders  | "Buy and dump"
+  hauls   | "Hauls"
+}
+
+pub view Tables() {
+  var tab = Tab.orders
+
+  <section class="sheet tables" aria-label="Lists">
+    <Tabs id="lists" aria-label="Lists" items={Tab.all} selected={@tab} on.select={@tab = value}>
+      view label(it) { {it.title} }
+    </Tabs>
+    <Panel id="lists">
+      match @tab {
+        :orders => <Orders/>
+        :hauls => <Hauls/>
+      }
+    </Panel>
+  </section>
+}
+
+view Orders() {
+  live rows = schedule.orders(state.entries, cursors.stretch, state.current.gravel_density)
+  live columns = [
+    column("from", "Where"),
+    column("what", "What"),
+    column("buy", "Buy, packed m³", numeric: true),
+    column("tonnes", "Buy, tonnes", numeric: true),
+    column("dump", "Dump, m³ in the ground", numeric: true),
+  ]
+  live table = data_table.table(@rows, row => "{row.from} {row.what}", @columns)
+
+  <Caption on.download={download("buy-and-dump.csv", schedule.orders_as_csv(@rows))}>
+    "Each place from {words.extent(cursors.stretch)} where the site can't use or supply its own earth."
+  </Caption>
+  <Table
+    table={@table}
+    label="Places to buy and dump"
+    empty="There's nothing to buy or dump between the cursors."
+  >
+    view cell(row, field) {
+      match field {
+        "from" => <Locator stretch={row.stretch()}/>
+        "what" => <span class.buying={row.buy is not none}>{row.what}</span>
+        "buy" => "{figure(row.buy)}"
+        "tonnes" => "{figure(row.tonnes)}"
+        else => "{figure(row.dump)}"
+      }
+    }
+  </Table>
+  <Footer table={@table}/>
+}
+
+view Hauls() {
+  live rows = schedule.trips(state.flows, cursors.stretch)
+  live columns = [
+    column("cut_from", "From cutting"),
+    column("fill_from", "To embankment"),
+    column("dug", "Dug, m³", numeric: true),
+    column("packed", "Packed, m³", numeric: true),
+    column("distance", "Mean haul, m", numeric: true),
+  ]
+  live table = data_table.table(@rows, row => "{row.cutting} {row.embankment}", @columns)
+
+  <Caption on.download={download("hauls.csv", schedule.trips_as_csv(@rows))}>
+    "Each haul that starts or ends from {words.extent(cursors.stretch)}, given in full."
+  </Caption>
+  <Table table={@table} label="Hauls between works" empty="Nothing is hauled to or from here.">
+    view cell(row, field) {
+      match field {
+        "cut_from" => <span><b>{row.cutting}</b>" "<Locator stretch={row.source()}/></span>
+        "fill_from" => <span><b>{row.embankment}</b>" "<Locator stretch={row.target()}/></span>
+        "dug" => "{figure(row.dug)}"
+        "packed" => "{figure(row.packed)}"
+        else => "{figure(row.distance)}"
+      }
+    }
+  </Table>
+  <Footer table={@table}/>
+}
+
+view Caption(children: view(), on.download) {
+  <div class="caption">
+    <p>children()</p>
+    <button class="small" on.click={on.download()}>
+      <Icon name={icons.download}/>"Download CSV"
+    </button>
+  </div>
+}
+
+// Finds a stretch in the drawings. It leaves the cursors alone, since they choose the table's rows.
+view Locator(stretch: Stretch) {
+  <button
+    class="link"
+    on.click={
+      camera.show(stretch)
+      Window.scroll_into_view("plot")
+    }
+  >
+    {words.extent(stretch)}
+  </button>
+}
+
+fn figure(amount: Int?) -> Text { amount?.with_commas() else "" }
+
+// Excel only reads the file as UTF-8 if it begins with this mark.
+fn download(name: Str, text: Str) { Files.download(File(["\u{feff}{text}"], name)) }

@@ -1,0 +1,54 @@
+import test_tabs { BrowserTab, css, role }
+import ./small_road { enter, open_small_road }
+
+with test_tabs
+
+fn rows(tab: BrowserTab) -> List<Text> {
+  tab.texts(css("tbody td")).chunks(5).map(cells => cells.join("|"))
+}
+
+test "the places to buy and dump are listed along the road" {
+  expect rows(open_small_road()) == [
+    "0+000 to 0+100|Dump unsuitable peat|||2,000",
+    "0+680 to 1+000|Buy fill|5,820|12,222|",
+    "1+000 to 1+200|Dump surplus rock|||4,000",
+  ]
+}
+
+test "the list and its download stop at the cursors" {
+  tab = open_small_road()
+  enter(tab, "From", "50")
+  enter(tab, "To", "800")
+  expect rows(tab)
+    == ["0+050 to 0+100|Dump unsuitable peat|||1,000", "0+680 to 0+800|Buy fill|2,210|4,641|"]
+  tab.click("Download CSV")
+  expect tab.downloads()[0].text().lines()[1..]
+    == ["50,100,Dump unsuitable peat,,,1000", "680,800,Buy fill,2210,4641,"]
+
+  enter(tab, "From", "200")
+  enter(tab, "To", "300")
+  expect tab.is_visible("There's nothing to buy or dump between the cursors.")
+}
+
+test "the hauls that touch the cursors are listed in full" {
+  tab = open_small_road()
+  tab.click(role(:tab, "Hauls"))
+
+  // Leaving out the 90 m³ that stays in its slice, 5,400 m³ goes from a mean of 0+250 to 0+554.8.
+  expect rows(tab) == [
+    "C1 0+100 to 0+420|E1 0+400 to 0+700|6,100|5,490|300",
+    "C2 0+980 to 1+000|E1 0+980 to 1+000|100|90|0",
+  ]
+  enter(tab, "To", "150")
+  tab.click("Download CSV")
+  expect tab.downloads()[0].text().lines()[1..] == ["C1,100,420,E1,400,700,6100,5490,300"]
+  enter(tab, "To", "100")
+  expect tab.is_visible("Nothing is hauled to or from here.")
+}
+
+test "a row's chainage finds it in the drawings" {
+  tab = open_small_road()
+  tab.click("0+680 to 1+000")
+  expect tab.attribute(css(".overview .window"), "d") == "M651,0H1029V10H651Z"
+  expect rows(tab).size == 3
+}
