@@ -1,4 +1,5 @@
 // What's known about the road before any earth is moved. Lengths are in meters.
+import fields
 import json { Json }
 import ./chainage { Chainage }
 
@@ -12,14 +13,16 @@ pub type Thousandths = Decimal(3)
 
 pub type Height = Thousandths where -1000 <= it <= 9000, "must be from -1000 to 9000 meters"
 pub type Width = Hundredths where 0 < it <= 100, "must be above 0 and at most 100 meters"
+pub type SoilName = Text where not it.is_blank(), "can't be blank"
 pub type Span = Int where 0 <= it <= 5000, "must be from 0 to 5000 meters"
 
 // A surveyed cross-section. Heights and widths change evenly from one station to the next, and the
 // soil holds until the next.
-pub data Station { at: Chainage, ground: Height, road: Height, width: Width, soil: Text }
+pub data Station { at: Chainage, ground: Height, road: Height, width: Width, soil: SoilName }
   where are_close(ground, road), "The road must be within 200 meters of the ground."
 
 Station is Json
+Station is fields.Fields
 
 pub fn are_close(ground: Height, road: Height) -> Bool {
   (ground.units - road.units).abs() <= max_depth_millimeters
@@ -64,3 +67,8 @@ fn is_in_order(stations: [Station]) -> Bool {
 pub fn Survey.start(self) -> Chainage { @stations[0].at }
 
 pub fn Survey.end(self) -> Chainage { @stations[@stations.size - 1].at }
+
+// Replaces the station that has the same chainage.
+pub fn Survey.correct(edit self, station: Station) {
+  if @stations.find_where(other => other.at == station.at) is some(i) { @stations[i] = station }
+}

@@ -8,11 +8,14 @@ import ./cursors
 import ./ledger { Stretch }
 import ./schedule
 import ./state
+import ./station_grid { StationGrid }
+import ./survey_file { SurveyFile }
 import ./words
 
 table Tab | title: Str {
   orders  | "Buy and dump"
   hauls   | "Hauls"
+  stations | "Stations"
 }
 
 pub view Tables() {
@@ -26,6 +29,7 @@ pub view Tables() {
       match @tab {
         :orders => <Orders/>
         :hauls => <Hauls/>
+        :stations => <Stations/>
       }
     </Panel>
   </section>
@@ -89,6 +93,17 @@ view Hauls() {
     }
   </Table>
   <Footer table={@table}/>
+}
+
+view Stations() {
+  fn download_survey() {
+    download("survey.csv", survey_file.write(SurveyFile { survey: state.survey, rivers: state.rivers }))
+  }
+
+  <Caption on.download={download_survey()}>
+    "The whole survey. Double-click a cell to correct it, or paste a block from a spreadsheet."
+  </Caption>
+  <StationGrid/>
 }
 
 view Caption(children: view(), on.download) {

@@ -1,0 +1,64 @@
+import test_tabs { BrowserTab, css, open_tab, role }
+import ./small_road { headlines, open_small_road, small_project }
+import ./survey_file
+
+with test_tabs
+
+fn open_stations() -> BrowserTab {
+  tab = open_small_road()
+  tab.click(role(:tab, "Stations"))
+  tab
+}
+
+// Rows and columns count from 1.
+fn cell(row: Int, column: Int) -> Text {
+  css(`tbody tr[aria-rowindex="` + "{row + 1}" + `"] td:nth-child(` + "{column})")
+}
+
+fn retype(tab: BrowserTab, target: Str, text: Str) {
+  tab.double_click(target)
+  tab.type(css("tbody input, tbody select"), text)
+  tab.press("enter")
+}
+
+test "a corrected height changes the plan, and can be undone" {
+  tab = open_stations()
+  expect tab.texts(cell(7, 1)) == ["1+200"]
+
+  // The last 200 m now deepens from 2 m to 4 m, which digs 2,000 m³ more.
+  retype(tab, cell(7, 2), "104")
+  expect headlines(tab) == ["5,820 m³", "8,000 m³"]
+  tab.click("Undo")
+  expect tab.texts(cell(7, 2)) == ["102.000"]
+}
+
+test "a soil can be changed to another that's known" {
+  tab = open_stations()
+  retype(tab, cell(1, 5), "sand")
+  expect headlines(tab) == ["4,020 m³", "4,000 m³"]
+}
+
+test "a slipped decimal point, or a cleared soil, changes nothing" {
+  tab = open_stations()
+  retype(tab, cell(7, 2), "1020")
+  expect tab.has_text(css(".tables"), "The road must be within 200 meters of the ground")
+  tab.press("escape")
+  tab.click(cell(2, 5))
+  tab.press("delete")
+  expect headlines(tab) == ["5,820 m³", "6,000 m³"] and tab.is_disabled("Undo")
+}
+
+test "the downloaded survey loads as the same road" {
+  tab = open_stations()
+  tab.click("Download CSV")
+  file = survey_file.read(tab.downloads()[0].text())
+  expect (file.survey, file.rivers) == (small_project().survey, small_project().rivers)
+}
+
+test "a double click edits the station under it, when the grid is at the window's lower edge" {
+  tab = open_tab("/")
+  tab.resize(1440, 900)
+  tab.click(role(:tab, "Stations"))
+  retype(tab, cell(1, 4), "11")
+  expect tab.texts(cell(1, 4)) == ["11.00"]
+}
