@@ -8,6 +8,7 @@
 
   --desk: light-dark(#f1ece2, #171513);
   --paper: light-dark(#fffdf9, #211e1b);
+  --background: var(--paper);
 
   /* Each color means one thing, in the figures, the drawing and the tables alike. */
   --hauled: light-dark(#23867a, #4fbfae);
@@ -55,8 +56,9 @@ main { display: grid; grid-template-columns: minmax(0, 1fr) 18.5rem; grid-templa
 .settings small { display: block; font-size: 0.78rem; line-height: 1.35; color: var(--muted-foreground) }
 .setting { display: flex; align-items: center; justify-content: space-between; gap: 0.5rem; font-weight: 400 }
 .setting + .setting { margin-top: 0.35rem }
-.settings .input { flex: none; width: 6.2rem }
-.settings .input input { width: 100%; min-width: 0; text-align: right; font-variant-numeric: tabular-nums }
+.settings .input { flex: none; gap: 0.25rem; width: 6rem; padding: 0 0.5rem }
+.settings .input span { margin: 0; padding: 0; color: var(--muted-foreground) }
+.settings .input input { padding: 0; width: 100%; min-width: 0; text-align: right; font-variant-numeric: tabular-nums }
 .input:has(:invalid) { border-color: var(--destructive) }
 
 .sheet { min-width: 0; background: var(--paper); border: 1px solid var(--border); border-radius: 10px }

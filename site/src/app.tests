@@ -1,8 +1,36 @@
-import test_tabs { css, open_tab }
+import json
+import test_tabs { css, open_blank_tab, open_tab }
+import ./small_road { open_small_road, small_project }
 
 with test_tabs
 
 test "the page opens with twenty kilometers of sample road" {
   tab = open_tab("/")
   expect tab.texts(css("#road-name, #length")) == ["Sample road, Alderby to Tarn Head", "20,000 m"]
+}
+
+test "the help opens and closes" {
+  tab = open_tab("/")
+  tab.click("How it works")
+  expect tab.is_visible("Two kinds of cubic meter")
+  tab.press("escape")
+  expect not tab.is_visible("Two kinds of cubic meter")
+}
+
+test "the page fits a phone" {
+  tab = open_tab("/")
+  tab.resize(360, 740)
+  expect not tab.overflows_horizontally(css("html"))
+}
+
+test "a saved road that has been damaged gives way to the sample" {
+  tab = open_blank_tab()
+  tab.store(:local, "project", json.encode(small_project()).replace(`"at":400`, `"at":4000`))
+  tab.visit("/")
+  expect tab.texts(css("#length")) == ["20,000 m"]
+}
+
+test "random clicks and entries break nothing" {
+  set_time_limit(120s)
+  open_small_road().run_random_steps(80)
 }

@@ -32,7 +32,7 @@ pub view Chart() {
       <div class="shade" style.left="0" style.width="{on_screen(:from)}px"></div>
       <div class="shade" style.left="{on_screen(:to)}px" style.right="0"></div>
       for cursor in Cursor.all { <Handle cursor={cursor}/> }
-      if pointing.hovered is some(x) { <Readout x={x}/> }
+      if pointing.hovered is some(hover) { <Readout x={hover.x} is_low={hover.is_high}/> }
     </div>
     <Controls/>
     <p class="hint">

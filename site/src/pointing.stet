@@ -14,8 +14,10 @@ var pointers = gestures.Pointers.new()
 var grip: Grip? = none
 var touched: Cursor? = none
 
-// Where the pointer is resting, in pixels from the left of the drawings.
-pub var hovered: F64? = none
+// Where the pointer is resting. `x` is in pixels from the left of the drawings.
+pub data Hover { x: F64, is_high: Bool }
+
+pub var hovered: Hover? = none
 
 // A cursor's handle calls this, just before the same event reaches `press`.
 pub fn touch(cursor: Cursor) { @touched = cursor }
@@ -41,7 +43,7 @@ pub fn move(event: PointerEvent) {
   } else if @pointers.move(event) is some(motion) {
     camera.follow(motion)
   } else if @pointers.count() == 0 {
-    @hovered = event.x.clamp(0.0, camera.width)
+    @hovered = Hover { x: event.x.clamp(0.0, camera.width), is_high: event.y < event.height * 0.6 }
   }
 }
 

@@ -30,7 +30,7 @@ pub view ReachSetting() {
           value={state.reach}
           on.change={state.set_reach(value)}
         />
-        "m"
+        <span>"m"</span>
       </span>
     </label>
     <Curve/>

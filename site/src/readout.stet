@@ -7,7 +7,8 @@ import ./terrain { levels_at, station_before }
 import ./words
 import ./works { work_at }
 
-pub view Readout(x: F64) {
+// With `is_low`, the card is at the foot of the drawings, clear of a pointer that's higher up.
+pub view Readout(x: F64, is_low: Bool) {
   live at = camera.chainage_at(x)
   live levels = levels_at(state.survey, @at)
   live soil = state.survey.stations[station_before(state.survey, @at)].soil
@@ -15,7 +16,7 @@ pub view Readout(x: F64) {
   live carried = @reading.carried()
 
   <div class="hairline" style.left="{x}px">
-    <div class="readout" class.flipped={x > camera.width / 2.0}>
+    <div class="readout" class.low={is_low} class.flipped={x > camera.width / 2.0}>
       <p><strong>{chainage.label(@at)}</strong><span>{describe(@at, @levels.depth())}</span></p>
       <dl>
         <dt>"Ground"</dt><dd>"{@levels.ground.to_fixed(2)} m, {@soil}"</dd>

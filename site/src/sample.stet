@@ -27,7 +27,7 @@ const hills: List<Hill> = [
   hill(15_500.0, 300.0, 3.5),
   hill(16_700.0, 480.0, -5.5),
   hill(18_000.0, 400.0, 7.5),
-  hill(19_250.0, 400.0, -4.5),
+  hill(19_350.0, 480.0, -4.0),
 ]
 
 table soil_at(at: Int) -> Str {
@@ -52,6 +52,7 @@ pub fn project() -> Project {
       River { name: "Alder Beck", at: 3900, span: 60, has_bridge: true },
       River { name: "River Tarn", at: 11_400, span: 120 },
     ],
+    reach: 2000,
   }
 }
 

@@ -3,4 +3,4 @@ small.setting { display: flex; white-space: nowrap }
 .soil .swatch { margin: 0 }
 .soil-name { overflow-wrap: anywhere }
 .soil small { margin-left: auto; white-space: nowrap; font-variant-numeric: tabular-nums }
-.soil .input { width: 4.6rem }
+.setting.soil .input { width: 4.4rem }

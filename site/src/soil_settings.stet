@@ -41,7 +41,7 @@ view SoilSetting(soil: Soil) {
         value={soil.packs_to}
         on.change={state.change(it => it.set_soil(Soil { ..soil, packs_to: value }))}
       />
-      "%"
+      <span>"%"</span>
     </span>
   </div>
 }
@@ -52,7 +52,7 @@ pub view ShapeSettings() {
     <label class="setting">
       "Cutting slope"
       <span class="input">
-        "1:"
+        <span>"1:"</span>
         <input
           aria-label="Cutting slope"
           inputmode="decimal"
@@ -64,7 +64,7 @@ pub view ShapeSettings() {
     <label class="setting">
       "Embankment slope"
       <span class="input">
-        "1:"
+        <span>"1:"</span>
         <input
           aria-label="Embankment slope"
           inputmode="decimal"
@@ -82,7 +82,7 @@ pub view ShapeSettings() {
           value={state.current.gravel_density}
           on.change={state.change(it => it.gravel_density = value)}
         />
-        "t"
+        <span>"t"</span>
       </span>
     </label>
   </section>

@@ -31,4 +31,6 @@ dd { margin: 0; font-weight: 600; font-variant-numeric: tabular-nums }
 
 @media (max-width: 56rem) {
   .summary { grid-template-columns: 1fr; padding: 1rem }
+  dl { column-gap: 0.6rem }
+  dt { font-size: 0.75rem }
 }

@@ -1,7 +1,11 @@
 .tables { padding: 0.5rem 1.25rem 1rem }
-.caption { display: flex; align-items: center; justify-content: space-between; gap: 1rem; margin-bottom: 0.6rem }
+.caption { display: flex; align-items: center; justify-content: space-between; gap: 1rem; margin: 0.7rem 0 0.4rem }
 .caption p { margin: 0; font-size: 0.85rem; color: var(--muted-foreground) }
 .caption button { flex: none }
 .link { font-variant-numeric: tabular-nums }
 .buying { font-weight: 600; color: var(--bought) }
 b { display: inline-block; min-width: 2.3em }
+
+/* The table would align a chainage as a number, but a place reads better from the left. */
+.tables :global(.place), .tables :global(.place > *) { text-align: start; justify-content: start; flex-direction: row }
+.tables :global(table) { margin-bottom: 0.5rem }

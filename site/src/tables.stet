@@ -12,9 +12,9 @@ import ./station_grid { StationGrid }
 import ./survey_file { SurveyFile }
 import ./words
 
-table Tab | title: Str {
-  orders  | "Buy and dump"
-  hauls   | "Hauls"
+table Tab  | title: Str {
+  orders   | "Buy and dump"
+  hauls    | "Hauls"
   stations | "Stations"
 }
 
@@ -38,7 +38,7 @@ pub view Tables() {
 view Orders() {
   live rows = schedule.orders(state.entries, cursors.stretch, state.current.gravel_density)
   live columns = [
-    column("from", "Where"),
+    column("from", "Where", cell_class: "place"),
     column("what", "What"),
     column("buy", "Buy, packed m³", numeric: true),
     column("tonnes", "Buy, tonnes", numeric: true),
@@ -47,7 +47,7 @@ view Orders() {
   live table = data_table.table(@rows, row => "{row.from} {row.what}", @columns)
 
   <Caption on.download={download("buy-and-dump.csv", schedule.orders_as_csv(@rows))}>
-    "Each place from {words.extent(cursors.stretch)} where the site can't use or supply its own earth."
+    "Each place between the cursors where the site can't supply or use its own earth."
   </Caption>
   <Table
     table={@table}
@@ -70,8 +70,8 @@ view Orders() {
 view Hauls() {
   live rows = schedule.trips(state.flows, cursors.stretch)
   live columns = [
-    column("cut_from", "From cutting"),
-    column("fill_from", "To embankment"),
+    column("cut_from", "From cutting", cell_class: "place"),
+    column("fill_from", "To embankment", cell_class: "place"),
     column("dug", "Dug, m³", numeric: true),
     column("packed", "Packed, m³", numeric: true),
     column("distance", "Mean haul, m", numeric: true),
@@ -79,7 +79,7 @@ view Hauls() {
   live table = data_table.table(@rows, row => "{row.cutting} {row.embankment}", @columns)
 
   <Caption on.download={download("hauls.csv", schedule.trips_as_csv(@rows))}>
-    "Each haul that starts or ends from {words.extent(cursors.stretch)}, given in full."
+    "Each haul that starts or ends between the cursors, given in full."
   </Caption>
   <Table table={@table} label="Hauls between works" empty="Nothing is hauled to or from here.">
     view cell(row, field) {
@@ -97,7 +97,10 @@ view Hauls() {
 
 view Stations() {
   fn download_survey() {
-    download("survey.csv", survey_file.write(SurveyFile { survey: state.survey, rivers: state.rivers }))
+    download("survey.csv", survey_file.write(SurveyFile {
+      survey: state.survey,
+      rivers: state.rivers,
+    }))
   }
 
   <Caption on.download={download_survey()}>

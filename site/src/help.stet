@@ -1,0 +1,37 @@
+// How to read the drawings, and what the figures leave out.
+import widgets/dialog { Dialog }
+
+pub view HelpDialog(on.close) {
+  <Dialog class="help" aria-label="How it works" on.close={on.close()}>
+    <h2 tabindex="-1" autofocus>"How it works"</h2>
+    <h3>"The drawings"</h3>
+    <p>
+      "Where the ground is above the road, a cutting is dug. Where it's below, an embankment is "
+      "filled. Each arch runs from the part of a cutting that's used to the part of an embankment "
+      "that it builds."
+    </p>
+    <p>
+      "The running balance climbs through usable cuttings and falls through embankments. A shaded "
+      "loop is a stretch that feeds itself. Between the loops, a climb is dumped and a fall is bought."
+    </p>
+    <h3>"Two kinds of cubic meter"</h3>
+    <p>
+      "What's dug, placed or dumped is measured as it lies in the ground. What's needed, hauled or "
+      "bought is measured packed. So 100 m³ of clay that packs to 85% makes 85 m³ of fill. The "
+      "percentages start as rules of thumb, and should be replaced by your site's tests."
+    </p>
+    <h3>"The pairing"</h3>
+    <p>
+      "A haul of exactly the worthwhile distance is taken to cost as much as dumping that earth and "
+      "buying fill, and the page finds the cheapest plan on those terms. The plan is always for the "
+      "whole road, so fill between the cursors may be hauled from outside them."
+    </p>
+    <h3>"What's left out"</h3>
+    <p>
+      "The ground is taken as level across the road, and the road's height as the top of the "
+      "earthworks. Surfacing, ditches, stripped topsoil and digging out soft ground under an "
+      "embankment aren't counted, so allow for those in your order."
+    </p>
+    <footer><button class="primary" on.click={on.close()}>"Close"</button></footer>
+  </Dialog>
+}
