@@ -65,7 +65,8 @@ main { display: grid; grid-template-columns: minmax(0, 1fr) 18.5rem; grid-templa
 
 @media (max-width: 72rem) {
   main { grid-template-columns: minmax(0, 1fr) }
-  .settings { grid-area: auto; display: grid; grid-template-columns: repeat(auto-fit, minmax(17rem, 1fr)) }
+  .settings { grid-area: auto; columns: 17rem }
+  .settings section { break-inside: avoid }
   .settings section + section { border-top: 0 }
 }
 

@@ -71,7 +71,7 @@ view Crossing(river: River) {
     <path class="water" d="M{@x - @half},{@bed - 3.0} q{@half},16 {2.0 * @half},0 Z"/>
     <path class="bridge" d="M{@x - @half},{@bed} V{@deck + 3.0} h{2.0 * @half} V{@bed}"/>
     <path class="marker" d="M{@x},20 V{@deck - 3.0}"/>
-    if 0.0 <= @x <= camera.width {
+    if 0.0 <= @x <= camera.width and has_room(river) {
       <text
         x={@x}
         y="14"
@@ -84,6 +84,14 @@ view Crossing(river: River) {
       </text>
     }
   </g>
+}
+
+// Of two rivers whose names would overlap, one with no bridge is named, or else the first.
+fn has_room(river: River) -> Bool {
+  state.rivers.all(
+    other => (river.has_bridge, river.at) <= (other.has_bridge, other.at)
+      or (camera.across.at(river.at) - camera.across.at(other.at)).abs() > 150.0
+  )
 }
 
 fn in_view(column: Column) -> List<Place> { ledger.places(state.entries, column, camera.in_view) }

@@ -39,5 +39,5 @@ test "each slope changes its own side of the account" {
 test "the tonnes follow the gravel's weight" {
   tab = open_small_road()
   enter(tab, "Gravel weight", "2")
-  expect tab.texts(css("#tonnes")) == ["11,640 t of gravel"]
+  expect tab.texts(css("#tonnes")) == ["11,640 t"]
 }

@@ -1,7 +1,7 @@
 .summary {
   display: grid;
-  grid-template-columns: 14.5rem 1fr 1.25fr;
-  gap: 1rem 2rem;
+  grid-template-columns: 12rem 1fr 1fr;
+  gap: 1rem 1.75rem;
   padding: 1rem 1.25rem;
 }
 
@@ -15,22 +15,20 @@ p { margin: 0 }
 .between p { display: flex; justify-content: space-between; align-items: baseline; margin-top: 0.5rem; font-size: 0.85rem }
 
 .account { min-width: 0 }
-.headline { display: flex; flex-wrap: wrap; align-items: baseline; gap: 0 0.75rem; color: var(--muted-foreground) }
-.headline strong { font-size: 2rem; line-height: 1.15; letter-spacing: -0.02em; font-variant-numeric: tabular-nums; color: var(--foreground) }
+.headline { display: flex; flex-wrap: wrap; align-items: baseline; gap: 0 0.5rem; font-size: 0.85rem; color: var(--muted-foreground) }
+.headline strong { font-size: clamp(1.7rem, 2.2vw, 2.1rem); line-height: 1.15; letter-spacing: -0.02em; font-variant-numeric: tabular-nums; color: var(--foreground) }
 .buy .headline strong { color: var(--bought) }
 
 .bar { display: flex; gap: 2px; height: 0.55rem; margin: 0.4rem 0; border-radius: 3px; overflow: hidden }
 .bar:empty { background: var(--muted) }
 .bar span { flex-basis: 2px; background: var(--tone) }
 
-dl { display: flex; flex-wrap: wrap; gap: 0.25rem 1rem; margin: 0; font-size: 0.8rem }
+dl { display: flex; flex-wrap: wrap; gap: 0.25rem 0.8rem; margin: 0; font-size: 0.8rem }
 dl div { display: block }
-dt { color: var(--muted-foreground); font-weight: 400; white-space: nowrap }
+dt { font-size: 0.8rem; color: var(--muted-foreground); font-weight: 400; white-space: nowrap }
 dd { margin: 0; font-weight: 600; font-variant-numeric: tabular-nums }
 .sum { margin-left: auto; text-align: right }
 
 @media (max-width: 56rem) {
   .summary { grid-template-columns: 1fr; padding: 1rem }
-  dl { column-gap: 0.6rem }
-  dt { font-size: 0.75rem }
 }

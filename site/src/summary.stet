@@ -28,17 +28,19 @@ pub view Summary() {
       <h2>"Fill to buy"</h2>
       <p class="headline">
         <strong id="to-buy">{words.volume(@tally.bought)}</strong>
-        <span id="tonnes">"{@weight.with_commas()} t of gravel"</span>
+        <span>"packed, or " <span id="tonnes">"{@weight.with_commas()} t"</span></span>
       </p>
       <Bar
         parts={[(:hauled, @tally.hauled), (:bought, @tally.bought)]}
         whole={@tally.needed()}
-        caption="needed, packed"
+        caption="needed"
       />
     </div>
     <div class="account dump">
       <h2>"Earth to dump"</h2>
-      <p class="headline"><strong id="to-dump">{words.volume(@tally.dumped())}</strong></p>
+      <p class="headline">
+        <strong id="to-dump">{words.volume(@tally.dumped())}</strong><span>"as it lies now"</span>
+      </p>
       <Bar
         parts={[
           (:placed, @tally.placed),
@@ -46,7 +48,7 @@ pub view Summary() {
           (:unsuitable, @tally.unsuitable),
         ]}
         whole={@tally.dug()}
-        caption="dug, in the ground"
+        caption="dug"
       />
     </div>
   </section>

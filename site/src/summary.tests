@@ -8,10 +8,10 @@ test "the whole road's amounts" {
 
   // The sand makes 5,490 + 90, the peat is no use, and the rock is across the river.
   expect headlines(tab) == ["5,820 m³", "6,000 m³"]
-  expect tab.texts(css("#tonnes, #length")) == ["1,200 m", "12,222 t of gravel"]
-  expect tab.texts(css(".buy dt")) == ["hauled", "bought", "needed, packed"]
+  expect tab.texts(css("#tonnes, #length")) == ["1,200 m", "12,222 t"]
+  expect tab.texts(css(".buy dt")) == ["hauled", "bought", "needed"]
   expect tab.texts(css(".buy dd")) == ["5,580", "5,820", "11,400"]
-  expect tab.texts(css(".dump dt")) == ["placed", "surplus", "unsuitable", "dug, in the ground"]
+  expect tab.texts(css(".dump dt")) == ["placed", "surplus", "unsuitable", "dug"]
   expect tab.texts(css(".dump dd")) == ["6,200", "4,000", "2,000", "12,200"]
 }
 

@@ -7,5 +7,7 @@
 b { display: inline-block; min-width: 2.3em }
 
 /* The table would align a chainage as a number, but a place reads better from the left. */
-.tables :global(.place), .tables :global(.place > *) { text-align: start; justify-content: start; flex-direction: row }
+.tables :global(:is(.place, th:first-child, th:first-child > *)),
+.tables :global(table:has(.place + .place) :is(th:nth-child(2), th:nth-child(2) > *)) { text-align: start; justify-content: start; flex-direction: row }
+.tables :global(td:first-child) { text-align: start }
 .tables :global(table) { margin-bottom: 0.5rem }
