@@ -1,5 +1,5 @@
 // The ground rules of a job: what each slice has and needs, and where a truck may go.
-import ./slices { Slice }
+import ./slices { Slice, are_in_order }
 import ./survey { River }
 
 pub const max_reach = 20_000
@@ -7,7 +7,7 @@ pub const max_reach = 20_000
 // The longest haul that's worthwhile, in meters. Past it, dumping and buying is cheaper.
 pub type Reach = Int where 0 <= it <= max_reach, "Enter a distance from 0 to 20,000 meters."
 
-pub data Job { slices: List<Slice>, rivers: List<River>, reach: Reach }
+pub data Job { slices: List<Slice>, rivers: List<River>, reach: Reach } where are_in_order(slices)
 
 pub fn Job.can_haul(self, source: Slice, target: Slice) -> Bool {
   claim result == (is_within(@reach, source, target) and never_fords(@rivers, source, target))

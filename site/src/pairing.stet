@@ -81,24 +81,26 @@ fn use_leftovers(edit plan: Plan) {
   claim identical(plan.job, old plan.job)
   claim wastes_nothing(plan)
 
-  for source in 0..plan.leftovers.size {
+  count = plan.leftovers.size
+  var source: Size = 0, target: Size = 0
+  while source < count and target < count {
     invariant identical(plan.job, old plan.job)
-    invariant every done in 0..source {
-      every target in 0..plan.leftovers.size { is_settled(plan, done, target) }
+    invariant every s in 0..count {
+      every t in 0..count {
+        if s < source or t < target { is_settled(plan, s, t) }
+      }
     }
 
-    if plan.leftovers[source].spare == 0 { continue }
-    for target in 0..plan.leftovers.size {
-      invariant identical(plan.job, old plan.job)
-      invariant every done in 0..source {
-        every other in 0..plan.leftovers.size { is_settled(plan, done, other) }
-      }
+    plan.haul(source, target, plan.leftovers[target].bought)
 
-      invariant every done in 0..target { is_settled(plan, source, done) }
-
-      if plan.leftovers[target].bought > 0 {
-        plan.haul(source, target, plan.leftovers[target].bought)
-      }
+    // If both still have something left, they're out of each other's reach, and the one that's
+    // behind is out of the reach of all that follow.
+    if plan.leftovers[source].spare == 0 {
+      source += 1
+    } else if plan.leftovers[target].bought == 0 or target < source {
+      target += 1
+    } else {
+      source += 1
     }
   }
 }

@@ -24,6 +24,18 @@ pub fn Slice.supply(self) -> Int {
 // Slices are hauled between from middle to middle. In half meters, that's always a whole number.
 pub fn Slice.middle_in_halves(self) -> Int { @from + @to }
 
+pub fn are_in_order(slices: [Slice]) -> Bool {
+  claim result == every later in 0..slices.size {
+    every earlier in 0..later { slices[earlier].to <= slices[later].from }
+  }
+
+  for i in 1..slices.size {
+    if slices[i - 1].to > slices[i].from { return false }
+  }
+
+  true
+}
+
 // Rounds each volume to whole cubic meters and carries the difference on to the next, so that the
 // errors don't add up along the road.
 type Rounder { carried: F64 = 0.0 }

@@ -1,0 +1,31 @@
+// The largest survey that the page accepts.
+import test_tabs { css, open_tab }
+
+// It's 200 km of rough ground, with ten rivers and a station every 20 m that's off the round
+// numbers.
+fn longest_survey() -> Text {
+  var text = "chainage,ground,road,width,soil,river\n"
+  for i in 0..=10_000 {
+    x = F64(i)
+    ground = 100.0 + 6.0 * (x / 70.0).sin() + 2.0 * (x / 11.0).sin() + (x * 1.7).sin()
+    soil = ["sand", "rock", "clay", "peat"][i / 130 % 4]
+    river = if i % 1000 == 500 { "River {i}" } else { "" }
+    text.add("{i * 20 + 7},{ground.to_fixed(3)},100,9,{soil},{river}\n")
+  }
+
+  text
+}
+
+test "the largest survey loads, and can be zoomed and replanned" with test_tabs {
+  set_time_limit(120s)
+  tab = open_tab("/")
+  tab.click("Load a survey")
+  tab.add_file("long.csv", "text/csv", longest_survey().bytes)
+  tab.drop_files(css(".drop-zone"), ["long.csv"])
+  expect tab.texts(css("#length")) == ["200,000 m"]
+  tab.click("Zoom in")
+  tab.type("Try a distance", "500")
+  shown = tab.texts(css("#to-buy"))[0]
+  tab.reload()
+  expect tab.texts(css("#reach-curve text")) == ["whole road buys {shown}"]
+}
