@@ -71,8 +71,8 @@ pub fn Entry.amount(self, column: Column) -> Int {
 // A cursor inside a slice divides it by length, in whole cubic meters.
 pub fn Entry.share(self, column: Column, stretch: Stretch) -> Int {
   claim 0 <= result <= @amount(column)
-  claim if stretch.from <= @from and @to <= stretch.to { result == @amount(column) }
-  claim if stretch.to <= @from or @to <= stretch.from { result == 0 }
+  claim if @is_inside(stretch) { result == @amount(column) }
+  claim if @is_outside(stretch) { result == 0 }
 
   @before(column, stretch.to) - @before(column, stretch.from)
 }
@@ -84,9 +84,22 @@ fn Entry.before(self, column: Column, at: Int) -> Int {
 }
 
 pub fn total(entries: [Entry], column: Column, stretch: Stretch) -> Int {
-  claim result >= 0
+  // The total has all of each slice that's between the cursors, and none of one that's outside
+  // them.
+  claim result
+    >= entries.sum(entry => if entry.is_inside(stretch) { entry.amount(column) } else { 0 })
+  claim result
+    <= entries.sum(entry => if entry.is_outside(stretch) { 0 } else { entry.amount(column) })
 
   entries.sum(entry => entry.share(column, stretch))
+}
+
+spec fn Entry.is_inside(self, stretch: Stretch) -> Bool {
+  stretch.from <= @from and @to <= stretch.to
+}
+
+spec fn Entry.is_outside(self, stretch: Stretch) -> Bool {
+  stretch.to <= @from or @to <= stretch.from
 }
 
 // Wherever a cursor is put, no cubic meter is lost at it or counted on both sides.
@@ -111,9 +124,11 @@ pub fn Tally.dug(self) -> Int { @placed + @dumped() }
 pub fn Tally.needed(self) -> Int { @hauled + @bought }
 
 pub fn tally(entries: [Entry], stretch: Stretch) -> Tally {
-  spec is_whole_road = every entry in entries {
-    stretch.from <= entry.from and entry.to <= stretch.to
-  }
+  claim result.placed == total(entries, :placed, stretch)
+  claim result.dumped() == total(entries, :surplus, stretch) + total(entries, :unsuitable, stretch)
+  claim result.hauled == total(entries, :hauled, stretch)
+  claim result.bought == total(entries, :bought, stretch)
+  spec is_whole_road = every entry in entries { entry.is_inside(stretch) }
 
   claim if is_whole_road {
     result.placed == entries.sum(entry => entry.placed)

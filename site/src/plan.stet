@@ -1,5 +1,7 @@
 // The account of where all the earth goes. The page's rules are claims on this type, and only this
 // file can make or change one, so no way of pairing cuts with fills can break them.
+must only panic explicitly
+
 import ./job { Job, is_within, never_fords }
 import ./slices { Slice, Volume }
 
@@ -91,7 +93,7 @@ pub fn Plan.haul(edit self, source: Size, target: Size, most: Int) {
 
 // How much of a slice's soil is unused when all but `spare` of its fill has been made. The last
 // haul takes the crumb that rounding leaves.
-fn left_in_ground(slice: Slice, spare: Int) -> Int {
+fn left_in_ground(slice: Slice, spare: Size) -> Int {
   if spare == 0 { return 0 }
   slice.dug - ((slice.supply() - spare) * 100).ceil_div(slice.soil.packs_to)
 }

@@ -48,12 +48,21 @@ fn Rounder.round(edit self, exact: F64) -> Volume {
 }
 
 pub fn slice_road(survey: Survey, rivers: [River], soils: [Soil], slopes: Slopes) -> List<Slice> {
+  claim run_between(result, survey.start(), survey.end())
+  claim every slice in result { has_surveyed_soil(slice, survey, soils) }
+
   var slices = List<Slice>(), dug = Rounder {}, needed = Rounder {}
   for i in 1..survey.stations.size {
+    invariant run_between(slices, survey.start(), survey.stations[i - 1].at)
+    invariant every slice in slices { has_surveyed_soil(slice, survey, soils) }
+
     (before, after) = (survey.stations[i - 1], survey.stations[i])
     soil = soil_named(before.soil, soils)
     var from = before.at
     while from < after.at {
+      invariant before.at <= from <= after.at and run_between(slices, survey.start(), from)
+      invariant every slice in slices { has_surveyed_soil(slice, survey, soils) }
+
       to = slice_end(from, after.at, rivers)
       (cut, fill) = measure(before, after, from, to, rivers, slopes)
       slices.push(Slice { from, to, soil, dug: dug.round(cut), needed: needed.round(fill) })
@@ -64,10 +73,28 @@ pub fn slice_road(survey: Survey, rivers: [River], soils: [Soil], slopes: Slopes
   slices
 }
 
+// The slices cover the road from `start` to `end`, with no gap and no overlap.
+spec fn run_between(slices: [Slice], start: Int, end: Int) -> Bool {
+  if slices.is_empty() { return start == end }
+  slices[0].from == start
+    and slices[slices.size - 1].to == end
+    and every i in 1..slices.size { slices[i - 1].to == slices[i].from }
+}
+
+// The slice lies between two stations, and has the soil that's named at the first of them.
+spec fn has_surveyed_soil(slice: Slice, survey: Survey, soils: [Soil]) -> Bool {
+  any i in 1..survey.stations.size {
+    survey.stations[i - 1].at <= slice.from
+      and slice.to <= survey.stations[i].at
+      and slice.soil == soil_named(survey.stations[i - 1].soil, soils)
+  }
+}
+
 // A slice ends at a river and at each of its banks, so it's wholly on one side of each.
 fn slice_end(from: Chainage, next_station: Chainage, rivers: [River]) -> Chainage {
   require from < next_station
   claim from < result <= next_station
+  claim every river in rivers { river.at <= from or result <= river.at }
 
   var end = min((from / longest_slice + 1) * longest_slice, next_station)
   for river in rivers {
