@@ -45,6 +45,8 @@ html, body { background: var(--desk) }
 .masthead h1 { margin: 0; font-size: 1.45rem }
 .masthead p { margin: 0; color: var(--muted-foreground); overflow-wrap: anywhere }
 
+.page > .alert { margin: 0 0 1rem }
+
 .commands { display: flex; flex-wrap: wrap; gap: 0.35rem }
 
 main { display: grid; grid-template-columns: minmax(0, 1fr) 18.5rem; grid-template-rows: auto 1fr; align-items: start; gap: 1rem }

@@ -30,6 +30,11 @@ view Page() {
 
   <div class="page" on.keydown={press_key(event)}>
     <Toolbar/>
+    if state.is_unreadable {
+      <p role="alert" class="alert warning">
+        "Your saved road couldn't be read, so this is the sample. Load your survey again."
+      </p>
+    }
     <main>
       <div class="sheet"><Summary/><Chart/></div>
       <aside class="sheet settings" aria-label="Settings">

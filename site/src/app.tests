@@ -23,11 +23,12 @@ test "the page fits a phone" {
   expect not tab.overflows_horizontally(css("html"))
 }
 
-test "a saved road that has been damaged gives way to the sample" {
+test "a saved road that has been damaged gives way to the sample, and the page says so" {
   tab = open_blank_tab()
   tab.store(:local, "project", json.encode(small_project()).replace(`"at":400`, `"at":4000`))
   tab.visit("/")
   expect tab.texts(css("#length")) == ["20,000 m"]
+  expect tab.has_text(css(".page > .alert"), "Your saved road couldn't be read")
 }
 
 test "random clicks and entries break nothing" {

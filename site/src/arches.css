@@ -7,9 +7,9 @@ rect { fill: var(--tone) }
 .band { fill: var(--hauled); fill-opacity: 0.22; stroke: var(--hauled); stroke-opacity: 0.55 }
 .traffic { fill: none; stroke: var(--hauled); stroke-width: 3; stroke-linecap: round; stroke-dasharray: 0 9 }
 
-/* The dots run from cutting to embankment while the pointer is over the drawings. */
+/* The dots run from cutting to embankment for a while after the pointer enters the drawings. */
 @media (prefers-reduced-motion: no-preference) {
-  :global(#plot:hover) .traffic { animation: drive 0.7s linear infinite }
+  :global(#plot:hover) .traffic { animation: drive 0.7s linear 30 }
   :global(#plot:hover) .back .traffic { animation-direction: reverse }
 }
 

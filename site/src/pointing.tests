@@ -98,3 +98,13 @@ test "the view can be fitted to the cursors" {
   tab.click("Zoom to cursors")
   expect in_view(tab) == (470, 870)
 }
+
+// A test's wheel events carry no held keys, so zooming with Ctrl can't be tried here.
+test "the wheel pans when it's turned sideways, and otherwise leaves the view alone" {
+  tab = open_small_road()
+  tab.click("Zoom in")
+  tab.scroll_by(plot, 0.0, -100.0)
+  expect in_view(tab) == (300, 900)
+  tab.scroll_by(plot, tab.bounding_box(plot).width / 2.0, 0.0)
+  expect in_view(tab) == (600, 1200)
+}

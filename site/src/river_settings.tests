@@ -52,3 +52,8 @@ test "a river can be moved, and removed" {
   expect headlines(tab) == ["820 m³", "2,000 m³"]
   expect tab.is_visible("There are none, so nothing is in the trucks' way.")
 }
+
+test "a bridge that would save nothing, or lead to more buying, is described so" {
+  expect describe_saving(0) == "No haul crosses. A bridge wouldn't change what's bought."
+  expect describe_saving(-40) == "No haul crosses. With a bridge you'd buy 40 m³ more."
+}

@@ -17,6 +17,7 @@ var history = History<Project>.new(max_steps: 100)
 var trial_reach: Reach? = none
 
 pub live current: Project = @saved.value
+pub live is_unreadable = @saved.is_unreadable
 pub live reach: Reach = @trial_reach else @current.reach
 pub live survey = @current.survey
 pub live rivers = @current.rivers
