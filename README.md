@@ -59,7 +59,7 @@ Lengths are in meters, and chainages are rounded to whole ones. The last three c
 - The volumes, against sums by hand and against measuring a centimeter at a time.
 - That the plan is the cheapest, against a slow search on small generated roads.
 - Telling surplus from unsuitable soil in what's dumped, the tonnes, the running balance, and gathering hauls by cutting and embankment.
-- Reading and writing files, saving and undo.
+- Reading and writing files, saving and undo, and passing the settings on screen to the rules.
 - All that's shown. Page tests read the figures, lists and drawings back, on a road that's worked out by hand in small_road.tests. Zooming with Ctrl and the wheel has no test, and was checked once in Chromium.
 
 ## The code

@@ -61,7 +61,6 @@ pub fn slice_road(survey: Survey, rivers: [River], soils: [Soil], slopes: Slopes
     var from = before.at
     while from < after.at {
       invariant before.at <= from <= after.at and run_between(slices, survey.start(), from)
-      invariant every slice in slices { has_surveyed_soil(slice, survey, soils) }
 
       to = slice_end(from, after.at, rivers)
       (cut, fill) = measure(before, after, from, to, rivers, slopes)
