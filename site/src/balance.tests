@@ -21,3 +21,8 @@ test "the steps of the balance line are what's bought, and the fill that dumped 
   expect [bought.first(), bought.last()] == [(680, 0), (1000, -5820)]
   expect [dumped.first(), dumped.last()] == [(1000, -5820), (1200, -820)]
 }
+
+test "the shading lies between the balance and its line, and so closes where nothing is hauled" {
+  loops = drawn(open_small_road(), ".loops").filter(it => it.0 is 400 | 1000)
+  expect loops == [(400, 5400), (1000, -5820), (1000, -5820), (400, 0)]
+}

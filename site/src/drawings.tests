@@ -43,3 +43,10 @@ pub fn offset(tab: BrowserTab, selector: Str) -> F64 {
 }
 
 pub fn number(text: Str) -> F64 { text.to_float() else panic("\"{text}\" should be a number") }
+
+// The chainages at which each matching element's left and right edges are drawn.
+pub fn extents_of(tab: BrowserTab, selector: Str) -> List<(Int, Int)> {
+  (axis, left) = (axis_of(tab), tab.bounding_box(css("#plot")).x)
+  tab.bounding_boxes(css(selector))
+    .map(box => (nearest(axis.value(box.x - left)), nearest(axis.value(box.x + box.width - left))))
+}

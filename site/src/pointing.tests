@@ -1,5 +1,5 @@
 import test_tabs { BrowserTab, css }
-import ./drawings { axis_of }
+import ./drawings { axis_of, extents_of }
 import ./scale { nearest }
 import ./small_road { enter, headlines, open_small_road }
 
@@ -61,6 +61,7 @@ test "a click puts the cursors round an embankment, and another takes them off" 
   tab = open_small_road()
   click_at(tab, 600)
   expect flags(tab) == ["0+400", "1+000"] and headlines(tab) == ["5,820 m³", "0 m³"]
+  expect extents_of(tab, ".shade") == [(0, 400), (1000, 1200)]
   click_at(tab, 600)
   expect flags(tab) == ["0+000", "1+200"]
 }

@@ -1,5 +1,5 @@
 import test_tabs { BrowserTab, css }
-import ./drawings { points_of }
+import ./drawings { axis_of, number, points_of }
 import ./scale { nearest }
 import ./small_road { open_small_road }
 
@@ -23,6 +23,7 @@ test "the ground and the road are drawn at their heights" {
   ]
   expect bounds(tab, ".road") == [0, 1200, 100, 100]
   expect tab.texts(css(".river text")) == ["Tarn, no bridge yet"]
+  expect nearest(axis_of(tab).value(number(tab.attribute(css(".river text"), "x") else ""))) == 1000
 }
 
 test "cuttings are colored by their soil, and embankments by where their fill comes from" {

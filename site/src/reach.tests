@@ -1,6 +1,6 @@
 import test_tabs { css, open_tab }
 import ./drawings { number }
-import ./scale { nearest }
+import ./scale { nearest, point }
 import ./small_road { enter, headlines, open_small_road }
 
 with test_tabs
@@ -20,6 +20,10 @@ test "the curve falls from what's bought with no hauling to what's bought with a
   points = (tab.attribute(css("#reach-curve .line"), "d") else "").words().list()
   heights = points.map(pair => 62.0 - number(pair.cut(',').1 else ""))
   expect [heights[0], heights[10]].map(height => nearest(height / 56.0 * 112.2)) == [112, 58]
+
+  // The present reach, 1,000 m, is the curve's third point.
+  dot = ["cx", "cy"].map(name => number(tab.attribute(css("#reach-curve circle"), name) else ""))
+  expect point(dot[0], dot[1]) == points[2]
 }
 
 test "a distance that's out of range changes nothing" {

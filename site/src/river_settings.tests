@@ -57,3 +57,12 @@ test "a bridge that would save nothing, or lead to more buying, is described so"
   expect describe_saving(0) == "No haul crosses. A bridge wouldn't change what's bought."
   expect describe_saving(-40) == "No haul crosses. With a bridge you'd buy 40 m³ more."
 }
+
+test "a river keeps its bridge when it's renamed" {
+  tab = open_small_road()
+  tab.click("Bridge over Tarn")
+  tab.click("Change Tarn")
+  tab.type("Name", "Ure")
+  tab.click("Save")
+  expect tab.is_checked("Bridge over Ure")
+}

@@ -1,4 +1,5 @@
 import test_tabs { css, role }
+import ./scale { nearest }
 import ./small_road { enter, headlines, open_small_road }
 
 with test_tabs
@@ -42,4 +43,9 @@ test "a cursor stays put if its entry can't be read" {
   expect tab.value("From") == "0+000"
   enter(tab, "To", "50")
   expect tab.count(role(:alert)) == 0
+}
+
+test "a bar's parts are as wide as their amounts" {
+  widths = open_small_road().bounding_boxes(css(".dump .bar span")).map(box => box.width)
+  expect widths.map(width => nearest(width / widths[2] * 2.0)) == [6, 4, 2]
 }
