@@ -36,15 +36,15 @@ pub fn are_in_order(slices: [Slice]) -> Bool {
   true
 }
 
-// Rounds each volume to whole cubic meters and carries the difference on to the next, so that the
-// errors don't add up along the road.
-type Rounder { carried: F64 = 0.0 }
+// Rounds the running total to whole cubic meters and gives each volume the step in that, so that
+// the errors don't add up along the road. The total never falls, so no step is negative.
+type Rounder { total: F64 = 0.0, given: Int = 0 }
 
 fn Rounder.round(edit self, exact: F64) -> Volume {
   if exact <= 0.0 { return 0 }
-  whole = (exact + @carried + 0.5).floor().to_int() else panic("a volume is finite")
-  @carried += exact - F64(whole)
-  Volume(whole)
+  @total += exact
+  whole = @total.round().to_int() else panic("a volume is finite")
+  Volume(whole - replace(edit @given, whole))
 }
 
 pub fn slice_road(survey: Survey, rivers: [River], soils: [Soil], slopes: Slopes) -> List<Slice> {

@@ -29,6 +29,19 @@ test "a skim that's under half a cubic meter a slice isn't rounded away" {
   expect sliced([station(0, 100.002), station(2000, 100.002)]).sum(slice => slice.dug) == 40
 }
 
+// The cutting comes to 1,195.5 m³, which may round either way. Floats leave a speck of it in the
+// slice after its end.
+test "a speck of cutting after a total that ends in a half isn't rounded below nothing" {
+  stations = [(0, Height(101.5)), (75, 101.2), (150, 97.6)].map(((at, ground)) => Station {
+    ..station(at, ground),
+    width: 9,
+  })
+
+  slices = slice_road(Survey { stations }, [], usual_soils, Slopes { cutting: 1 })
+  expect slices.filter(slice => slice.from >= 100).map(slice => slice.dug) == [0, 0, 0]
+  expect slices.sum(slice => slice.dug) is 1195 | 1196
+}
+
 test "the deepest and widest road fits in a Volume" {
   deep = Station { at: 0, ground: 200, road: 0, width: 100, soil: "rock" }
   survey = Survey { stations: [deep, Station { ..deep, at: 20 }] }
