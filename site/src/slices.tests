@@ -1,3 +1,5 @@
+import ./project { Project }
+import ./sketches { Sketch }
 import ./soils { usual_soils }
 import ./survey { Height }
 
@@ -48,30 +50,64 @@ test "the deepest and widest road fits in a Volume" {
   expect slice_road(survey, [], usual_soils, Slopes { cutting: 5 })[0].dug == 4_400_000
 }
 
-type Step = Int where 1 <= it <= 90
-type Ground = Height where 90 <= it <= 110
-
-test "the slices add up to the volume found a centimeter at a time" (
-  start: Ground,
-  steps: [(Step, Ground); 3],
-) {
-  var stations: List<Station> = [station(0, start)], cut = 0.0, fill = 0.0
-  for (length, ground) in steps {
-    before = copy stations[stations.size - 1]
-    after = station(before.at + length, ground)
-    for i in 0..length * 100 {
-      depth = before.depth() + (after.depth() - before.depth()) * (F64(i) + 0.5) / F64(length * 100)
-      if depth > 0.0 {
-        cut += depth * (10.0 + 1.5 * depth) / 100.0
-      } else {
-        fill += -depth * (10.0 - 2.0 * depth) / 100.0
+// The cutting and the embankment along each meter of the road, measured in steps of 2 mm. It shares
+// nothing with the code.
+fn measured_slowly(road: Project) -> List<(F64, F64)> {
+  var meters = List<(F64, F64)>()
+  (cut_slope, fill_slope) =
+    (F64(road.slopes.cutting.units) / 100.0, F64(road.slopes.embankment.units) / 100.0)
+  for i in 1..road.survey.stations.size {
+    (before, after) = (road.survey.stations[i - 1], road.survey.stations[i])
+    for meter in before.at..after.at {
+      var cut = 0.0, fill = 0.0
+      for step in 0..if is_spanned(meter, road.rivers) { 0 } else { 500 } {
+        part = (F64(meter - before.at) + (F64(step) + 0.5) / 500.0) / F64(after.at - before.at)
+        ground = between(before.ground.units, after.ground.units, part) / 1000.0
+        level = between(before.road.units, after.road.units, part) / 1000.0
+        width = between(before.width.units, after.width.units, part) / 100.0
+        if ground > level {
+          cut += (ground - level) * (width + cut_slope * (ground - level)) / 500.0
+        } else {
+          fill += (level - ground) * (width + fill_slope * (level - ground)) / 500.0
+        }
       }
-    }
 
-    stations.push(after)
+      meters.push((cut, fill))
+    }
   }
 
-  slices = sliced(stations)
-  expect (F64(slices.sum(slice => slice.dug)) - cut).abs() < 0.6
-  expect (F64(slices.sum(slice => slice.needed)) - fill).abs() < 0.6
+  meters
+}
+
+fn between(first: Int, last: Int, part: F64) -> F64 { F64(first) * (1.0 - part) + F64(last) * part }
+
+// A span is centered on its river, and an odd meter goes on the far side.
+fn is_spanned(meter: Int, rivers: [River]) -> Bool {
+  rivers.any(river => -river.span <= 2 * (meter - river.at) < river.span)
+}
+
+test "up to the end of each slice, the volumes are those found by measuring slowly" (
+  sketch: Sketch,
+) {
+  road = sketch.project()
+  meters = measured_slowly(road)
+  var dug = 0, needed = 0
+  for slice in slice_road(road.survey, road.rivers, road.soils, road.slopes) {
+    dug += slice.dug
+    needed += slice.needed
+    so_far = meters[..slice.to - road.survey.start()]
+    expect (F64(dug) - so_far.sum(it => it.0)).abs() < 0.52
+    expect (F64(needed) - so_far.sum(it => it.1)).abs() < 0.52
+    expect slice.to - slice.from <= 20
+  }
+}
+
+test "an odd span has its extra meter on the far side, and spans may overlap or pass an end" {
+  rivers: List<River> = [
+    River { name: "Beck", at: 2, span: 9 },
+    River { name: "Tarn", at: 30, span: 10, has_bridge: true },
+    River { name: "Ure", at: 36, span: 6 },
+  ]
+  filled = sliced([station(0, 98), station(50, 98)], rivers: rivers).filter(it => it.needed > 0)
+  expect filled.map(slice => (slice.from, slice.to)) == [(7, 20), (20, 25), (39, 40), (40, 50)]
 }
