@@ -1,5 +1,7 @@
 // Generated roads, in which all that a purchaser can load or set is varied.
+import ./job { Job }
 import ./project { Density, Project }
+import ./slices { slice_road }
 import ./soils { Percent, Soil }
 import ./survey { Height, River, Station, Survey, Width }
 import ./volumes { Slopes }
@@ -64,5 +66,13 @@ pub fn Sketch.project(self) -> Project {
     slopes: @slopes,
     reach: @reach,
     gravel_density: @gravel_density,
+  }
+}
+
+pub fn job_for(road: Project) -> Job {
+  Job {
+    slices: slice_road(road.survey, road.rivers, road.soils, road.slopes),
+    rivers: road.rivers,
+    reach: road.reach,
   }
 }
