@@ -73,6 +73,8 @@ pub fn Entry.share(self, column: Column, stretch: Stretch) -> Int {
   claim 0 <= result <= @amount(column)
   claim if @is_inside(stretch) { result == @amount(column) }
   claim if @is_outside(stretch) { result == 0 }
+  spec meters = max(min(@to, stretch.to) - max(@from, stretch.from), 0)
+  claim (result * (@to - @from) - @amount(column) * meters).abs() < @to - @from
 
   @before(column, stretch.to) - @before(column, stretch.from)
 }
@@ -125,16 +127,34 @@ pub fn Tally.needed(self) -> Int { @hauled + @bought }
 
 pub fn tally(entries: [Entry], stretch: Stretch) -> Tally {
   claim result.placed == total(entries, :placed, stretch)
+  claim result.surplus == total(entries, :surplus, stretch)
+  claim result.unsuitable == total(entries, :unsuitable, stretch)
   claim result.dumped() == total(entries, :surplus, stretch) + total(entries, :unsuitable, stretch)
   claim result.hauled == total(entries, :hauled, stretch)
   claim result.bought == total(entries, :bought, stretch)
-  spec is_whole_road = every entry in entries { entry.is_inside(stretch) }
 
+  // Wherever the cursors are, good soil is never called unsuitable, and bad soil is never offered
+  // as surplus.
+  claim if every entry in entries { entry.is_outside(stretch) or entry.soil.is_suitable } {
+    result.unsuitable == 0
+  }
+
+  claim if every entry in entries { entry.is_outside(stretch) or not entry.soil.is_suitable } {
+    result.surplus == 0
+  }
+
+  spec is_whole_road = every entry in entries { entry.is_inside(stretch) }
   claim if is_whole_road {
     result.placed == entries.sum(entry => entry.placed)
       and result.dumped() == entries.sum(entry => entry.dumped)
       and result.hauled == entries.sum(entry => entry.hauled)
       and result.bought == entries.sum(entry => entry.bought)
+  }
+
+  claim if is_whole_road {
+    result.surplus == entries.sum(entry => if entry.soil.is_suitable { entry.dumped } else { 0 })
+      and result.unsuitable
+        == entries.sum(entry => if entry.soil.is_suitable { 0 } else { entry.dumped })
   }
 
   Tally {
@@ -143,6 +163,24 @@ pub fn tally(entries: [Entry], stretch: Stretch) -> Tally {
     unsuitable: total(entries, :unsuitable, stretch),
     hauled: total(entries, :hauled, stretch),
     bought: total(entries, :bought, stretch),
+  }
+}
+
+// The figures for the whole road are what its slices dig and need, and what its hauls carry. All
+// the unsuitable soil that's dug is shown as that.
+pub proof fn whole_road_adds_up(plan: Plan, road: Stretch) {
+  require every slice in plan.job.slices { road.from <= slice.from and slice.to <= road.to }
+
+  spec shown = tally(entries_of(plan), road)
+  claim shown.dug() == plan.job.slices.sum(slice => slice.dug)
+  claim shown.needed() == plan.job.slices.sum(slice => slice.needed)
+  claim shown.placed == plan.hauls.sum(haul => haul.dug)
+  claim shown.hauled == plan.hauls.sum(haul => haul.packed)
+  claim shown.unsuitable
+    == plan.job.slices.sum(slice => if slice.soil.is_suitable { 0 } else { slice.dug })
+
+  prove every i, slice in plan.job.slices {
+    slice.soil.is_suitable or plan.leftovers[i].dumped == slice.dug
   }
 }
 

@@ -28,6 +28,11 @@ pub type Plan {
   claim every i, slice in @job.slices {
     slice.needed == packed_at(@hauls, i) + @leftovers[i].bought
   }
+  // So the same is true of the whole road.
+  claim @job.slices.sum(slice => slice.dug)
+    == @hauls.sum(haul => haul.dug) + @leftovers.sum(leftover => leftover.dumped)
+  claim @job.slices.sum(slice => slice.needed)
+    == @hauls.sum(haul => haul.packed) + @leftovers.sum(leftover => leftover.bought)
   // Unsuitable soil is never used as fill.
   claim every haul in @hauls { @job.slices[haul.source].soil.is_suitable }
   // No haul crosses a river that has no bridge, or is longer than is worthwhile.
@@ -41,6 +46,10 @@ pub type Plan {
   }
   claim every i, slice in @job.slices {
     packs_into(slice, slice.dug - @leftovers[i].dumped, slice.supply() - @leftovers[i].spare)
+  }
+  // Each haul by itself is within that rounding of what its soil packs to.
+  claim every haul in @hauls {
+    (haul.dug * @job.slices[haul.source].soil.packs_to - haul.packed * 100).abs() < 150
   }
 
 spec fn dug_from(hauls: [Haul], slice: Int) -> Int {
@@ -86,6 +95,11 @@ pub fn Plan.haul(edit self, source: Size, target: Size, most: Int) {
 
   spare = @leftovers[source].spare - packed
   dumped = left_in_ground(@job.slices[source], spare)
+  prove packs_into(
+    @job.slices[source],
+    @job.slices[source].dug - dumped,
+    @job.slices[source].supply() - spare,
+  )
   @hauls.push(Haul { source, target, dug: @leftovers[source].dumped - dumped, packed })
   @leftovers[source] = Leftover { dumped, spare, bought: @leftovers[source].bought }
   @leftovers[target].bought -= packed
