@@ -9,6 +9,8 @@ pub data Stretch { from: Int, to: Int } where from <= to
 
 pub fn Stretch.overlaps(self, other: Stretch) -> Bool { @from < other.to and other.from < @to }
 
+pub spec fn Stretch.holds(self, other: Stretch) -> Bool { @from <= other.from and other.to <= @to }
+
 pub fn Stretch.length(self) -> Int { @to - @from }
 
 pub fn Stretch.joined(self, other: Stretch) -> Stretch {
@@ -189,6 +191,9 @@ pub data Place { column: Column, stretch: Stretch, soil: Text, volume: Int }
 
 pub fn places(entries: [Entry], column: Column, stretch: Stretch) -> List<Place> {
   claim result.sum(place => place.volume) == total(entries, column, stretch)
+  claim every place in result {
+    place.column == column and place.volume > 0 and stretch.holds(place.stretch)
+  }
 
   var found = List<Place>()
   for i, entry in entries {

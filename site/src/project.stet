@@ -49,7 +49,11 @@ pub fn Project.remove_river(edit self, river: River) {
 }
 
 // Gravel is sold by weight. This rounds up, so that an order isn't short.
-pub fn tonnes(packed: Int, density: Density) -> Int { (packed * density.units).ceil_div(100) }
+pub fn tonnes(packed: Int, density: Density) -> Int {
+  claim (result - 1) * 100 < packed * density.units <= result * 100
+
+  (packed * density.units).ceil_div(100)
+}
 
 expect tonnes(1000, 2.1) == 2100
 expect tonnes(1, 2.1) == 3

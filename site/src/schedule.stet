@@ -20,8 +20,27 @@ pub Order is fields.Fields
 pub fn Order.stretch(self) -> Stretch { Stretch { from: @from, to: @to } }
 
 pub fn orders(entries: [Entry], stretch: Stretch, density: Density) -> List<Order> {
+  // The rows add up to the headlines.
+  spec shown = ledger.tally(entries, stretch)
+  claim result.sum(row => row.buy else 0) == shown.bought
+  claim result.sum(row => row.tonnes else 0) == tonnes(shown.bought, density)
+  claim result.sum(row => row.dump else 0) == shown.dumped()
+
+  // Rows could add up and still be wrong, so each is checked by itself too.
+  claim every row in result {
+    stretch.from <= row.from <= row.to <= stretch.to and is_sound(row, density)
+  }
+
+  claim every i in 1..result.size { result[i - 1].from <= result[i].from }
+
   var rows = List<Order>(), bought = 0
-  for place in ledger.places(entries, :bought, stretch) {
+  purchases = ledger.places(entries, :bought, stretch)
+  for i, place in purchases {
+    invariant bought == purchases[..i].sum(done => done.volume)
+    invariant rows.sum(row => row.buy else 0) == bought
+    invariant rows.sum(row => row.tonnes else 0) == tonnes(bought, density)
+    invariant rows.sum(row => row.dump else 0) == 0
+
     // Weighing the running total keeps the rows' rounding from adding up to more than the whole.
     weight = tonnes(bought + place.volume, density) - tonnes(bought, density)
     bought += place.volume
@@ -35,7 +54,25 @@ pub fn orders(entries: [Entry], stretch: Stretch, density: Density) -> List<Orde
   }
 
   dumps = ledger.places(entries, :surplus, stretch) + ledger.places(entries, :unsuitable, stretch)
-  (rows + dumps.map(dump_order)).sorted_by(row => row.from)
+  for i, place in dumps {
+    invariant rows.sum(row => row.buy else 0) == bought
+    invariant rows.sum(row => row.tonnes else 0) == tonnes(bought, density)
+    invariant rows.sum(row => row.dump else 0) == dumps[..i].sum(done => done.volume)
+
+    rows.push(dump_order(place))
+  }
+
+  rows.sorted_by(row => row.from)
+}
+
+// It either dumps something, or buys something whose weight is right to within a tonne.
+spec fn is_sound(row: Order, density: Density) -> Bool {
+  match (row.buy, row.tonnes, row.dump) {
+    (some(packed), some(weight), none) =>
+      packed > 0 and (weight * 100 - packed * density.units).abs() < 100
+    (none, none, some(dumped)) => dumped > 0
+    else => false
+  }
 }
 
 fn dump_order(place: Place) -> Order {
