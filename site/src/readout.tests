@@ -17,3 +17,14 @@ test "the card gives the figures under the pointer, until that leaves" {
   tab.hover(css("h1"))
   expect tab.count(css(".readout")) == 0
 }
+
+test "the card shows nothing hauled past a river until it has its bridge" {
+  tab = open_small_road()
+  tab.point_at(css("#plot"), axis_of(tab).at(1000), 120.0)
+  expect tab.texts(css(".readout strong, .readout dd:last-of-type")) == ["1+000", "0 m³"]
+
+  // All 4,000 m³ of the rock comes back over it, and swells by a quarter.
+  tab.click("Bridge over Tarn")
+  tab.point_at(css("#plot"), axis_of(tab).at(1000), 120.0)
+  expect tab.texts(css(".readout strong, .readout dd:last-of-type")) == ["1+000", "← 5,000 m³"]
+}

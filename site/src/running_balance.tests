@@ -1,5 +1,6 @@
 import ./helpers { Earth, clay, cut, fill, job_of, peat }
 import ./pairing { pair }
+import ./sketches { Sketch, job_for }
 
 test "the balance counts clay as it's packed, and peat not at all" {
   readings = readings_of(pair(job_of([cut(500, soil: peat), cut(100, soil: clay), fill(200)], 500)))
@@ -18,5 +19,15 @@ test "the gap between the balance and its line is what the hauls carry past" (
     forward = plan.hauls.filter(haul => haul.source < edge <= haul.target).sum(haul => haul.packed)
     back = plan.hauls.filter(haul => haul.target < edge <= haul.source).sum(haul => haul.packed)
     expect reading.carried() == forward - back
+  }
+}
+
+test "inside a slice, what's carried past is between the amounts at its edges" (sketch: Sketch) {
+  readings = readings_of(pair(job_for(sketch.project())))
+  for i in 1..readings.size {
+    (first, last) = (readings[i - 1].carried(), readings[i].carried())
+    for at in readings[i - 1].at..=readings[i].at {
+      expect min(first, last) <= reading_at(readings, at).carried() <= max(first, last)
+    }
   }
 }

@@ -50,11 +50,13 @@ fn Rounder.round(edit self, exact: F64) -> Volume {
 pub fn slice_road(survey: Survey, rivers: [River], soils: [Soil], slopes: Slopes) -> List<Slice> {
   claim run_between(result, survey.start(), survey.end())
   claim every slice in result { has_surveyed_soil(slice, survey, soils) }
+  claim every slice in result { slice.to - slice.from <= 20 and is_clear_of(rivers, slice) }
 
   var slices = List<Slice>(), dug = Rounder {}, needed = Rounder {}
   for i in 1..survey.stations.size {
     invariant run_between(slices, survey.start(), survey.stations[i - 1].at)
     invariant every slice in slices { has_surveyed_soil(slice, survey, soils) }
+    invariant every slice in slices { slice.to - slice.from <= 20 and is_clear_of(rivers, slice) }
 
     (before, after) = (survey.stations[i - 1], survey.stations[i])
     soil = soil_named(before.soil, soils)
@@ -89,10 +91,15 @@ spec fn has_surveyed_soil(slice: Slice, survey: Survey, soils: [Soil]) -> Bool {
   }
 }
 
+// No river runs through the slice, so each one on the road is at an edge.
+spec fn is_clear_of(rivers: [River], slice: Slice) -> Bool {
+  every river in rivers { river.at <= slice.from or slice.to <= river.at }
+}
+
 // A slice ends at a river and at each of its banks, so it's wholly on one side of each.
 fn slice_end(from: Chainage, next_station: Chainage, rivers: [River]) -> Chainage {
   require from < next_station
-  claim from < result <= next_station
+  claim from < result <= min(from + longest_slice, next_station)
   claim every river in rivers { river.at <= from or result <= river.at }
 
   var end = min((from / longest_slice + 1) * longest_slice, next_station)
