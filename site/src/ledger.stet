@@ -14,6 +14,8 @@ pub spec fn Stretch.holds(self, other: Stretch) -> Bool { @from <= other.from an
 pub fn Stretch.length(self) -> Int { @to - @from }
 
 pub fn Stretch.joined(self, other: Stretch) -> Stretch {
+  claim result.holds(self) and result.holds(other)
+
   Stretch { from: min(@from, other.from), to: max(@to, other.to) }
 }
 

@@ -2,8 +2,9 @@
 import csv
 import fields
 import ./ledger { Entry, Place, Stretch }
+import ./plan { Plan }
 import ./project { Density, tonnes }
-import ./works { Flow }
+import ./works { Flow, flows_of }
 
 // One place to buy or to dump. Each row has only one of the two, so that the columns can be summed.
 pub data Order {
@@ -131,6 +132,14 @@ pub fn Trip.target(self) -> Stretch { Stretch { from: @fill_from, to: @fill_to }
 
 // The flows that start or end in the stretch, each in full.
 pub fn trips(flows: [Flow], stretch: Stretch) -> List<Trip> {
+  spec listed = flows.filter(flow => touches(flow.source, stretch) or touches(flow.target, stretch))
+  claim result.size == listed.size
+  claim every i, flow in listed { shows(result[i], flow) }
+  claim if every flow in flows { touches(flow.source, stretch) } {
+    result.sum(row => row.dug) == flows.sum(flow => flow.dug)
+      and result.sum(row => row.packed) == flows.sum(flow => flow.packed)
+  }
+
   flows
     .filter(flow => flow.source.overlaps(stretch) or flow.target.overlaps(stretch))
     .map(flow => Trip {
@@ -144,6 +153,43 @@ pub fn trips(flows: [Flow], stretch: Stretch) -> List<Trip> {
       packed: flow.packed,
       distance: flow.mean_distance(),
     })
+}
+
+spec fn touches(part: Stretch, stretch: Stretch) -> Bool {
+  not (part.to <= stretch.from or stretch.to <= part.from)
+}
+
+spec fn shows(row: Trip, flow: Flow) -> Bool {
+  (row.cutting, row.cut_from, row.cut_to) == (flow.cutting, flow.source.from, flow.source.to)
+    and (row.embankment, row.fill_from, row.fill_to)
+      == (flow.embankment, flow.target.from, flow.target.to)
+    and (row.dug, row.packed) == (flow.dug, flow.packed)
+    and row.distance == flow.mean_distance()
+}
+
+// Wherever the cursors are, no row of the Hauls list sends a truck over a river with no bridge, or
+// has a mean haul that's longer than is worthwhile.
+pub proof fn trips_can_be_driven(plan: Plan, stretch: Stretch) {
+  claim every row in trips(flows_of(plan), stretch) {
+    0 <= row.distance <= plan.job.reach and every river in plan.job.rivers {
+      river.has_bridge
+        or (row.cut_to <= river.at and row.fill_to <= river.at)
+        or (river.at <= row.cut_from and river.at <= row.fill_from)
+    }
+  }
+}
+
+// For the whole road, the Hauls list adds up to the amounts that are shown as placed and hauled.
+pub proof fn trips_add_up(plan: Plan, road: Stretch) {
+  require every slice in plan.job.slices { road.from <= slice.from and slice.to <= road.to }
+
+  claim if flows_of(plan) returns flows
+      and trips(flows, road) returns rows
+      and ledger.tally(ledger.entries_of(plan), road) returns shown {
+    rows.sum(row => row.dug) == shown.placed and rows.sum(row => row.packed) == shown.hauled
+  }
+
+  ledger.whole_road_adds_up(plan, road)
 }
 
 pub fn trips_as_csv(rows: [Trip]) -> Text {

@@ -29,7 +29,7 @@ pub live entries = ledger.entries_of(@plan)
 pub live readings = readings_of(@plan)
 pub live cuttings = works_of(@plan.job, :cutting)
 pub live embankments = works_of(@plan.job, :embankment)
-pub live flows = flows_of(@plan, @cuttings, @embankments)
+pub live flows = flows_of(@plan)
 
 pub live can_undo = @history.can_undo()
 pub live can_redo = @history.can_redo()

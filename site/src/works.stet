@@ -1,8 +1,9 @@
 // Gathers slices into whole cuttings and embankments, and hauls into the flows between those.
 import ./job { Job }
 import ./ledger { Stretch }
-import ./plan { Plan }
+import ./plan { Haul, Plan }
 import ./slices { Slice }
+import ./survey { River }
 
 pub table Kind | letter: Str {
   cutting      | "C"
@@ -14,8 +15,27 @@ pub data Work { key name: Text, kind: Kind, stretch: Stretch }
 
 // A river with no bridge divides a work in two, since its halves are built separately.
 pub fn works_of(job: Job, kind: Kind) -> List<Work> {
+  claim are_in_order(result)
+  claim every slice in job.slices {
+    if is_part_of(kind, slice) { is_in_a_work(slice, result) }
+  }
+
+  claim every work in result { is_undivided(work, job) }
+
   var works = List<Work>()
   for i, slice in job.slices {
+    invariant are_in_order(works)
+    invariant every work in works { i > 0 and work.stretch.to <= job.slices[i - 1].to }
+    invariant if i > 0 and is_part_of(kind, job.slices[i - 1]) {
+      works.size > 0 and works[works.size - 1].stretch.holds(extent(job.slices[i - 1]))
+    }
+
+    invariant every done in job.slices[..i] {
+      if is_part_of(kind, done) { is_in_a_work(done, works) }
+    }
+
+    invariant every work in works { is_undivided(work, job) }
+
     if not is_part_of(kind, slice) { continue }
 
     if i > 0
@@ -30,6 +50,32 @@ pub fn works_of(job: Job, kind: Kind) -> List<Work> {
   works
 }
 
+spec fn are_in_order(works: [Work]) -> Bool {
+  every later in 0..works.size {
+    every earlier in 0..later { works[earlier].stretch.to <= works[later].stretch.from }
+  }
+}
+
+spec fn is_in_a_work(slice: Slice, works: [Work]) -> Bool {
+  any work in works { work.stretch.holds(extent(slice)) }
+}
+
+// A river with no bridge can only be in a work of one slice, which nothing is hauled to or from.
+spec fn is_undivided(work: Work, job: Job) -> Bool {
+  every slice in job.slices {
+    if work.stretch.holds(extent(slice)) and is_passable(extent(slice), job.rivers) {
+      is_passable(work.stretch, job.rivers)
+    }
+  }
+}
+
+// A truck can drive from one end to the other without meeting a river that has no bridge.
+pub spec fn is_passable(stretch: Stretch, rivers: [River]) -> Bool {
+  every river in rivers {
+    river.has_bridge or river.at <= stretch.from or stretch.to <= river.at
+  }
+}
+
 fn is_part_of(kind: Kind, slice: Slice) -> Bool {
   if kind == :cutting { slice.dug > 0 } else { slice.needed > 0 }
 }
@@ -38,6 +84,16 @@ fn extent(slice: Slice) -> Stretch { Stretch { from: slice.from, to: slice.to } 
 
 // `works` have to be in order, as `works_of` gives them.
 pub fn work_at(works: [Work], at: Int) -> Work? {
+  claim if result is some(work) {
+    works.has(work) and work.stretch.from <= at < work.stretch.to
+  }
+
+  claim if are_in_order(works) {
+    every work in works {
+      if work.stretch.from <= at < work.stretch.to { result == work }
+    }
+  }
+
   work = try works.get(works.partition_point(work => work.stretch.to <= at))
   if work.stretch.from <= at { work } else { none }
 }
@@ -56,7 +112,12 @@ pub data Flow {
 
 pub fn Flow.name(self) -> Text { "{@cutting} to {@embankment}" }
 
-pub fn Flow.mean_distance(self) -> Int { (@travel + @packed) / (2 * @packed) }
+// To the nearest meter.
+pub fn Flow.mean_distance(self) -> Int {
+  claim if @packed > 0 and @travel >= 0 { (2 * result * @packed - @travel).abs() <= @packed }
+
+  (@travel + @packed) / (2 * @packed)
+}
 
 pub fn Flow.is_forward(self) -> Bool { @source.from + @source.to <= @target.from + @target.to }
 
@@ -69,14 +130,45 @@ pub fn Flow.gap(self) -> Stretch {
   Stretch { from: (from + to) / 2, to: (from + to) / 2 }
 }
 
-pub fn flows_of(plan: Plan, cuttings: [Work], embankments: [Work]) -> List<Flow> {
-  var flows = Map<(Text, Text), Flow>()
-  for haul in plan.hauls {
+spec fn is_cut_from(source: Stretch, job: Job) -> Bool {
+  any slice in job.slices { source.holds(extent(slice)) }
+}
+
+pub fn flows_of(plan: Plan) -> List<Flow> {
+  claim result.sum(flow => flow.dug) == plan.hauls.sum(haul => haul.dug)
+  claim result.sum(flow => flow.packed) == plan.hauls.sum(haul => haul.packed)
+  claim every flow in result { is_passable(flow.span(), plan.job.rivers) }
+  claim every flow in result {
+    flow.packed > 0 and 0 <= flow.travel <= 2 * plan.job.reach * flow.packed
+  }
+
+  claim every flow in result { is_cut_from(flow.source, plan.job) }
+
+  (cuttings, embankments) = (works_of(plan.job, :cutting), works_of(plan.job, :embankment))
+  var flows = Map<(Stretch, Stretch), Flow>()
+  for i, haul in plan.hauls {
+    invariant flows.values().sum(flow => flow.dug) == plan.hauls[..i].sum(done => done.dug)
+    invariant flows.values().sum(flow => flow.packed) == plan.hauls[..i].sum(done => done.packed)
+    invariant every ends, flow in flows {
+      ends.0.holds(flow.source)
+        and ends.1.holds(flow.target)
+        and is_passable(ends.0.joined(ends.1), plan.job.rivers)
+    }
+
+    invariant every _, flow in flows {
+      flow.packed > 0 and 0 <= flow.travel <= 2 * plan.job.reach * flow.packed
+    }
+
     (source, target) = (plan.job.slices[haul.source], plan.job.slices[haul.target])
+    prove source.dug > 0 and target.needed > 0
     cutting = work_at(cuttings, source.from) else panic("a haul starts in a cutting")
     embankment = work_at(embankments, target.from) else panic("a haul ends in an embankment")
+    prove cutting.stretch.holds(extent(source)) and embankment.stretch.holds(extent(target))
+    prove is_passable(cutting.stretch, plan.job.rivers)
+      and is_passable(embankment.stretch, plan.job.rivers)
+    prove is_passable(cutting.stretch.joined(embankment.stretch), plan.job.rivers)
 
-    edit flow = flows.get_or_insert((cutting.name, embankment.name), Flow {
+    edit flow = flows.get_or_insert((cutting.stretch, embankment.stretch), Flow {
       cutting: cutting.name,
       embankment: embankment.name,
       source: extent(source),

@@ -2,9 +2,7 @@ import ./helpers { Earth, clay, cut, fill, job_of, level }
 import ./pairing { pair }
 import ./survey { River }
 
-fn flows_in(job: Job) -> List<Flow> {
-  flows_of(pair(job), works_of(job, :cutting), works_of(job, :embankment))
-}
+fn flows_in(job: Job) -> List<Flow> { flows_of(pair(job)) }
 
 test "level ground and a river with no bridge each end a work" {
   rivers: List<River> = [
