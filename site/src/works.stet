@@ -134,6 +134,45 @@ spec fn is_cut_from(source: Stretch, job: Job) -> Bool {
   any slice in job.slices { source.holds(extent(slice)) }
 }
 
+spec fn is_one_of(stretch: Stretch, works: [Work]) -> Bool {
+  any work in works { work.stretch == stretch }
+}
+
+spec fn is_named(name: Str, part: Stretch, works: [Work]) -> Bool {
+  any work in works { work.name == name and work.stretch.holds(part) }
+}
+
+spec fn runs(haul: Haul, source: Stretch, target: Stretch, slices: [Slice]) -> Bool {
+  haul.source < slices.size
+    and haul.target < slices.size
+    and source.holds(extent(slices[haul.source]))
+    and target.holds(extent(slices[haul.target]))
+}
+
+spec fn half_meters(haul: Haul, slices: [Slice]) -> Int {
+  if haul.source >= slices.size or haul.target >= slices.size { return 0 }
+  (source, target) = (slices[haul.source], slices[haul.target])
+  (source.from + source.to - target.from - target.to).abs()
+}
+
+// The flow's amounts are those of all the hauls that run from `source` to `target`, and no others.
+spec fn gathers(
+  flow: Flow,
+  source: Stretch,
+  target: Stretch,
+  hauls: [Haul],
+  slices: [Slice],
+) -> Bool {
+  flow.dug == hauls.sum(haul => if runs(haul, source, target, slices) { haul.dug } else { 0 })
+    and flow.packed
+      == hauls.sum(haul => if runs(haul, source, target, slices) { haul.packed } else { 0 })
+    and flow.travel == hauls.sum(haul => if runs(haul, source, target, slices) {
+      haul.packed * half_meters(haul, slices)
+    } else {
+      0
+    })
+}
+
 pub fn flows_of(plan: Plan) -> List<Flow> {
   claim result.sum(flow => flow.dug) == plan.hauls.sum(haul => haul.dug)
   claim result.sum(flow => flow.packed) == plan.hauls.sum(haul => haul.packed)
@@ -143,6 +182,16 @@ pub fn flows_of(plan: Plan) -> List<Flow> {
   }
 
   claim every flow in result { is_cut_from(flow.source, plan.job) }
+
+  // Totals could agree and still be given to the wrong flows, so each is checked by itself too.
+  claim every flow in result {
+    gathers(flow, flow.source, flow.target, plan.hauls, plan.job.slices)
+  }
+
+  claim every flow in result {
+    is_named(flow.cutting, flow.source, works_of(plan.job, :cutting))
+      and is_named(flow.embankment, flow.target, works_of(plan.job, :embankment))
+  }
 
   (cuttings, embankments) = (works_of(plan.job, :cutting), works_of(plan.job, :embankment))
   var flows = Map<(Stretch, Stretch), Flow>()
@@ -159,14 +208,56 @@ pub fn flows_of(plan: Plan) -> List<Flow> {
       flow.packed > 0 and 0 <= flow.travel <= 2 * plan.job.reach * flow.packed
     }
 
+    invariant every ends, flow in flows {
+      is_named(flow.cutting, ends.0, cuttings) and is_named(flow.embankment, ends.1, embankments)
+    }
+
+    invariant every ends, _ in flows {
+      is_one_of(ends.0, cuttings) and is_one_of(ends.1, embankments)
+    }
+
+    invariant every ends, flow in flows {
+      gathers(flow, ends.0, ends.1, plan.hauls[..i], plan.job.slices)
+    }
+
+    invariant every done in plan.hauls[..i] {
+      every from in cuttings {
+        every to in embankments {
+          if runs(done, from.stretch, to.stretch, plan.job.slices) {
+            flows.get((from.stretch, to.stretch)) is some(flow)
+              and runs(done, flow.source, flow.target, plan.job.slices)
+          }
+        }
+      }
+    }
+
     (source, target) = (plan.job.slices[haul.source], plan.job.slices[haul.target])
     prove source.dug > 0 and target.needed > 0
+
+    // So neither panic can happen.
+    prove work_at(cuttings, source.from) is not none
+      and work_at(embankments, target.from) is not none
     cutting = work_at(cuttings, source.from) else panic("a haul starts in a cutting")
     embankment = work_at(embankments, target.from) else panic("a haul ends in an embankment")
     prove cutting.stretch.holds(extent(source)) and embankment.stretch.holds(extent(target))
     prove is_passable(cutting.stretch, plan.job.rivers)
       and is_passable(embankment.stretch, plan.job.rivers)
     prove is_passable(cutting.stretch.joined(embankment.stretch), plan.job.rivers)
+    prove every work in cuttings {
+      work.stretch.holds(extent(source)) == (work.stretch == cutting.stretch)
+    }
+
+    prove every work in embankments {
+      work.stretch.holds(extent(target)) == (work.stretch == embankment.stretch)
+    }
+
+    prove every ends, _ in flows {
+      runs(haul, ends.0, ends.1, plan.job.slices) == (ends == (cutting.stretch, embankment.stretch))
+    }
+
+    prove flows.has((cutting.stretch, embankment.stretch)) or every done in plan.hauls[..i] {
+      not runs(done, cutting.stretch, embankment.stretch, plan.job.slices)
+    }
 
     edit flow = flows.get_or_insert((cutting.stretch, embankment.stretch), Flow {
       cutting: cutting.name,
@@ -180,6 +271,17 @@ pub fn flows_of(plan: Plan) -> List<Flow> {
     flow.dug += haul.dug
     flow.packed += haul.packed
     flow.travel += haul.packed * (source.middle_in_halves() - target.middle_in_halves()).abs()
+  }
+
+  prove every ends, flow in flows {
+    every haul in plan.hauls {
+      runs(haul, ends.0, ends.1, plan.job.slices)
+        == runs(haul, flow.source, flow.target, plan.job.slices)
+    }
+  }
+
+  prove every _, flow in flows {
+    gathers(flow, flow.source, flow.target, plan.hauls, plan.job.slices)
   }
 
   flows.values().sorted_by(flow => (flow.source.from, flow.target.from))

@@ -1,5 +1,6 @@
 import ./helpers { Earth, clay, cut, fill, job_of, level }
 import ./pairing { pair }
+import ./sketches { Sketch, job_for }
 import ./survey { River }
 
 fn flows_in(job: Job) -> List<Flow> { flows_of(pair(job)) }
@@ -36,4 +37,37 @@ test "the flows add up to all that's placed and hauled" (amounts: [(Few, Few); 8
   all = ledger.tally(ledger.entries_of(pair(job)), Stretch { from: 0, to: 800 })
   expect flows_in(job).sum(flow => flow.dug) == all.placed
   expect flows_in(job).sum(flow => flow.packed) == all.hauled
+}
+
+test "the works are numbered along the road, and each is as long as it can be" (
+  sketch: Sketch,
+  kind: Kind,
+) {
+  job = job_for(sketch.project())
+  parts = job.slices.filter(slice => (if kind == :cutting { slice.dug } else { slice.needed }) > 0)
+  barriers = job.rivers.filter(river => not river.has_bridge).map(river => river.at)
+  starts =
+    parts.map(it => it.from).filter(at => barriers.has(at) or not parts.any(it => it.to == at))
+  ends = parts.map(it => it.to).filter(at => barriers.has(at) or not parts.any(it => it.from == at))
+  letter = if kind == :cutting { "C" } else { "E" }
+  expect works_of(job, kind).map(it => "{it.name} {it.stretch.from} {it.stretch.to}")
+    == List.filled_by(starts.size, i => "{letter}{i + 1} {starts[i]} {ends[i]}")
+}
+
+test "two works have one flow between them, which is no wider than its hauls" (sketch: Sketch) {
+  plan = pair(job_for(sketch.project()))
+  flows = flows_of(plan)
+  expect Set.of(flows.map(flow => flow.name())).size == flows.size
+  for flow in flows {
+    hauls = plan.hauls
+      .map(haul => (extent(plan.job.slices[haul.source]), extent(plan.job.slices[haul.target])))
+      .filter(((source, target)) => source.overlaps(flow.source) and target.overlaps(flow.target))
+    expect hauls.map(it => it.0.from).min() == flow.source.from
+    expect hauls.map(it => it.0.to).max() == flow.source.to
+    expect hauls.map(it => it.1.from).min() == flow.target.from
+    expect hauls.map(it => it.1.to).max() == flow.target.to
+
+    // An arch is drawn from these two.
+    expect flow.span().from <= flow.gap().from and flow.gap().to <= flow.span().to
+  }
 }
