@@ -1,7 +1,7 @@
 // All that the purchaser has loaded or chosen. The rest of the page is worked out from it.
 import json { Json }
 import ./job { Reach }
-import ./soils { Soil, usual_soils }
+import ./soils { Soil, soil_named, usual_soils }
 import ./survey { River, Survey }
 import ./volumes { Slopes }
 
@@ -30,6 +30,14 @@ pub fn Project.unknown_soils(self) -> List<Text> {
 }
 
 pub fn Project.set_soil(edit self, soil: Soil) {
+  // The change takes effect, so a soil that's been unticked isn't still used.
+  claim soil_named(soil.name, @soils) == soil
+  claim every name: Text {
+    name == soil.name or soil_named(name, @soils) == soil_named(name, old @soils)
+  }
+
+  claim identical(self, Project { ..old self, soils: @soils })
+
   if @soils.find_where(other => other.name == soil.name) is some(i) {
     @soils[i] = soil
   } else {
@@ -39,12 +47,30 @@ pub fn Project.set_soil(edit self, soil: Soil) {
 
 // Adds a river, in place of `replaced` if that's given, and keeps the rivers in order.
 pub fn Project.put_river(edit self, replaced: River?, river: River) {
+  // No other river is lost or changed, which could open the way to the trucks.
+  spec is_replacing = replaced is some(former) and (old @rivers).has(former)
+  claim if replaced is some(former) and is_replacing {
+    is_permutation(@rivers + [former], old @rivers + [river])
+  } else {
+    is_permutation(@rivers, old @rivers + [river])
+  }
+
+  claim identical(self, Project { ..old self, rivers: @rivers })
+
   if replaced is some(former) { @remove_river(former) }
   @rivers.push(river)
   @rivers.sort_by(it => (it.at, it.name[..]))
 }
 
 pub fn Project.remove_river(edit self, river: River) {
+  claim if (old @rivers).has(river) {
+    is_permutation(@rivers + [river], old @rivers)
+  } else {
+    @rivers == old @rivers
+  }
+
+  claim identical(self, Project { ..old self, rivers: @rivers })
+
   if @rivers.find(river) is some(i) { _ = @rivers.remove(i) }
 }
 

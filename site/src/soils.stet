@@ -27,6 +27,10 @@ pub fn soil_named(name: Str, soils: [Soil]) -> Soil {
     any soil in soils { soil.name == name and soil.is_suitable }
   }
 
+  claim every i, soil in soils {
+    if soil.name == name and every earlier in soils[..i] { earlier.name != name } { result == soil }
+  }
+
   soils.first_where(soil => soil.name == name) else Soil { name, packs_to: 90, is_suitable: false }
 }
 
