@@ -100,7 +100,7 @@ test "the view can be fitted to the cursors" {
   expect in_view(tab) == (470, 870)
 }
 
-// A test's wheel events carry no held keys, so zooming with Ctrl can't be tried here.
+// A page test's wheel events carry no held keys, so zooming with Ctrl is tried in test/wheel.py.
 test "the wheel pans when it's turned sideways, and otherwise leaves the view alone" {
   tab = open_small_road()
   tab.click("Zoom in")
