@@ -39,6 +39,15 @@ test "a cursor is dragged past the other, and stays where it's let go" {
   expect flags(tab) == ["0+800", "0+950"] and in_view(tab) == (0, 1200)
 }
 
+test "the far cursor is dragged, and the near one stays put" {
+  tab = open_small_road()
+  enter(tab, "From", "700")
+  enter(tab, "To", "1000")
+  start_drag(tab, 1000, 800)
+  tab.pointer_up()
+  expect flags(tab) == ["0+700", "0+800"] and headlines(tab) == ["2,000 m³", "0 m³"]
+}
+
 test "Escape puts a cursor back" {
   tab = open_small_road()
   start_drag(tab, 0, 700)

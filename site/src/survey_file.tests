@@ -1,4 +1,5 @@
 import ./sample
+import ./sketches { Sketch }
 
 const header = "chainage,ground,road,width,soil,river,span,bridge\n"
 
@@ -10,6 +11,12 @@ fn refusal(text: Str) -> Text {
 test "the sample is written and read back the same" {
   road = sample.project()
   file = SurveyFile { survey: road.survey, rivers: road.rivers }
+  expect read(write(file)) == file
+}
+
+test "a generated road is read back with every river, span and bridge" (sketch: Sketch) {
+  road = sketch.project()
+  file = SurveyFile { survey: road.survey, rivers: road.rivers.sorted_by(river => river.at) }
   expect read(write(file)) == file
 }
 
