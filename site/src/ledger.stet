@@ -119,6 +119,11 @@ pub proof fn neighbors_add_up(
   require first.to == second.from and both.from == first.from and both.to == second.to
   claim total(entries, column, first) + total(entries, column, second)
     == total(entries, column, both)
+
+  // That's so in each slice by itself.
+  prove every entry in entries {
+    entry.share(column, first) + entry.share(column, second) == entry.share(column, both)
+  }
 }
 
 pub data Tally { placed: Int, surplus: Int, unsuitable: Int, hauled: Int, bought: Int }

@@ -189,6 +189,7 @@ pub proof fn trips_add_up(plan: Plan, road: Stretch) {
     rows.sum(row => row.dug) == shown.placed and rows.sum(row => row.packed) == shown.hauled
   }
 
+  // The flows add up to the plan's hauls, and this says that the tally does too.
   ledger.whole_road_adds_up(plan, road)
 }
 

@@ -1,9 +1,11 @@
 // Gathers slices into whole cuttings and embankments, and hauls into the flows between those.
-import ./job { Job }
+import ./job { Job, never_fords }
 import ./ledger { Stretch }
 import ./plan { Haul, Plan }
 import ./slices { Slice }
 import ./survey { River }
+
+part proofs/works
 
 pub table Kind | letter: Str {
   cutting      | "C"
@@ -70,7 +72,7 @@ spec fn is_undivided(work: Work, job: Job) -> Bool {
 }
 
 // A truck can drive from one end to the other without meeting a river that has no bridge.
-pub spec fn is_passable(stretch: Stretch, rivers: [River]) -> Bool {
+spec fn is_passable(stretch: Stretch, rivers: [River]) -> Bool {
   every river in rivers {
     river.has_bridge or river.at <= stretch.from or stretch.to <= river.at
   }
@@ -130,29 +132,82 @@ pub fn Flow.gap(self) -> Stretch {
   Stretch { from: (from + to) / 2, to: (from + to) / 2 }
 }
 
-spec fn is_cut_from(source: Stretch, job: Job) -> Bool {
-  any slice in job.slices { source.holds(extent(slice)) }
+pub fn flows_of(plan: Plan) -> List<Flow> {
+  // Nothing is lost in the gathering, or counted twice.
+  claim result.sum(flow => flow.dug) == plan.hauls.sum(haul => haul.dug)
+  claim result.sum(flow => flow.packed) == plan.hauls.sum(haul => haul.packed)
+
+  // No flow reaches over a river with no bridge, or is on average longer than is worthwhile.
+  claim every flow in result { is_passable(flow.span(), plan.job.rivers) }
+  claim every flow in result { is_worthwhile(flow, plan.job) }
+
+  // Totals could agree and still be given to the wrong flows, so each is checked by itself too.
+  claim every flow in result {
+    gathers(flow, flow.source, flow.target, plan.hauls, plan.job.slices)
+  }
+
+  claim every flow in result {
+    is_named(flow.cutting, flow.source, works_of(plan.job, :cutting))
+      and is_named(flow.embankment, flow.target, works_of(plan.job, :embankment))
+  }
+
+  (cuttings, embankments) = (works_of(plan.job, :cutting), works_of(plan.job, :embankment))
+  var flows = Map<Ends, Flow>()
+  for i, haul in plan.hauls {
+    invariant flows.values().sum(flow => flow.dug) == plan.hauls[..i].sum(done => done.dug)
+    invariant flows.values().sum(flow => flow.packed) == plan.hauls[..i].sum(done => done.packed)
+    invariant every _, flow in flows { is_worthwhile(flow, plan.job) }
+    invariant every ends, flow in flows { lies_in(flow, ends, cuttings, embankments, plan.job) }
+    invariant are_gathered(flows, plan.hauls[..i], cuttings, embankments, plan.job)
+
+    (source, target) = (plan.job.slices[haul.source], plan.job.slices[haul.target])
+
+    // So neither panic can happen.
+    prove is_in_a_work(source, cuttings) and work_at(cuttings, source.from) is not none
+    prove is_in_a_work(target, embankments) and work_at(embankments, target.from) is not none
+    cutting = work_at(cuttings, source.from) else panic("a haul starts in a cutting")
+    embankment = work_at(embankments, target.from) else panic("a haul ends in an embankment")
+    both = (cutting.stretch, embankment.stretch)
+    proof runs_between(haul, cutting, embankment, cuttings, embankments, plan.job)
+    prove 0 <= travel(haul, plan.job.slices) <= 2 * plan.job.reach * haul.packed
+    spec before = flows
+
+    edit flow = flows.get_or_insert(both, Flow {
+      cutting: cutting.name,
+      embankment: embankment.name,
+      source: extent(source),
+      target: extent(target),
+    })
+
+    flow.source = flow.source.joined(extent(source))
+    flow.target = flow.target.joined(extent(target))
+    flow.dug += haul.dug
+    flow.packed += haul.packed
+    flow.travel += haul.packed * (source.middle_in_halves() - target.middle_in_halves()).abs()
+    proof stay_gathered(before, flows, both, i, plan.hauls, cuttings, embankments, plan.job)
+  }
+
+  prove every ends, flow in flows {
+    gathers(flow, flow.source, flow.target, plan.hauls, plan.job.slices)
+  } by {
+    gathers_its_own(flow, ends, flows, plan.hauls, cuttings, embankments, plan.job)
+  }
+
+  flows.values().sorted_by(flow => (flow.source.from, flow.target.from))
 }
 
-spec fn is_one_of(stretch: Stretch, works: [Work]) -> Bool {
-  any work in works { work.stretch == stretch }
+// The whole of a cutting and the whole of an embankment.
+type Ends = (Stretch, Stretch)
+
+// It takes something from a slice of the road, over a mean distance that's within the reach.
+spec fn is_worthwhile(flow: Flow, job: Job) -> Bool {
+  flow.packed > 0
+    and 0 <= flow.travel <= 2 * job.reach * flow.packed
+    and any slice in job.slices { flow.source.holds(extent(slice)) }
 }
 
 spec fn is_named(name: Str, part: Stretch, works: [Work]) -> Bool {
   any work in works { work.name == name and work.stretch.holds(part) }
-}
-
-spec fn runs(haul: Haul, source: Stretch, target: Stretch, slices: [Slice]) -> Bool {
-  haul.source < slices.size
-    and haul.target < slices.size
-    and source.holds(extent(slices[haul.source]))
-    and target.holds(extent(slices[haul.target]))
-}
-
-spec fn half_meters(haul: Haul, slices: [Slice]) -> Int {
-  if haul.source >= slices.size or haul.target >= slices.size { return 0 }
-  (source, target) = (slices[haul.source], slices[haul.target])
-  (source.from + source.to - target.from - target.to).abs()
 }
 
 // The flow's amounts are those of all the hauls that run from `source` to `target`, and no others.
@@ -167,122 +222,21 @@ spec fn gathers(
     and flow.packed
       == hauls.sum(haul => if runs(haul, source, target, slices) { haul.packed } else { 0 })
     and flow.travel == hauls.sum(haul => if runs(haul, source, target, slices) {
-      haul.packed * half_meters(haul, slices)
+      travel(haul, slices)
     } else {
       0
     })
 }
 
-pub fn flows_of(plan: Plan) -> List<Flow> {
-  claim result.sum(flow => flow.dug) == plan.hauls.sum(haul => haul.dug)
-  claim result.sum(flow => flow.packed) == plan.hauls.sum(haul => haul.packed)
-  claim every flow in result { is_passable(flow.span(), plan.job.rivers) }
-  claim every flow in result {
-    flow.packed > 0 and 0 <= flow.travel <= 2 * plan.job.reach * flow.packed
-  }
+spec fn runs(haul: Haul, source: Stretch, target: Stretch, slices: [Slice]) -> Bool {
+  haul.source < slices.size
+    and haul.target < slices.size
+    and source.holds(extent(slices[haul.source]))
+    and target.holds(extent(slices[haul.target]))
+}
 
-  claim every flow in result { is_cut_from(flow.source, plan.job) }
-
-  // Totals could agree and still be given to the wrong flows, so each is checked by itself too.
-  claim every flow in result {
-    gathers(flow, flow.source, flow.target, plan.hauls, plan.job.slices)
-  }
-
-  claim every flow in result {
-    is_named(flow.cutting, flow.source, works_of(plan.job, :cutting))
-      and is_named(flow.embankment, flow.target, works_of(plan.job, :embankment))
-  }
-
-  (cuttings, embankments) = (works_of(plan.job, :cutting), works_of(plan.job, :embankment))
-  var flows = Map<(Stretch, Stretch), Flow>()
-  for i, haul in plan.hauls {
-    invariant flows.values().sum(flow => flow.dug) == plan.hauls[..i].sum(done => done.dug)
-    invariant flows.values().sum(flow => flow.packed) == plan.hauls[..i].sum(done => done.packed)
-    invariant every ends, flow in flows {
-      ends.0.holds(flow.source)
-        and ends.1.holds(flow.target)
-        and is_passable(ends.0.joined(ends.1), plan.job.rivers)
-    }
-
-    invariant every _, flow in flows {
-      flow.packed > 0 and 0 <= flow.travel <= 2 * plan.job.reach * flow.packed
-    }
-
-    invariant every ends, flow in flows {
-      is_named(flow.cutting, ends.0, cuttings) and is_named(flow.embankment, ends.1, embankments)
-    }
-
-    invariant every ends, _ in flows {
-      is_one_of(ends.0, cuttings) and is_one_of(ends.1, embankments)
-    }
-
-    invariant every ends, flow in flows {
-      gathers(flow, ends.0, ends.1, plan.hauls[..i], plan.job.slices)
-    }
-
-    invariant every done in plan.hauls[..i] {
-      every from in cuttings {
-        every to in embankments {
-          if runs(done, from.stretch, to.stretch, plan.job.slices) {
-            flows.get((from.stretch, to.stretch)) is some(flow)
-              and runs(done, flow.source, flow.target, plan.job.slices)
-          }
-        }
-      }
-    }
-
-    (source, target) = (plan.job.slices[haul.source], plan.job.slices[haul.target])
-    prove source.dug > 0 and target.needed > 0
-
-    // So neither panic can happen.
-    prove work_at(cuttings, source.from) is not none
-      and work_at(embankments, target.from) is not none
-    cutting = work_at(cuttings, source.from) else panic("a haul starts in a cutting")
-    embankment = work_at(embankments, target.from) else panic("a haul ends in an embankment")
-    prove cutting.stretch.holds(extent(source)) and embankment.stretch.holds(extent(target))
-    prove is_passable(cutting.stretch, plan.job.rivers)
-      and is_passable(embankment.stretch, plan.job.rivers)
-    prove is_passable(cutting.stretch.joined(embankment.stretch), plan.job.rivers)
-    prove every work in cuttings {
-      work.stretch.holds(extent(source)) == (work.stretch == cutting.stretch)
-    }
-
-    prove every work in embankments {
-      work.stretch.holds(extent(target)) == (work.stretch == embankment.stretch)
-    }
-
-    prove every ends, _ in flows {
-      runs(haul, ends.0, ends.1, plan.job.slices) == (ends == (cutting.stretch, embankment.stretch))
-    }
-
-    prove flows.has((cutting.stretch, embankment.stretch)) or every done in plan.hauls[..i] {
-      not runs(done, cutting.stretch, embankment.stretch, plan.job.slices)
-    }
-
-    edit flow = flows.get_or_insert((cutting.stretch, embankment.stretch), Flow {
-      cutting: cutting.name,
-      embankment: embankment.name,
-      source: extent(source),
-      target: extent(target),
-    })
-
-    flow.source = flow.source.joined(extent(source))
-    flow.target = flow.target.joined(extent(target))
-    flow.dug += haul.dug
-    flow.packed += haul.packed
-    flow.travel += haul.packed * (source.middle_in_halves() - target.middle_in_halves()).abs()
-  }
-
-  prove every ends, flow in flows {
-    every haul in plan.hauls {
-      runs(haul, ends.0, ends.1, plan.job.slices)
-        == runs(haul, flow.source, flow.target, plan.job.slices)
-    }
-  }
-
-  prove every _, flow in flows {
-    gathers(flow, flow.source, flow.target, plan.hauls, plan.job.slices)
-  }
-
-  flows.values().sorted_by(flow => (flow.source.from, flow.target.from))
+spec fn travel(haul: Haul, slices: [Slice]) -> Int {
+  if haul.source >= slices.size or haul.target >= slices.size { return 0 }
+  (source, target) = (slices[haul.source], slices[haul.target])
+  haul.packed * (source.from + source.to - target.from - target.to).abs()
 }
