@@ -4,10 +4,11 @@ A page for whoever orders fill for a new road. From a survey, it works out the c
 
 It's written in Stet, whose pages are experimental. It has only been tried in Chromium.
 
-    stet run --watch    # serves it at http://127.0.0.1:8080, and needs Node 22.15 or later
-    stet test           # runs the tests, many of them in Chromium
-    stet prove          # proves the claims
-    stet release        # writes the site to site/dist
+    stet run --watch       # serves it at http://127.0.0.1:8080, and needs Node 22.15 or later
+    stet test              # runs the tests, many of them in Chromium
+    stet test --scripts    # also runs test/wheel.py, which needs Python 3.10 or later
+    stet prove             # proves the claims
+    stet release           # writes the site to site/dist
 
 ## Using it
 
@@ -34,7 +35,7 @@ Lengths are in meters, and chainages are rounded to whole ones. The last three c
 - Heights and widths change evenly between stations, and a soil holds until the next station. The ground is taken as level across the road.
 - The road is measured in slices of at most 20 m, in whole cubic meters. A haul's length is from the middle of one slice to the middle of another, and a cursor inside a slice divides it by length.
 - What's dug, placed or dumped is measured in the ground. What's needed, hauled or bought is measured packed. Each slice's fill is rounded down, so a stray cubic meter may be listed to dump.
-- The worthwhile distance is read as the point where hauling costs as much as dumping and buying, and the plan is the cheapest on those terms. That isn't always the plan that buys least: one short haul can beat two long ones.
+- The worthwhile distance is read as the point where hauling costs as much as dumping and buying, and the plan is the cheapest on those terms. Costs are counted by the packed cubic meter, the same for every soil. That isn't always the plan that buys least: one short haul can beat two long ones.
 - The plan is always for the whole road. The cursors only choose which part of it is added up.
 - A soil that the page doesn't know is unsuitable until it's ticked, and a river has no bridge unless it's said to. Nothing is dug or filled along a bridge's span.
 - Surfacing, ditches, stripped topsoil and digging out soft ground under an embankment aren't counted. The soils' percentages start as rules of thumb.
@@ -46,25 +47,35 @@ Lengths are in meters, and chainages are rounded to whole ones. The last three c
 - In each slice, every whole cubic meter that's dug is either placed by a haul or dumped, and every one that's needed is either hauled or bought.
 - No haul takes unsuitable soil.
 - No haul crosses a river that has no bridge, or is longer than the worthwhile distance.
-- The soil placed from a slice makes no more fill than it packs to, and rounding loses under 1.5 m³ of that.
+- The soil placed from a slice makes no more fill than it packs to, and rounding loses under 1.5 m³ of that. Each haul by itself is within 1.5 m³ either way.
 
 **Proved of the steps before and after:**
 
-- The slices cover the road with no gap or overlap, and each has the soil named at the station before it. A soil is only suitable if it's listed as such (slices.stet, soils.stet).
+- The slices cover the road with no gap or overlap, are at most 20 m long, and have no river inside them. Each has the soil named at the station before it, and a soil is only suitable if it's listed as such (slices.stet, soils.stet).
+- A change to a soil takes effect, and leaves the other soils alone. Adding, changing or removing a river leaves the other rivers alone (project.stet).
 - No fill is bought while a slice that could haul there has fill to spare (pairing.stet).
-- The amounts between the cursors include all of each slice inside them and none of a slice outside. Neighboring stretches add up exactly, and the whole road's amounts are the plan's own. The places to buy or dump add up to those amounts (ledger.stet).
+- **The amounts between the cursors** include all of each slice inside them, none of a slice outside, and a share by length, to within 1 m³, of one that a cursor divides. Neighboring stretches add up exactly. For the whole road, they're what the slices dig and need and what the hauls carry. Only suitable soil is counted as surplus, and only unsuitable soil as unsuitable (ledger.stet).
+- **The Buy and dump list** adds up to the amounts between the cursors, in cubic meters bought, in tonnes and in cubic meters dumped. The total in tonnes is rounded up, and each row's is right to within a tonne. The rows are in order, and lie between the cursors (schedule.stet, project.stet).
+- **The Hauls list and the arches** are made from flows. A flow has the amounts of just those hauls that run between its two stretches, and the names of the cutting and the embankment that those lie in. None reaches over a river with no bridge, or has a mean haul longer than the worthwhile distance. The list has each flow that starts or ends between the cursors, and for the whole road it adds up to what's placed and hauled (works.stet, schedule.stet).
+- **The running balance,** at each slice's edge, is the fill that the cuttings so far can make, less what's needed so far. The gap between it and its line is what the plan's hauls carry forward past that edge, less what they carry back. That's nothing at either end of the road, and at a river with no bridge (running_balance.stet).
+
+**Where the proofs stop.** They start from the slices' volumes, and end at the figures and rows that are handed to the page. They're about calls that return: outside plan.stet, it isn't proved that the code can't panic, and nowhere that it ends.
+
+**Checked at run time:** the limits on a survey and on each setting, as they're loaded, typed or read back from the browser's storage, and that a slice's volumes are from 0 to 10,000,000 m³.
 
 **Only tested:**
 
-- The volumes, against sums by hand and against measuring a centimeter at a time.
-- That the plan is the cheapest, against a slow search on small generated roads.
-- Telling surplus from unsuitable soil in what's dumped, the tonnes, the running balance, and gathering hauls by cutting and embankment.
+- The volumes, against sums by hand, and against measuring 2 mm at a time on generated roads with varied heights, widths, slopes and bridge spans.
+- That the plan is the cheapest. Small jobs with uneven slices, mixed soils and several rivers are compared with a slow search. For generated surveys and the whole sample road, a second search looks for any change that would save something.
+- Where each row of the Buy and dump list starts and ends, that its amount is the one for that stretch, and its words, such as "Dump surplus rock".
+- That each cutting and embankment is as long as it can be and is numbered in order, and that a flow's stretches are no wider than its hauls.
+- The running balance inside a slice, and what a bridge or another distance would save.
 - Reading and writing files, saving and undo, and passing the settings on screen to the rules.
-- All that's shown. Page tests read the figures, lists and drawings back, on a road that's worked out by hand in small_road.tests. Zooming with Ctrl and the wheel has no test, and was checked once in Chromium.
+- All that's shown. Page tests read the figures, lists and drawings back, on a road that's worked out by hand in small_road.tests, and the figures and downloads on generated roads too. test/wheel.py zooms the built site with Ctrl and the wheel, which a page test can't do.
 
 ## The code
 
-All of it is in site/src, with each file's tests and styles beside it.
+All of it is in site/src, with each file's tests and styles beside it. sketches.tests generates roads for the tests, and site/src/proofs has the lemmas about flows.
 
 | | |
 |-|-|
