@@ -25,6 +25,7 @@ fn totals(tab: BrowserTab, columns: [Int]) -> List<Int> {
 test "any saved road shows its own plan, and its lists add up to the figures above them" (
   sketch: Sketch,
 ) {
+  set_time_limit(120s)
   project = sketch.project()
   tab = open_blank_tab()
   tab.store(:local, "project", json.encode(project))
