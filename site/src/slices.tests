@@ -111,3 +111,10 @@ test "an odd span has its extra meter on the far side, and spans may overlap or 
   filled = sliced([station(0, 98), station(50, 98)], rivers: rivers).filter(it => it.needed > 0)
   expect filled.map(slice => (slice.from, slice.to)) == [(7, 20), (20, 25), (39, 40), (40, 50)]
 }
+
+// It's 10 m wide and 0.1 m deep, so 400 m of it digs 406 m³, which as sand packs to 365.4.
+test "a shallow cutting makes the same fill however closely it's surveyed" {
+  spacing = each(400, 20, 2, 1)
+  slices = sliced(List.filled_by(400 / spacing + 1, i => station(i * spacing, 100.1)))
+  expect (slices.sum(slice => slice.dug), slices.sum(slice => slice.supply())) == (406, 365)
+}
