@@ -52,6 +52,10 @@ pub fn slice_road(survey: Survey, rivers: [River], soils: [Soil], slopes: Slopes
   claim every slice in result { has_surveyed_soil(slice, survey, soils) }
   claim every slice in result { slice.to - slice.from <= 20 and is_clear_of(rivers, slice) }
 
+  // However many slices there are, the fill up to any one of them is less than a cubic meter short
+  // of what their soil packs to, and is never over.
+  claim every edge in 0..=result.size { 0 <= lost_in_rounding(result[..edge]) < 100 }
+
   var slices = List<Slice>(), dug = Rounder {}, needed = Rounder {}
   for i in 1..survey.stations.size {
     invariant run_between(slices, survey.start(), survey.stations[i - 1].at)
@@ -80,6 +84,12 @@ spec fn run_between(slices: [Slice], start: Int, end: Int) -> Bool {
   slices[0].from == start
     and slices[slices.size - 1].to == end
     and every i in 1..slices.size { slices[i - 1].to == slices[i].from }
+}
+
+// In hundredths of a packed cubic meter.
+spec fn lost_in_rounding(slices: [Slice]) -> Int {
+  slices.sum(slice => if slice.soil.is_suitable { slice.dug * slice.soil.packs_to } else { 0 })
+    - 100 * slices.sum(slice => slice.supply())
 }
 
 // The slice lies between two stations, and has the soil that's named at the first of them.
