@@ -34,7 +34,7 @@ Lengths are in meters, and chainages are rounded to whole ones. The last three c
 
 - Heights and widths change evenly between stations, and a soil holds until the next station. The ground is taken as level across the road.
 - The road is measured in slices of at most 20 m, in whole cubic meters. A haul's length is from the middle of one slice to the middle of another, and a cursor inside a slice divides it by length.
-- What's dug, placed or dumped is measured in the ground. What's needed, hauled or bought is measured packed. Each slice's fill is rounded down, so a stray cubic meter may be listed to dump.
+- What's dug, placed or dumped is measured in the ground. What's needed, hauled or bought is measured packed. Each slice's fill is rounded down, and the fraction that's left goes to the next slice of suitable soil. A stray cubic meter may still be listed to dump.
 - The worthwhile distance is read as the point where hauling costs as much as dumping and buying, and the plan is the cheapest on those terms. Costs are counted by the packed cubic meter, the same for every soil. That isn't always the plan that buys least: one short haul can beat two long ones.
 - The plan is always for the whole road. The cursors only choose which part of it is added up.
 - A soil that the page doesn't know is unsuitable until it's ticked, and a river has no bridge unless it's said to. Nothing is dug or filled along a bridge's span.
@@ -47,11 +47,12 @@ Lengths are in meters, and chainages are rounded to whole ones. The last three c
 - In each slice, every whole cubic meter that's dug is either placed by a haul or dumped, and every one that's needed is either hauled or bought.
 - No haul takes unsuitable soil.
 - No haul crosses a river that has no bridge, or is longer than the worthwhile distance.
-- The soil placed from a slice makes no more fill than it packs to, and rounding loses under 1.5 m³ of that. Each haul by itself is within 1.5 m³ either way.
+- The soil placed from a slice makes the fill that it packs to, to within 1 m³ over and 1.5 m³ under. Each haul by itself is within 1.5 m³ either way.
 
 **Proved of the steps before and after:**
 
 - The slices cover the road with no gap or overlap, are at most 20 m long, and have no river inside them. Each has the soil named at the station before it, and a soil is only suitable if it's listed as such (slices.stet, soils.stet).
+- The fill that the slices can make, from the start of the road to any slice's edge, is never more than their soil packs to, and is less than 1 m³ short of it (slices.stet).
 - A change to a soil takes effect, and leaves the other soils alone. Adding, changing or removing a river leaves the other rivers alone (project.stet).
 - No fill is bought while a slice that could haul there has fill to spare (pairing.stet).
 - **The amounts between the cursors** include all of each slice inside them, none of a slice outside, and a share by length, to within 1 m³, of one that a cursor divides. Neighboring stretches add up exactly. For the whole road, they're what the slices dig and need and what the hauls carry. Only suitable soil is counted as surplus, and only unsuitable soil as unsuitable (ledger.stet).

@@ -55,7 +55,7 @@ fn saving_between(job: Job, source: Size, target: Size) -> Int? {
 }
 
 fn fill_made_of(slice: Slice) -> Int {
-  if slice.soil.is_suitable { slice.dug * slice.soil.packs_to / 100 } else { 0 }
+  if slice.soil.is_suitable { (slice.dug * slice.soil.packs_to + slice.crumb) / 100 } else { 0 }
 }
 
 fn saving_of(plan: Plan) -> Int {

@@ -40,7 +40,7 @@ pub type Plan {
     never_fords(@job.rivers, @job.slices[haul.source], @job.slices[haul.target])
       and is_within(@job.reach, @job.slices[haul.source], @job.slices[haul.target])
   }
-  // What's taken from a slice makes the fill that its soil packs to, and no more.
+  // What's taken from a slice makes the fill that its soil packs to, to within the rounding.
   claim every i, slice in @job.slices {
     slice.supply() == packed_from(@hauls, i) + @leftovers[i].spare
   }
@@ -64,9 +64,10 @@ spec fn packed_at(hauls: [Haul], slice: Int) -> Int {
   hauls.sum(haul => if haul.target == slice { haul.packed } else { 0 })
 }
 
-// Rounding to whole cubic meters never adds fill, and loses less than one and a half.
+// Rounding to whole cubic meters adds no fill but the slice's crumb, and loses less than one and a
+// half.
 spec fn packs_into(slice: Slice, dug: Int, packed: Int) -> Bool {
-  packed * 100 <= dug * slice.soil.packs_to < packed * 100 + 150
+  packed * 100 <= dug * slice.soil.packs_to + slice.crumb < packed * 100 + 150
 }
 
 // A plan with no hauls, in which everything is dumped and everything is bought.
@@ -106,8 +107,8 @@ pub fn Plan.haul(edit self, source: Size, target: Size, most: Int) {
 }
 
 // How much of a slice's soil is unused when all but `spare` of its fill has been made. The last
-// haul takes the crumb that rounding leaves.
+// haul takes whatever soil the rounding leaves.
 fn left_in_ground(slice: Slice, spare: Size) -> Int {
   if spare == 0 { return 0 }
-  slice.dug - ((slice.supply() - spare) * 100).ceil_div(slice.soil.packs_to)
+  slice.dug - ((slice.supply() - spare) * 100 - slice.crumb).ceil_div(slice.soil.packs_to)
 }

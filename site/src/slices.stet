@@ -9,16 +9,28 @@ const longest_slice = 20
 // In whole cubic meters. The deepest and widest slice that a survey allows is under half of this.
 pub type Volume = Int where 0 <= it <= 10_000_000
 
+// Less than a cubic meter of packed fill, in hundredths.
+pub type Crumb = Int where 0 <= it < 100
+
 // `dug` is measured as the soil lies in the ground, and `needed` as it's packed in the embankment.
-pub data Slice { from: Chainage, to: Chainage, soil: Soil, dug: Volume, needed: Volume }
-  where from < to
+// `crumb` is the fill that rounding has left over from the slices before.
+pub data Slice {
+  from: Chainage,
+  to: Chainage,
+  soil: Soil,
+  dug: Volume,
+  needed: Volume,
+  crumb: Crumb = 0,
+} where from < to
 
-// The packed fill that can be made of what's dug here. It's rounded down, so it's never overstated.
+// The packed fill that can be made of what's dug here and the crumb, in whole cubic meters.
 pub fn Slice.supply(self) -> Int {
-  claim if not @soil.is_suitable { result == 0 }
-  claim if @soil.is_suitable { result * 100 <= @dug * @soil.packs_to < (result + 1) * 100 }
+  claim if not @soil.is_suitable or @dug == 0 { result == 0 }
+  claim if @soil.is_suitable {
+    result * 100 <= @dug * @soil.packs_to + @crumb < (result + 1) * 100
+  }
 
-  if @soil.is_suitable { @dug * @soil.packs_to / 100 } else { 0 }
+  if @soil.is_suitable { (@dug * @soil.packs_to + @crumb) / 100 } else { 0 }
 }
 
 // Slices are hauled between from middle to middle. In half meters, that's always a whole number.
@@ -56,21 +68,27 @@ pub fn slice_road(survey: Survey, rivers: [River], soils: [Soil], slopes: Slopes
   // of what their soil packs to, and is never over.
   claim every edge in 0..=result.size { 0 <= lost_in_rounding(result[..edge]) < 100 }
 
-  var slices = List<Slice>(), dug = Rounder {}, needed = Rounder {}
+  var slices = List<Slice>(), dug = Rounder {}, needed = Rounder {}, crumb: Crumb = 0
   for i in 1..survey.stations.size {
     invariant run_between(slices, survey.start(), survey.stations[i - 1].at)
     invariant every slice in slices { has_surveyed_soil(slice, survey, soils) }
     invariant every slice in slices { slice.to - slice.from <= 20 and is_clear_of(rivers, slice) }
+    invariant lost_in_rounding(slices) == crumb
+    invariant every edge in 0..=slices.size { 0 <= lost_in_rounding(slices[..edge]) < 100 }
 
     (before, after) = (survey.stations[i - 1], survey.stations[i])
     soil = soil_named(before.soil, soils)
     var from = before.at
     while from < after.at {
       invariant before.at <= from <= after.at and run_between(slices, survey.start(), from)
+      invariant lost_in_rounding(slices) == crumb
+      invariant every edge in 0..=slices.size { 0 <= lost_in_rounding(slices[..edge]) < 100 }
 
       to = slice_end(from, after.at, rivers)
       (cut, fill) = measure(before, after, from, to, rivers, slopes)
-      slices.push(Slice { from, to, soil, dug: dug.round(cut), needed: needed.round(fill) })
+      slice = Slice { from, to, soil, dug: dug.round(cut), needed: needed.round(fill), crumb }
+      if soil.is_suitable { crumb = (slice.dug * soil.packs_to + crumb) % 100 }
+      slices.push(slice)
       from = to
     }
   }
