@@ -49,3 +49,12 @@ test "a bar's parts are as wide as their amounts" {
   widths = open_small_road().bounding_boxes(css(".dump .bar span")).map(box => box.width)
   expect widths.map(width => nearest(width / widths[2] * 2.0)) == [6, 4, 2]
 }
+
+test "a stretch further along the road can be typed, with From first" {
+  tab = open_small_road()
+  enter(tab, "To", "200")
+  enter(tab, "From", "800")
+  enter(tab, "To", "900")
+  expect [tab.value("From"), tab.value("To")] == ["0+800", "0+900"]
+  expect headlines(tab) == ["2,000 m³", "0 m³"]
+}
