@@ -58,3 +58,20 @@ test "a stretch further along the road can be typed, with From first" {
   expect [tab.value("From"), tab.value("To")] == ["0+800", "0+900"]
   expect headlines(tab) == ["2,000 m³", "0 m³"]
 }
+
+test "wherever the cursors were, they end up at the two places that are typed" {
+  set_time_limit(120s)
+  tab = open_small_road()
+  for fields in [["From", "To"], ["To", "From"]] {
+    for first in [100, 500, 700, 1100] {
+      for second in [200, 600, 1000] {
+        tab.type("First cursor", "400")
+        tab.type("Second cursor", "800")
+        enter(tab, fields[0], "{first}")
+        enter(tab, fields[1], "{second}")
+        expect tab.texts(css(".cursor")) == [first, second].sorted().map(at => chainage.label(at))
+        tab.click("Whole road")
+      }
+    }
+  }
+}
