@@ -79,7 +79,7 @@ view CursorField(cursor: Cursor, label: Str) {
   fn enter(text: Str) {
     at = chainage.parse(text)
     @is_refused = at is none
-    cursors.move(cursor, at else return)
+    cursors.set_field(cursor, at else return)
   }
 
   task forget_refusal {
@@ -91,7 +91,7 @@ view CursorField(cursor: Cursor, label: Str) {
   <label>
     {label}
     <input
-      value={chainage.label(cursors.position(cursor))}
+      value={chainage.label(cursors.in_field(cursor))}
       autocomplete="off"
       on.change={enter(value)}
     />

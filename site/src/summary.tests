@@ -26,13 +26,14 @@ test "the amounts follow the cursors, to the meter" {
   expect headlines(tab) == ["5,820 m³", "6,000 m³"] and tab.is_disabled("Whole road")
 }
 
-test "cursors that cross trade places, and one that's off the road stops at its end" {
+test "the amounts are those between cursors that cross, and one that's off the road stops at its end" {
   tab = open_small_road()
   enter(tab, "To", "1+050")
   enter(tab, "From", "7+000")
-  expect [tab.value("From"), tab.value("To")] == ["1+050", "1+200"]
+  expect [tab.value("From"), tab.value("To")] == ["1+200", "1+050"]
+  expect tab.texts(css(".cursor")) == ["1+050", "1+200"]
   expect headlines(tab) == ["0 m³", "3,000 m³"]
-  enter(tab, "From", "1200")
+  enter(tab, "To", "1200")
   expect headlines(tab) == ["0 m³", "0 m³"]
 }
 
