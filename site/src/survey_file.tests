@@ -96,3 +96,14 @@ expect text_of("Älv".bytes) == "Älv" and text_of([0xC4, 'l', 'v']) == "Älv"
 test "a byte-order mark isn't part of the first heading" {
   expect refusal("\u{feff}{header}0,1,1,8,sand\n9,1,1,8,sand") == "accepted"
 }
+
+test "spaces and capitals from outside ASCII are treated like any others" {
+  expect refusal("{header}0,1,1,8,sand\n9,1,1,8,\u{a0}")
+    == "Line 3: soil is blank, but should be a name such as sand or rock."
+
+  file = read(
+    "chainage,ground,road,width,soil,river\u{a0}\n0,1,1,8,MORÄN,\u{a0}\n9,1,1,8,sand\u{a0},Älv"
+  )
+  expect file.survey.stations.map(station => station.soil) == ["morän", "sand"]
+  expect file.rivers == [River { name: "Älv", at: 9 }]
+}
