@@ -1,5 +1,6 @@
 // The rivers that the road crosses, and whether each has its bridge yet.
 import icons { Icon }
+import unicode
 import widgets/dialog { Dialog }
 import ./chainage
 import ./job { Job }
@@ -88,7 +89,7 @@ view RiverDialog(before: River?) {
       @problem = "Enter a chainage from {words.extent(state.road)}."
     } else {
       river = River {
-        name: @name.trim(),
+        name: unicode.trim(@name),
         at,
         span: @span else 0,
         has_bridge: before?.has_bridge else false,

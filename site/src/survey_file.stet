@@ -1,8 +1,10 @@
 // Reads and writes a survey as a table, such as a spreadsheet saves or copies.
 import csv
+import unicode
 import ./chainage { Chainage }
 import ./survey {
-  Height, Hundredths, River, Span, Station, Survey, Thousandths, Width, max_length, max_stations,
+  Height, Hundredths, River, SoilName, Span, Station, Survey, Thousandths, Width, max_length,
+  max_stations,
 }
 
 pub data SurveyFile { survey: Survey, rivers: List<River> }
@@ -92,7 +94,7 @@ fn rows_of(text: Str) -> List<Row> {
 
     var row = Row { line: reader.line, cells: Map(), has_decimal_commas: separator == ';' }
     for heading, i in columns {
-      row.cells[heading] = csv.unescape_formula((reader.row.get(i) else "").trim())
+      row.cells[heading] = csv.unescape_formula(unicode.trim(reader.row.get(i) else ""))
     }
 
     // A decimal comma between commas would shift every later number into the wrong column.
@@ -126,7 +128,7 @@ fn columns_of(titles: [Text]) -> Map<Heading, Int> fails Refusal {
 // Meters may be named after a heading, but any other unit makes it a different heading.
 fn Heading.matches(self, title: Str) -> Bool {
   plain = title.lower_ascii().replace("_", " ").replace("(m)", "").replace("[m]", "")
-  plain.trim() == @name or @synonyms.split(',').list().has(plain.trim())
+  unicode.trim(plain) == @name or @synonyms.split(',').list().has(unicode.trim(plain))
 }
 
 fn Row.text(self, heading: Heading) -> Str { @cells.get(heading) else "" }
@@ -159,12 +161,13 @@ fn Row.station(self) -> Station fails Refusal {
   (at, ground, road) = (@chainage(), @height(:ground), @height(:road))
   width = Width.of(@number<Hundredths>(:width) else 0)
     else fail @not_a(:width, "above 0 and at most 100 meters")
-  if @text(:soil) == "" { fail @not_a(:soil, "a name such as sand or rock") }
+  soil =
+    SoilName.of(unicode.lower(@text(:soil))) else fail @not_a(:soil, "a name such as sand or rock")
   if not survey.are_close(ground, road) {
     fail @refusal("the road is over 200 meters from the ground")
   }
 
-  Station { at, ground, road, width, soil: @text(:soil).lower_ascii() }
+  Station { at, ground, road, width, soil }
 }
 
 // A row that says anything about a bridge is a river, even if nobody has named that.
