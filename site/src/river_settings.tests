@@ -66,3 +66,11 @@ test "a river keeps its bridge when it's renamed" {
   tab.click("Save")
   expect tab.is_checked("Bridge over Ure")
 }
+
+test "a river that's typed as 1.100 isn't put at the road's first meter" {
+  tab = open_small_road()
+  tab.click("Change Tarn")
+  tab.type("Chainage", "1.100")
+  tab.click("Save")
+  expect tab.texts(role(:alert)) == ["Enter a chainage from 0+000 to 1+200."]
+}

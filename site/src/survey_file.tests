@@ -107,3 +107,15 @@ test "spaces and capitals from outside ASCII are treated like any others" {
   expect file.survey.stations.map(station => station.soil) == ["morän", "sand"]
   expect file.rivers == [River { name: "Älv", at: 9 }]
 }
+
+test "a mark that could be between thousands isn't taken for a decimal one" {
+  (separator, row, cell) = each(
+    (";", "1.400|||||Beck", `chainage is "1.400"`),
+    ("\t", "900|||||Beck|1,200", `span is "1,200"`),
+    ("\t", "900|1,250|1,245|8.5|sand", `ground is "1,250"`),
+  )
+
+  width = if separator == ";" { "8,5" } else { "8.5" }
+  text = "{header.replace(",", "|")}0|5|1|{width}|sand\n{row}\n2000|5|1|8|sand"
+  expect refusal(text.replace("|", separator)).starts_with("Line 3: {cell}")
+}
