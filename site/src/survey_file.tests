@@ -119,3 +119,47 @@ test "a mark that could be between thousands isn't taken for a decimal one" {
   text = "{header.replace(",", "|")}0|5|1|{width}|sand\n{row}\n2000|5|1|8|sand"
   expect refusal(text.replace("|", separator)).starts_with("Line 3: {cell}")
 }
+
+// As a spreadsheet shows a whole number, with or without a mark between its thousands.
+fn shown(number: Int, thousands: Str) -> Text { number.with_commas().replace(",", thousands) }
+
+type Meters = Int where 1 <= it <= 3000
+
+test "in any country's notation, a survey is read as it's meant or else refused" (
+  start: Meters,
+  to_river: Meters,
+  to_end: Meters,
+  ground: Meters,
+  span: Meters,
+  is_grouped: Bool,
+) {
+  first = Station {
+    at: start,
+    ground: Height.units(ground * 1000),
+    road: Height.units(ground * 1000),
+    width: 8.5,
+    soil: "sand",
+  }
+
+  last = Station { ..first, at: start + to_river + to_end }
+  river = River { name: "Beck", at: start + to_river, span }
+
+  for (separator, point, mark) in [
+    (",", ".", ","), (",", ",", "."), (";", ".", ","), (";", ",", "."), ("\t", ".", ","),
+    ("\t", ",", "."),
+  ] {
+    thousands = if is_grouped { mark } else { "" }
+    height = shown(ground, thousands)
+    var text = header.replace(",", separator)
+    for row in [
+      "{shown(first.at, thousands)}|{height}|{height}|8{point}5|sand",
+      "{shown(last.at, thousands)}|{height}|{height}|8{point}5|sand",
+      "{shown(river.at, thousands)}|||||Beck|{shown(span, thousands)}",
+    ] {
+      text.add("\"{row.replace("|", "\"{separator}\"")}\"\n")
+    }
+
+    if is_grouped and refusal(text) != "accepted" { continue }
+    expect read(text) == SurveyFile { survey: Survey { stations: [first, last] }, rivers: [river] }
+  }
+}
