@@ -6,25 +6,27 @@ import ./survey {
   Height, Hundredths, River, SoilName, Span, Station, Survey, Thousandths, Width, max_length,
   max_stations,
 }
+import ./thousands
 
 pub data SurveyFile { survey: Survey, rivers: List<River> }
 
 // Why a file was refused, in words for the person who chose it.
 pub data Refusal { message: Text }
 
-// A heading's column has the case's own name or one of these, in any letter case.
-table Heading | is_required: Bool | synonyms: Str {
-  chainage    | true              | "station,distance"
-  ground      | true              | "ground height,ground level,terrain"
-  road        | true              | "road height,road level,formation,grade"
-  width       | true              | "road width"
-  soil        | true              | "soil type,material"
-  river       | false             | "river name"
-  span        | false             | "bridge span"
-  bridge      | false             | "has bridge"
+// A heading's column has the case's own name or one of these, in any letter case. `most` is the
+// largest number that it can hold, if it's for numbers.
+table Heading | is_required: Bool | most: Int?            | synonyms: Str {
+  chainage    | true              | chainage.max_chainage | "station,distance"
+  ground      | true              | 9000                  | "ground height,ground level,terrain"
+  road        | true              | 9000                  | "road height,road level,formation,grade"
+  width       | true              | 100                   | "road width"
+  soil        | true              | none                  | "soil type,material"
+  river       | false             | none                  | "river name"
+  span        | false             | 5000                  | "bridge span"
+  bridge      | false             | none                  | "has bridge"
 }
 
-data Row { line: Int, cells: Map<Heading, Text>, has_decimal_commas: Bool }
+data Row { line: Int, cells: Map<Heading, Text> }
 
 // Returns none for a file that isn't text. One that isn't UTF-8 is taken to be Latin-1, which is
 // near enough to what Excel saves in western Europe.
@@ -92,7 +94,7 @@ fn rows_of(text: Str) -> List<Row> {
   while reader.next() {
     if reader.row.all(cell => cell.is_blank()) { continue }
 
-    var row = Row { line: reader.line, cells: Map(), has_decimal_commas: separator == ';' }
+    var row = Row { line: reader.line, cells: Map() }
     for heading, i in columns {
       row.cells[heading] = csv.unescape_formula(unicode.trim(reader.row.get(i) else ""))
     }
@@ -105,7 +107,40 @@ fn rows_of(text: Str) -> List<Row> {
     rows.push(row)
   }
 
+  refuse_thousands(rows, if separator == ';' { "," } else { "." })
   rows
+}
+
+// A cell such as 1,250 could be either of two numbers. Its mark is only taken as a decimal one if
+// that's the one mark in the cells that leave no doubt, or `usual_mark` if there are none of those.
+fn refuse_thousands(rows: [Row], usual_mark: Str) fails Refusal {
+  plain_marks = [".", ","].filter(mark => rows.any(row => row.has_plain_decimal(mark)))
+  for mark in [".", ","] {
+    if plain_marks == [mark] or (plain_marks.is_empty() and mark == usual_mark) { continue }
+
+    for row in rows {
+      for heading, text in row.cells {
+        number = heading.in_thousands(text, mark) else continue
+        fail row.refusal(
+          "{heading.name} is \"{text}\", which could be two numbers. Write {number}, or {text}0 for a decimal"
+        )
+      }
+    }
+  }
+}
+
+fn Row.has_plain_decimal(self, mark: Str) -> Bool {
+  @cells.any(
+    (heading, text) => heading.most is not none
+      and text.contains(mark)
+      and heading.in_thousands(text, mark) is none
+  )
+}
+
+// What the cell says if its mark is between thousands, provided that the column can hold that.
+fn Heading.in_thousands(self, text: Str, mark: Str) -> Int? {
+  number = try thousands.parse(text, mark)
+  if number <= (try @most) { number } else { none }
 }
 
 fn columns_of(titles: [Text]) -> Map<Heading, Int> fails Refusal {
@@ -141,11 +176,8 @@ fn Row.not_a(self, heading: Heading, expected: Str) -> Refusal {
 }
 
 fn Row.chainage(self) -> Chainage fails Refusal {
-  // Unless commas are known to be decimal marks, 1,250 could be either of two places.
-  text = @text(:chainage)
-  is_ambiguous = not @has_decimal_commas and text.cut(',').1?.size == 3 and not text.has('+')
-  at = if is_ambiguous { none } else { chainage.parse(text.replace(",", ".")) }
-  at else fail @not_a(:chainage, "in meters, such as 1250 or 1+250")
+  chainage.parse_decimal(@text(:chainage).replace(",", "."))
+    else fail @not_a(:chainage, "in meters, such as 1250 or 1+250")
 }
 
 fn Row.number<D: Decimal>(self, heading: Heading) -> D? {
@@ -183,7 +215,7 @@ fn Row.river(self) -> River fails Refusal {
   meters = if @text(:span) == "" {
     0
   } else {
-    chainage.parse(@text(:span).replace(",", ".")) else -1
+    chainage.parse_decimal(@text(:span).replace(",", ".")) else -1
   }
 
   span = Span.of(meters) else fail @not_a(:span, "from 0 to 5000 meters")

@@ -52,8 +52,9 @@ test "a bad row is refused, with its line" {
     ("0,1,1,8,sand", "the chainage has to be at least a meter past the one before, 0+000"),
     (
       "\"1,250\",1,1,8,sand",
-      "chainage is \"1,250\", but should be in meters, such as 1250 or 1+250",
+      "chainage is \"1,250\", which could be two numbers. Write 1250, or 1,2500 for a decimal",
     ),
+    ("1 km,1,1,8,sand", "chainage is \"1 km\", but should be in meters, such as 1250 or 1+250"),
     ("9,NaN,1,8,sand", "ground is \"NaN\", but should be a height from -1000 to 9000 meters"),
     ("9,1,,8,sand", "road is blank, but should be a height from -1000 to 9000 meters"),
     ("9,1,1,0,sand", "width is \"0\", but should be above 0 and at most 100 meters"),
@@ -118,6 +119,20 @@ test "a mark that could be between thousands isn't taken for a decimal one" {
   width = if separator == ";" { "8,5" } else { "8.5" }
   text = "{header.replace(",", "|")}0|5|1|{width}|sand\n{row}\n2000|5|1|8|sand"
   expect refusal(text.replace("|", separator)).starts_with("Line 3: {cell}")
+}
+
+test "three decimals are read where the rest of the table, or its separator, leaves no doubt" {
+  (separator, mark, far_ground) = each(
+    (",", ".", "5"),
+    ("\t", ".", "5"),
+    (";", ",", "5"),
+    (";", ".", "104.200"),
+    ("\t", ",", "0,500"),
+  )
+
+  text = "chainage|ground|road|width|soil\n20#000|5#250|1|8|sand\n90|{far_ground}|1|8|sand"
+  expect read(text.replace("|", separator).replace("#", mark)).survey.stations[0]
+    == Station { at: 20, ground: 5.25, road: 1, width: 8, soil: "sand" }
 }
 
 // As a spreadsheet shows a whole number, with or without a mark between its thousands.
