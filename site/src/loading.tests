@@ -60,3 +60,14 @@ test "the dialog's own example loads, and so does the sample" {
   tab.click("Use the sample road")
   expect tab.texts(css("#length, .river strong")) == ["20,000 m", "Alder Beck", "River Tarn"]
 }
+
+test "a column whose heading isn't known is named, unless it's empty" {
+  tab = open_small_road()
+  tab.click("Load a survey")
+  tab.type(
+    css("textarea"),
+    "chainage,ground,road,width,soil,Rivers,note,\n0,2,0,10,sand\n10,0,0,10,sand,Ure\n20,-2,0,10,sand,,,x",
+  )
+  tab.click("Load pasted rows")
+  expect tab.is_visible("These columns weren't read: Rivers, column 8.")
+}

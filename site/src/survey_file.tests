@@ -178,3 +178,8 @@ test "in any country's notation, a survey is read as it's meant or else refused"
     expect read(text) == SurveyFile { survey: Survey { stations: [first, last] }, rivers: [river] }
   }
 }
+
+test "peat on a river's own row isn't passed over" {
+  expect refusal("{header}0,5,1,8,sand\n40,,,,peat,Beck\n90,5,1,8,sand")
+    == "Line 3: a soil or a width only counts at a station. Give both heights too, or clear them."
+}
