@@ -183,3 +183,20 @@ test "peat on a river's own row isn't passed over" {
   expect refusal("{header}0,5,1,8,sand\n40,,,,peat,Beck\n90,5,1,8,sand")
     == "Line 3: a soil or a width only counts at a station. Give both heights too, or clear them."
 }
+
+test "whichever of a row's cells are filled in, each one counts or the row is refused" {
+  one = ["40", "5", "1", "8", "sand", "Beck", "12", "no"]
+  other = ["50", "6", "2", "9", "peat", "Tarn", "14", "yes"]
+  for choice in 0..256 {
+    cells = List.filled_by(8, i => if (choice >> i) & 1 == 1 { "{one[i]}" } else { "" })
+    if refusal(road_with(cells)) != "accepted" { continue }
+
+    for i, cell in cells {
+      if cell == "" { continue }
+      changed = List.filled_by(8, j => if j == i { "{other[j]}" } else { "{cells[j]}" })
+      expect read(road_with(changed)) != read(road_with(cells))
+    }
+  }
+}
+
+fn road_with(row: [Text]) -> Text { "{header}0,5,1,8,sand\n{row.join(",")}\n90,5,1,8,sand" }
