@@ -96,12 +96,11 @@ fn adopt(name: Str, file: SurveyFile) {
     "Loaded {file.survey.stations.size.with_noun("station", "stations")} and {file.rivers.size.with_noun("river", "rivers")}.",
     kind: :success,
   )
-  unknown = state.current.unknown_soils()
-  if not unknown.is_empty() {
-    toasts.show(
-      "New soils count as unsuitable until you tick them: {unknown.join(", ")}.",
-      kind: :warning,
-      duration: 20s,
-    )
-  }
+  warn("New soils count as unsuitable until you tick them", state.current.unknown_soils())
+  warn("These columns weren't read", file.unread_columns)
+}
+
+fn warn(message: Str, names: [Text]) {
+  if names.is_empty() { return }
+  toasts.show("{message}: {names.join(", ")}.", kind: :warning, duration: 20s)
 }

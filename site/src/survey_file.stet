@@ -8,7 +8,8 @@ import ./survey {
 }
 import ./thousands
 
-pub data SurveyFile { survey: Survey, rivers: List<River> }
+// `unread_columns` names the columns that have something in them, under no heading that's known.
+pub data SurveyFile { survey: Survey, rivers: List<River>, unread_columns: List<Text> = [] }
 
 // Why a file was refused, in words for the person who chose it.
 pub data Refusal { message: Text }
@@ -26,7 +27,7 @@ table Heading | is_required: Bool | most: Int?            | synonyms: Str {
   bridge      | false             | none                  | "has bridge"
 }
 
-data Row { line: Int, cells: Map<Heading, Text> }
+data Row { line: Int, cells: Map<Heading, Text>, unread_columns: List<Text> = [] }
 
 // Returns none for a file that isn't text. One that isn't UTF-8 is taken to be Latin-1, which is
 // near enough to what Excel saves in western Europe.
@@ -47,7 +48,10 @@ pub fn read(text: Str) -> SurveyFile fails Refusal {
 
   for row in rows {
     if row.is_river() { rivers.push(row.river()) }
-    if row.is_river() and row.text(:ground) == "" and row.text(:road) == "" { continue }
+    if row.is_river() and row.text(:ground) == "" and row.text(:road) == "" {
+      if row.text(:width) == "" and row.text(:soil) == "" { continue }
+      fail row.refusal("a soil or a width only counts at a station. Give both heights too, or clear them")
+    }
 
     station = row.station()
     if stations.last() is some(last) and station.at <= last.at {
@@ -66,7 +70,7 @@ pub fn read(text: Str) -> SurveyFile fails Refusal {
     }
   }
 
-  SurveyFile { survey, rivers: rivers.sorted_by(river => river.at) }
+  SurveyFile { survey, rivers: rivers.sorted_by(river => river.at), unread_columns: Set.of(rows.flat_map(row => row.unread_columns)).keys() }
 }
 
 fn survey_of(take stations: List<Station>) -> Survey fails Refusal {
@@ -89,8 +93,8 @@ fn rows_of(text: Str) -> List<Row> {
   var reader = csv.reader(repaired, separator), rows = List<Row>()
   if not reader.next() { fail Refusal { message: "There's nothing in this to read." } }
 
-  columns = columns_of(reader.row)
-  width = reader.row.size
+  titles = copy reader.row
+  columns = columns_of(titles)
   while reader.next() {
     if reader.row.all(cell => cell.is_blank()) { continue }
 
@@ -100,8 +104,13 @@ fn rows_of(text: Str) -> List<Row> {
     }
 
     // A decimal comma between commas would shift every later number into the wrong column.
-    if reader.row[min(width, reader.row.size)..].any(cell => not cell.is_blank()) {
+    if reader.row[min(titles.size, reader.row.size)..].any(cell => not cell.is_blank()) {
       fail row.refusal("there are more cells than headings")
+    }
+
+    for i, cell in reader.row {
+      if cell.is_blank() or columns.any((_, column) => column == i) { continue }
+      row.unread_columns.push(if titles[i].is_blank() { "column {i + 1}" } else { titles[i] })
     }
 
     rows.push(row)
