@@ -1,5 +1,5 @@
 import test_tabs { BrowserTab, css }
-import ./small_road { enter, headlines, open_small_road }
+import ./small_road { enter, headlines, open_small_road, small_project }
 
 with test_tabs
 
@@ -70,4 +70,19 @@ test "a column whose heading isn't known is named, unless it's empty" {
   )
   tab.click("Load pasted rows")
   expect tab.is_visible("These columns weren't read: Rivers, column 8.")
+}
+
+fn paste_survey(tab: BrowserTab, text: Str) {
+  tab.click("Load a survey")
+  tab.type(css("textarea"), text)
+  tab.click("Load pasted rows")
+}
+
+const tarn_is_open =
+  "Check these rivers, which had no bridge and no longer stop the trucks: Tarn at 1+000."
+
+test "a revised survey doesn't drop a river that has no bridge without saying so" {
+  tab = open_small_road()
+  paste_survey(tab, survey_file.write(SurveyFile { survey: small_project().survey, rivers: [] }))
+  expect headlines(tab) == ["820 m³", "2,000 m³"] and tab.is_visible(tarn_is_open)
 }
