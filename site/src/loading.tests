@@ -1,5 +1,6 @@
 import test_tabs { BrowserTab, css }
 import ./small_road { enter, headlines, open_small_road, small_project }
+import ./survey { River }
 
 with test_tabs
 
@@ -85,4 +86,26 @@ test "a revised survey doesn't drop a river that has no bridge without saying so
   tab = open_small_road()
   paste_survey(tab, survey_file.write(SurveyFile { survey: small_project().survey, rivers: [] }))
   expect headlines(tab) == ["820 m³", "2,000 m³"] and tab.is_visible(tarn_is_open)
+}
+
+test "a load warns of a river just when it opens the way across it" {
+  tarn = River { name: "Tarn", at: 1000 }
+  had_bridge = each(false, true)
+  river = each(
+    tarn,
+    River { ..tarn, name: "Ure", span: 10 },
+    River { ..tarn, has_bridge: true },
+    River { ..tarn, at: 1100 },
+  )
+
+  tab = open_small_road()
+  if had_bridge { tab.click("Bridge over Tarn") }
+  paste_survey(tab, survey_file.write(SurveyFile {
+    survey: small_project().survey,
+    rivers: [river],
+  }))
+
+  // Only the rock beyond the Tarn is ever hauled backward.
+  is_crossed = tab.count(css(".arch.back")) > 0
+  expect tab.is_visible(tarn_is_open) == (is_crossed and not had_bridge)
 }
