@@ -14,7 +14,7 @@ It's written in Stet, whose pages are experimental. It has only been tried in Ch
 
 It opens with a sample of twenty kilometers. Try switching on the bridge over the River Tarn.
 
-- **Load a survey** from a CSV file, or paste rows from a spreadsheet. Correct it under Stations.
+- **Load a survey** from a CSV file, or paste rows from a spreadsheet. Correct it under Stations. Loading replaces the rivers too, and warns of any that no longer stop the trucks.
 - **Set the cursors** by dragging or typing, or click a cutting or an embankment.
 - **Zoom** with the buttons, a pinch, Ctrl and the wheel, or + and −. Drag to pan.
 - **Set** the worthwhile distance, the bridges, how each soil packs, and which soils are suitable. Each change can be undone.

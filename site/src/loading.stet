@@ -3,6 +3,7 @@ import uploads { DropZone, FileButton }
 import widgets/dialog { Dialog }
 import widgets/toasts
 import ./camera
+import ./chainage
 import ./cursors
 import ./sample
 import ./state
@@ -60,7 +61,8 @@ pub view LoadDialog(on.close) {
       <h3>"Load a survey"</h3>
       <p>
         "Give a row for each station, in meters, under the headings shown below. The last three are "
-        "only for rivers. Your settings are kept, and nothing leaves this browser."
+        "only for rivers. It replaces the road and its rivers, and your other settings are kept. "
+        "Nothing leaves this browser."
       </p>
       <DropZone class="empty" on.files={open(value)}>
         <FileButton type="button" accept=".csv,.tsv,.txt" multiple={false} on.files={open(value)}>
@@ -88,6 +90,10 @@ pub view LoadDialog(on.close) {
 }
 
 fn adopt(name: Str, file: SurveyFile) {
+  // The sample's rivers are invented, so nobody will miss them.
+  is_sample = state.survey == sample.project().survey
+  opened = if is_sample { [] } else { state.current.opened_by(file.rivers) }
+
   state.change(it => (it.name, it.survey, it.rivers) = (name, file.survey, file.rivers))
   cursors.reset()
   camera.reset()
@@ -98,6 +104,10 @@ fn adopt(name: Str, file: SurveyFile) {
   )
   warn("New soils count as unsuitable until you tick them", state.current.unknown_soils())
   warn("These columns weren't read", file.unread_columns)
+  warn(
+    "Check these rivers, which had no bridge and no longer stop the trucks",
+    opened.map(river => "{river.name} at {chainage.label(river.at)}"),
+  )
 }
 
 fn warn(message: Str, names: [Text]) {

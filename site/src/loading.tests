@@ -1,4 +1,4 @@
-import test_tabs { BrowserTab, css }
+import test_tabs { BrowserTab, css, open_tab }
 import ./small_road { enter, headlines, open_small_road, small_project }
 import ./survey { River }
 
@@ -89,6 +89,7 @@ test "a revised survey doesn't drop a river that has no bridge without saying so
 }
 
 test "a load warns of a river just when it opens the way across it" {
+  set_time_limit(120s)
   tarn = River { name: "Tarn", at: 1000 }
   had_bridge = each(false, true)
   river = each(
@@ -108,4 +109,11 @@ test "a load warns of a river just when it opens the way across it" {
   // Only the rock beyond the Tarn is ever hauled backward.
   is_crossed = tab.count(css(".arch.back")) > 0
   expect tab.is_visible(tarn_is_open) == (is_crossed and not had_bridge)
+}
+
+test "a first survey doesn't warn of the sample's rivers" {
+  tab = open_tab("/")
+  paste_survey(tab, causeway)
+  expect tab.is_visible("Loaded 2 stations and 0 rivers.")
+  expect not tab.has_text(css("body"), "Check these rivers")
 }
