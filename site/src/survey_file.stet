@@ -50,7 +50,9 @@ pub fn read(text: Str) -> SurveyFile fails Refusal {
     if row.is_river() { rivers.push(row.river()) }
     if row.is_river() and row.text(:ground) == "" and row.text(:road) == "" {
       if row.text(:width) == "" and row.text(:soil) == "" { continue }
-      fail row.refusal("a soil or a width only counts at a station. Give both heights too, or clear them")
+      fail row.refusal(
+        "a soil or a width only counts at a station. Give both heights too, or clear them"
+      )
     }
 
     station = row.station()
@@ -70,7 +72,11 @@ pub fn read(text: Str) -> SurveyFile fails Refusal {
     }
   }
 
-  SurveyFile { survey, rivers: rivers.sorted_by(river => river.at), unread_columns: Set.of(rows.flat_map(row => row.unread_columns)).keys() }
+  SurveyFile {
+    survey,
+    rivers: rivers.sorted_by(river => river.at),
+    unread_columns: Set.of(rows.flat_map(row => row.unread_columns)).keys(),
+  }
 }
 
 fn survey_of(take stations: List<Station>) -> Survey fails Refusal {

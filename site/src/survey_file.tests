@@ -200,3 +200,8 @@ test "whichever of a row's cells are filled in, each one counts or the row is re
 }
 
 fn road_with(row: [Text]) -> Text { "{header}0,5,1,8,sand\n{row.join(",")}\n90,5,1,8,sand" }
+
+test "a river column that's filled in on every row of a long survey is refused" {
+  rows = List.filled_by(4001, i => "{i * 5},5,1,8,sand,-")
+  expect refusal(header + rows.join("\n")) == "A road can have 1,000 rivers, and this has 4,001."
+}
