@@ -1,7 +1,7 @@
 // The largest survey that the page accepts.
 import test_tabs { css, open_tab }
 
-// It's 200 km of rough ground, with ten rivers and a station every 20 m that's off the round
+// It's 200 km of rough ground, with 1,000 rivers and a station every 20 m that's off the round
 // numbers.
 fn longest_survey() -> Text {
   var text = "chainage,ground,road,width,soil,river\n"
@@ -9,7 +9,7 @@ fn longest_survey() -> Text {
     x = F64(i)
     ground = 100.0 + 6.0 * (x / 70.0).sin() + 2.0 * (x / 11.0).sin() + (x * 1.7).sin()
     soil = ["sand", "rock", "clay", "peat"][i / 130 % 4]
-    river = if i % 1000 == 500 { "River {i}" } else { "" }
+    river = if i % 10 == 5 { "River {i}" } else { "" }
     text.add("{i * 20 + 7},{ground.to_fixed(3)},100,9,{soil},{river}\n")
   }
 
