@@ -13,10 +13,9 @@ var chosen: Ends? = none
 
 live ends = @chosen else Ends { from: state.road.from, to: state.road.to }
 
-pub live stretch = Stretch {
-  from: min(@ends.from, @ends.to),
-  to: max(@ends.from, @ends.to),
-}.within(state.road)
+pub live stretch =
+  Stretch { from: min(@ends.from, @ends.to), to: max(@ends.from, @ends.to) }.within(state.road)
+
 pub live is_whole_road = @stretch == state.road
 pub live tally = ledger.tally(state.entries, @stretch)
 

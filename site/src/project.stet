@@ -76,7 +76,9 @@ pub fn Project.remove_river(edit self, river: River) {
 
 // The rivers that stop the trucks now, where none of `rivers` would.
 pub fn Project.opened_by(self, rivers: [River]) -> List<River> {
-  @rivers.filter(river => not river.has_bridge and rivers.all(it => it.has_bridge or it.at != river.at))
+  @rivers.filter(
+    river => not river.has_bridge and rivers.all(it => it.has_bridge or it.at != river.at)
+  )
 }
 
 // Gravel is sold by weight. This rounds up, so that an order isn't short.

@@ -15,7 +15,6 @@ var form = Form.closed
 
 // This takes the saved reach, so that it isn't all worked out again as the slider moves.
 live settled_job = Job { slices: state.sliced, rivers: state.rivers, reach: state.current.reach }
-live bought_now = what_if.bought(@settled_job)
 
 pub view RiverSettings() {
   <section>
@@ -58,9 +57,7 @@ view RiverSetting(river: River, index: Size) {
       </label>
     </div>
     if not river.has_bridge {
-      <small class="saving">
-        {describe_saving(@bought_now - what_if.bought_with_bridge(@settled_job, index))}
-      </small>
+      <small class="saving">{describe_saving(what_if.saved_by_bridge(@settled_job, index))}</small>
     }
   </div>
 }

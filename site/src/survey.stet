@@ -6,6 +6,7 @@ import ./chainage { Chainage }
 // These limits are far beyond any one job, and they catch a slipped decimal point.
 pub const max_length = 200_000
 pub const max_stations = 10_001
+pub const max_rivers = 1000
 const max_depth_millimeters = 200_000
 
 pub type Hundredths = Decimal(2)

@@ -4,7 +4,7 @@ import unicode
 import ./chainage { Chainage }
 import ./survey {
   Height, Hundredths, River, SoilName, Span, Station, Survey, Thousandths, Width, max_length,
-  max_stations,
+  max_rivers, max_stations,
 }
 import ./thousands
 
@@ -66,6 +66,12 @@ pub fn read(text: Str) -> SurveyFile fails Refusal {
   }
 
   survey = survey_of(stations)
+  if rivers.size > max_rivers {
+    fail Refusal {
+      message: "A road can have {max_rivers.with_commas()} rivers, and this has {rivers.size.with_commas()}.",
+    }
+  }
+
   if rivers.first_where(river => not (survey.start() <= river.at <= survey.end())) is some(lost) {
     fail Refusal {
       message: "{lost.name} is at {chainage.label(lost.at)}, which isn't on the road.",
