@@ -1,4 +1,4 @@
-import test_tabs { css, role }
+import test_tabs { css, open_tab, role }
 import ./small_road { headlines, open_small_road }
 
 with test_tabs
@@ -73,4 +73,15 @@ test "a river that's typed as 1.100 isn't put at the road's first meter" {
   tab.type("Chainage", "1.100")
   tab.click("Save")
   expect tab.texts(role(:alert)) == ["Enter a chainage from 0+000 to 1+200."]
+}
+
+test "a river that another tab has changed isn't doubled, or left there without a word" {
+  tab = open_small_road()
+  tab.click("Change Tarn")
+  tab.type("Chainage", "1+100")
+  open_tab("/").click("Bridge over Tarn")
+  tab.click(each("Save", "Remove"))
+  expect tab.texts(css(".river button")) == ["Tarn 1+000"]
+  expect tab.texts(role(:alert))
+    == ["This river has been changed in another tab. Cancel, and open it again."]
 }

@@ -62,3 +62,15 @@ test "a double click edits the station under it, when the grid is at the window'
   retype(tab, cell(1, 4), "11")
   expect tab.texts(cell(1, 4)) == ["11.00"]
 }
+
+test "an edit doesn't take back what another tab has done to the station meanwhile" {
+  tab = open_stations()
+  other = open_tab("/")
+  other.click(role(:tab, "Stations"))
+  tab.double_click(cell(2, 2))
+  tab.type(css("tbody input"), "103")
+  retype(other, cell(2, 5), "peat")
+  tab.press("enter")
+  expect tab.texts(cell(2, 2)) + tab.texts(cell(2, 5)) == ["102.000", "peat"]
+  expect tab.is_visible("That station has been changed in another tab, so your entry wasn't kept.")
+}
