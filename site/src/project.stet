@@ -47,9 +47,10 @@ pub fn Project.set_soil(edit self, soil: Soil) {
 
 // Adds a river, in place of `replaced` if that's given, and keeps the rivers in order.
 pub fn Project.put_river(edit self, replaced: River?, river: River) {
+  require if replaced is some(former) { @rivers.has(former) }
+
   // No other river is lost or changed, which could open the way to the trucks.
-  spec is_replacing = replaced is some(former) and (old @rivers).has(former)
-  claim if replaced is some(former) and is_replacing {
+  claim if replaced is some(former) {
     is_permutation(@rivers + [former], old @rivers + [river])
   } else {
     is_permutation(@rivers, old @rivers + [river])
@@ -63,15 +64,11 @@ pub fn Project.put_river(edit self, replaced: River?, river: River) {
 }
 
 pub fn Project.remove_river(edit self, river: River) {
-  claim if (old @rivers).has(river) {
-    is_permutation(@rivers + [river], old @rivers)
-  } else {
-    @rivers == old @rivers
-  }
-
+  require @rivers.has(river)
+  claim is_permutation(@rivers + [river], old @rivers)
   claim identical(self, Project { ..old self, rivers: @rivers })
 
-  if @rivers.find(river) is some(i) { _ = @rivers.remove(i) }
+  _ = @rivers.remove(@rivers.find(river) else panic("the river is there"))
 }
 
 // The rivers that stop the trucks now, where none of `rivers` would.

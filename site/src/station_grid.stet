@@ -34,5 +34,5 @@ pub view StationGrid() {
 }
 
 fn correct(edits: [Edit<Station>]) {
-  state.change(it => for change in edits { it.survey.correct(change.after) })
+  state.change(it => for change in edits { it.survey.correct(change.before, change.after) })
 }

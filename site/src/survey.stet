@@ -69,7 +69,10 @@ pub fn Survey.start(self) -> Chainage { @stations[0].at }
 
 pub fn Survey.end(self) -> Chainage { @stations[@stations.size - 1].at }
 
-// Replaces the station that has the same chainage.
-pub fn Survey.correct(edit self, station: Station) {
-  if @stations.find_where(other => other.at == station.at) is some(i) { @stations[i] = station }
+// `before` has to be the station as it is now, so that a correction never undoes a later one.
+pub fn Survey.correct(edit self, before: Station, after: Station) {
+  require @stations.has(before) and after.at == before.at
+  claim @stations == (old @stations).map(station => if station == before { after } else { station })
+
+  @stations[@stations.find(before) else panic("the station is there")] = after
 }
