@@ -53,7 +53,7 @@ Lengths are in meters, and chainages are rounded to whole ones. The last three c
 
 - The slices cover the road with no gap or overlap, are at most 20 m long, and have no river inside them. Each has the soil named at the station before it, and a soil is only suitable if it's listed as such (slices.stet, soils.stet).
 - The fill that the slices can make, from the start of the road to any slice's edge, is never more than their soil packs to, and is less than 1 m³ short of it (slices.stet).
-- A change to a soil takes effect, and leaves the other soils alone. Adding, changing or removing a river leaves the other rivers alone (project.stet).
+- A change to a soil takes effect, and leaves the other soils alone. Adding, changing or removing a river leaves the other rivers alone, and correcting a station leaves the other stations alone (project.stet, survey.stet).
 - No fill is bought while a slice that could haul there has fill to spare (pairing.stet).
 - **The amounts between the cursors** include all of each slice inside them, none of a slice outside, and a share by length, to within 1 m³, of one that a cursor divides. Neighboring stretches add up exactly. For the whole road, they're what the slices dig and need and what the hauls carry. Only suitable soil is counted as surplus, and only unsuitable soil as unsuitable (ledger.stet).
 - **The Buy and dump list** adds up to the amounts between the cursors, in cubic meters bought, in tonnes and in cubic meters dumped. The total in tonnes is rounded up, and each row's is right to within a tonne. The rows are in order, and lie between the cursors (schedule.stet, project.stet).
@@ -62,7 +62,7 @@ Lengths are in meters, and chainages are rounded to whole ones. The last three c
 
 **Where the proofs stop.** They start from the slices' volumes, and end at the figures and rows that are handed to the page. They're about calls that return: outside plan.stet, it isn't proved that the code can't panic, and nowhere that it ends.
 
-**Checked at run time:** the limits on a survey and on each setting, as they're loaded, typed or read back from the browser's storage, and that a slice's volumes are from 0 to 10,000,000 m³.
+**Checked at run time:** the limits on a survey and on each setting, as they're loaded, typed or read back from the browser's storage, that a slice's volumes are from 0 to 10,000,000 m³, and that a river or a station that's being edited hasn't been changed by another tab meanwhile.
 
 **Only tested:**
 

@@ -71,16 +71,21 @@ fn describe_saving(saving: Int) -> Text {
   "No haul crosses. With a bridge you'd buy {words.volume(saving.abs())} {if saving > 0 { "less" } else { "more" }}."
 }
 
+const changed_elsewhere = "This river has been changed in another tab. Cancel, and open it again."
+
 view RiverDialog(before: River?) {
   var name: Text = before?.name else ""
   var place: Text = before.map(river => chainage.label(river.at)) else ""
   var span: Span? = before?.span else 0
   var problem = ""
   live title = if before is none { "Add a river" } else { "Change a river" }
+  live is_stale = before is some(river) and not state.rivers.has(river)
 
   fn save() {
     at = chainage.parse(@place) else -1
-    if @name.is_blank() {
+    if @is_stale {
+      @problem = changed_elsewhere
+    } else if @name.is_blank() {
       @problem = "Give the river a name."
     } else if not (state.road.from <= at <= state.road.to) {
       @problem = "Enter a chainage from {words.extent(state.road)}."
@@ -98,6 +103,11 @@ view RiverDialog(before: River?) {
   }
 
   fn remove(river: River) {
+    if @is_stale {
+      @problem = changed_elsewhere
+      return
+    }
+
     state.change(it => it.remove_river(river))
     @form = :closed
     Window.focus("add-river")

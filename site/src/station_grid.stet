@@ -1,6 +1,7 @@
 // The survey as a spreadsheet, in which heights, widths and soils can be corrected.
 import extra/data_table { FilterOption, column }
 import extra/data_table/grid { Edit, Grid }
+import widgets/toasts
 import ./chainage
 import ./state
 import ./survey { Station }
@@ -34,5 +35,13 @@ pub view StationGrid() {
 }
 
 fn correct(edits: [Edit<Station>]) {
+  if not edits.all(change => state.survey.stations.has(change.before)) {
+    toasts.show(
+      "That station has been changed in another tab, so your entry wasn't kept.",
+      kind: :error,
+    )
+    return
+  }
+
   state.change(it => for change in edits { it.survey.correct(change.before, change.after) })
 }
