@@ -118,3 +118,14 @@ test "the wheel pans when it's turned sideways, and otherwise leaves the view al
   tab.scroll_by(plot, tab.bounding_box(plot).width / 2.0, 0.0)
   expect in_view(tab) == (600, 1200)
 }
+
+test "Enter does what a click does, at the place that the keys have taken the card to" {
+  tab = open_small_road()
+  tab.press_in(plot, "enter")
+  expect flags(tab) == ["0+000", "1+200"]
+  tab.press("shift+right")
+  tab.press("enter")
+  expect flags(tab) == ["0+400", "1+000"]
+  tab.press("enter")
+  expect flags(tab) == ["0+000", "1+200"]
+}

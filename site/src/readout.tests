@@ -28,3 +28,17 @@ test "the card shows nothing hauled past a river until it has its bridge" {
   tab.point_at(css("#plot"), axis_of(tab).at(1000), 120.0)
   expect tab.texts(css(".readout strong, .readout dd:last-of-type")) == ["1+000", "← 5,000 m³"]
 }
+
+test "the keys move the card along the road, until Escape or until the focus leaves" {
+  tab = open_small_road()
+  tab.press_in(css("#plot"), "shift+left")
+  expect tab.texts(css(".readout p > *")) == ["0+600", "embankment E1, 2.0 m high"]
+  for _ in 0..25 { tab.press("shift+left") }
+  expect tab.texts(css(".readout p > *")) == ["0+300", "cutting C1, 2.0 m deep"]
+  expect tab.texts(css(".readout dd")) == ["102.00 m, sand", "100.00 m", "3,600 m³", "3,600 m³ →"]
+  tab.press("shift+right")
+  expect tab.texts(css(".readout strong")) == ["0+312"]
+
+  tab.press(each("escape", "tab"))
+  expect tab.count(css(".readout")) == 0
+}
