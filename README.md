@@ -17,6 +17,7 @@ It opens with a sample of twenty kilometers. Try switching on the bridge over th
 - **Load a survey** from a CSV file, or paste rows from a spreadsheet. Correct it under Stations. Loading replaces the rivers too, and warns of any that no longer stop the trucks.
 - **Set the cursors** by dragging or typing, or click a cutting or an embankment.
 - **Zoom** with the buttons, a pinch, Ctrl and the wheel, or + and −. Drag to pan.
+- **Read the figures for a place** by pointing at the drawings, or with Shift and the arrow keys. Enter then does what a click would.
 - **Set** the worthwhile distance, the bridges, how each soil packs, and which soils are suitable. Each change can be undone.
 - **Download** the places to buy and dump, the hauls or the survey, from the lists under the drawings.
 

@@ -16,12 +16,13 @@ pub view Chart() {
       id="plot"
       role="group"
       tabindex="0"
-      aria-label="The road. Arrow keys pan, and plus and minus zoom."
+      aria-label="The road. Arrow keys pan, and plus and minus zoom. Shift and an arrow move a card of figures, and Enter puts the cursors round the earthwork there."
       on.pointerdown={pointing.press(event)}
       on.pointermove={pointing.move(event)}
       on.pointerup={pointing.lift(event)}
       on.pointercancel={pointing.cancel(event)}
       on.pointerleave={pointing.leave()}
+      on.blur={pointing.leave()}
       on.wheel={pointing.turn_wheel(event)}
       on.keydown={pointing.press_key(event)}
     >
@@ -36,7 +37,8 @@ pub view Chart() {
     </div>
     <Controls/>
     <p class="hint">
-      "Drag the cursors, or click a cutting or an embankment. Pinch or Ctrl+scroll to zoom, and drag to pan."
+      "Drag the cursors, or click a cutting or an embankment. Pinch or Ctrl+scroll to zoom, and drag to pan. "
+      "With the keys, Shift+arrows show the figures along the road, and Enter picks the earthwork there."
     </p>
   </section>
 }

@@ -14,7 +14,8 @@ var pointers = gestures.Pointers.new()
 var grip: Grip? = none
 var touched: Cursor? = none
 
-// Where the pointer is resting. `x` is in pixels from the left of the drawings.
+// Where the pointer is resting, or where the keys have taken the card. `x` is in pixels from the
+// left of the drawings.
 pub data Hover { x: F64, is_high: Bool }
 
 pub var hovered: Hover? = none
@@ -67,11 +68,29 @@ pub fn turn_wheel(event: PointerEvent) {
 }
 
 pub fn press_key(event: KeyEvent) {
-  if event.key == "Escape" { let_go() }
-  motion = gestures.key(event, camera.width, 1.0) else return
-  if motion.dy != 0.0 { return }
+  match event.key {
+    "Escape" => {
+      let_go()
+      leave()
+      return
+    }
+    "ArrowLeft" if event.shift => step_card(-1.0)
+    "ArrowRight" if event.shift => step_card(1.0)
+    "Enter" => if @hovered is some(hover) { pick_work(camera.chainage_at(hover.x)) }
+    else => {
+      motion = gestures.key(event, camera.width, 1.0) else return
+      if motion.dy != 0.0 { return }
+      camera.follow(motion)
+    }
+  }
+
   event.prevent_default()
-  camera.follow(motion)
+}
+
+// The card first appears in the middle, and then moves by hundredths of the view.
+fn step_card(steps: F64) {
+  x = @hovered.map(hover => hover.x + steps * camera.width / 100.0) else camera.width / 2.0
+  @hovered = Hover { x: x.clamp(0.0, camera.width), is_high: true }
 }
 
 fn let_go() {
