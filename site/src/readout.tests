@@ -42,3 +42,18 @@ test "the keys move the card along the road, until Escape or until the focus lea
   tab.press(each("escape", "tab"))
   expect tab.count(css(".readout")) == 0
 }
+
+test "the card names the earthwork all along the road, up to its last meter" {
+  set_time_limit(120s)
+  tab = open_small_road()
+  tab.focus(css("#plot"))
+  for _ in 0..51 { tab.press("shift+left") }
+  for at in 0..=1200 by 12 {
+    kind = if 410 < at < 990 { "embankment" } else { "cutting" }
+    expect tab.texts(css(".readout p > *")).join(" ").starts_with("{chainage.label(at)} {kind}")
+    tab.press("shift+right")
+  }
+
+  tab.press("enter")
+  expect tab.texts(css(".cursor")) == ["1+000", "1+200"]
+}
