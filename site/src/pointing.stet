@@ -4,7 +4,6 @@ import ./camera
 import ./cursors { Cursor }
 import ./ledger { Stretch }
 import ./state
-import ./works { work_at }
 
 // A cursor that's being dragged. `offset` is the pixels from the pointer to it, and `before` is
 // where to put the cursors back if the drag is broken off.
@@ -99,7 +98,8 @@ fn let_go() {
 
 // A click puts the cursors round a cutting or an embankment, and a second one takes them off again.
 fn pick_work(at: Int) {
-  work = (work_at(state.cuttings, at) else work_at(state.embankments, at)) else return
+  work =
+    (state.work_under(state.cuttings, at) else state.work_under(state.embankments, at)) else return
   if work.stretch == cursors.stretch {
     cursors.reset()
   } else {

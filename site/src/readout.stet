@@ -5,7 +5,6 @@ import ./running_balance { reading_at }
 import ./state
 import ./terrain { levels_at, station_before }
 import ./words
-import ./works { work_at }
 
 // With `is_low`, the card is at the foot of the drawings, clear of a pointer that's higher up.
 pub view Readout(x: F64, is_low: Bool) {
@@ -35,6 +34,6 @@ pub view Readout(x: F64, is_low: Bool) {
 
 fn describe(at: Int, depth: F64) -> Text {
   works = if depth > 0.0 { state.cuttings } else { state.embankments }
-  work = work_at(works, at) else return "no earthwork"
+  work = state.work_under(works, at) else return "no earthwork"
   "{work.kind.name} {work.name}, {depth.abs().to_fixed(1)} m {if depth > 0.0 { "deep" } else { "high" }}"
 }

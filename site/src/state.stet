@@ -8,7 +8,7 @@ import ./project { Project }
 import ./running_balance { readings_of }
 import ./sample
 import ./slices { slice_road }
-import ./works { flows_of, works_of }
+import ./works { Work, flows_of, work_at, works_of }
 
 live saved = storage.slot("project", sample.project(), on.outside_change: forget_history())
 var history = History<Project>.new(max_steps: 100)
@@ -33,6 +33,9 @@ pub live flows = flows_of(@plan)
 
 pub live can_undo = @history.can_undo()
 pub live can_redo = @history.can_redo()
+
+// The end of the road counts as part of the work that runs up to it.
+pub fn work_under(works: [Work], at: Int) -> Work? { work_at(works, min(at, @road.to - 1)) }
 
 // Makes a change that Undo takes back as one step.
 pub fn change(make_change: fn(edit Project)) {
