@@ -6,7 +6,7 @@ It's written in Stet, whose pages are experimental. It has only been tried in Ch
 
     stet run --watch       # serves it at http://127.0.0.1:8080, and needs Node 22.15 or later
     stet test              # runs the tests, many of them in Chromium
-    stet test --scripts    # also runs test/wheel.py, which needs Python 3.10 or later
+    stet test --scripts    # also runs the scripts in test/, which need Python 3.10 or later
     stet prove             # proves the claims
     stet release           # writes the site to site/dist
 
@@ -73,7 +73,7 @@ Lengths are in meters, and chainages are rounded to whole ones. The last three c
 - That each cutting and embankment is as long as it can be and is numbered in order, and that a flow's stretches are no wider than its hauls.
 - The running balance inside a slice, and what a bridge or another distance would save.
 - Reading and writing files, saving and undo, and passing the settings on screen to the rules.
-- All that's shown. Page tests read the figures, lists and drawings back, on a road that's worked out by hand in small_road.tests, and the figures and downloads on generated roads too. test/wheel.py zooms the built site with Ctrl and the wheel, which a page test can't do.
+- All that's shown. Page tests read the figures, lists and drawings back, on a road that's worked out by hand in small_road.tests, and the figures and downloads on generated roads too. test/wheel.py zooms the built site with Ctrl and the wheel, which a page test can't do, and test/crash.py kills the browser and looks for the latest changes.
 
 ## The code
 

@@ -1,6 +1,6 @@
 import json
 import test_tabs { css, open_blank_tab, open_tab }
-import ./small_road { open_small_road, small_project }
+import ./small_road { enter, open_small_road, small_project }
 
 with test_tabs
 
@@ -27,6 +27,18 @@ test "a saved road that has been damaged gives way to the sample, and the page s
   tab = open_blank_tab()
   tab.store(:local, "project", json.encode(small_project()).replace(`"at":400`, `"at":4000`))
   tab.visit("/")
+  expect tab.texts(css("#length")) == ["20,000 m"]
+  expect tab.has_text(css(".page > .alert"), "Your saved road couldn't be read")
+}
+
+test "a change takes the place of what an earlier version saved, even if it's later damaged" {
+  tab = open_small_road()
+  enter(tab, "Worthwhile distance", "0")
+  tab.reload()
+  expect tab.texts(css("#road-name, #to-buy")) == ["Small road", "11,220 m³"]
+
+  tab.store(:unsent, "project", "damaged")
+  tab.reload()
   expect tab.texts(css("#length")) == ["20,000 m"]
   expect tab.has_text(css(".page > .alert"), "Your saved road couldn't be read")
 }

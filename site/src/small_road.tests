@@ -39,6 +39,8 @@ pub fn small_project() -> Project {
 pub fn open_small_road() -> BrowserTab {
   tab = open_blank_tab()
   tab.resize(1500, 900)
+
+  // A test can't write to :unsent before the page has opened.
   tab.store(:local, "project", json.encode(small_project()))
   tab.visit("/")
   tab

@@ -10,14 +10,26 @@ import ./sample
 import ./slices { slice_road }
 import ./works { Work, flows_of, work_at, works_of }
 
-live saved = storage.slot("project", sample.project(), on.outside_change: forget_history())
+// Only the area :unsent outlasts a crash of the browser. The page once saved in :local, and what's
+// there stands in until the first change.
+live saved =
+  storage.slot("project", sample.project(), area: :unsent, on.outside_change: forget_history())
+
+live formerly_saved = storage.slot("project", sample.project())
+live has_saved = @saved.found is not none or @saved.is_unreadable
 var history = History<Project>.new(max_steps: 100)
 
 // Where the reach's slider is while it's being dragged. It's saved when that's let go.
 var trial_reach: Reach? = none
 
-pub live current: Project = @saved.value
-pub live is_unreadable = @saved.is_unreadable
+pub live current: Project = if @has_saved { @saved.value } else { @formerly_saved.value }
+
+pub live is_unreadable = if @has_saved {
+  @saved.is_unreadable
+} else {
+  @formerly_saved.is_unreadable
+}
+
 pub live reach: Reach = @trial_reach else @current.reach
 pub live survey = @current.survey
 pub live rivers = @current.rivers
