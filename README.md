@@ -10,12 +10,21 @@ It's written in Stet, whose pages are experimental. It has only been tried in Ch
     stet prove             # proves the claims
     stet release           # writes the site to site/dist
 
+## Questions for the owner
+
+The spec leaves these open, and each can change an order.
+
+1. **Should the plan cost least, or buy least?** It costs least, taking a haul of the worthwhile distance to cost as much as dumping and buying. On the sample it buys 185,557 m³, though hauls within the same 2,000 m could bring that down to 151,590 m³, by hauling more. At 1,000 m the two are 291,951 and 214,933 m³. Costs that differ by soil would need prices, which the page doesn't ask for.
+2. **Should soft ground under an embankment be dug out and replaced?** It isn't, and nor is topsoil stripped, so an order can be short. The sample has 980 m of embankment on peat. Counting it would need a depth for each soil.
+3. **Should a revised survey keep the rivers and corrections that were made on the page?** It replaces them, since it may be of another road. The page warns if that opens a river, and Undo brings them back until the page is reloaded. The soils' ticks are kept, even those that were tried on the sample.
+4. **Is it enough that a cursor divides a slice by length?** Where a slice is part cutting and part embankment, or only part of its fill is bought, some is counted on the wrong side of the cursor. That's less than one slice's volume, which on the sample is at most 3,399 m³ of fill. Totals for the whole road aren't affected.
+
 ## Using it
 
 It opens with a sample of twenty kilometers. Try switching on the bridge over the River Tarn.
 
 - **Load a survey** from a CSV file, or paste rows from a spreadsheet. Correct it under Stations. Loading replaces the rivers too, and warns of any that no longer stop the trucks.
-- **Set the cursors** by dragging or typing, or click a cutting or an embankment.
+- **Set the cursors** by dragging or typing, or click a cutting or an embankment. From may be past To, and the amounts are still those between them.
 - **Zoom** with the buttons, a pinch, Ctrl and the wheel, or + and −. Drag to pan.
 - **Read the figures for a place** by pointing at the drawings, or with Shift and the arrow keys. Enter then does what a click would.
 - **Set** the worthwhile distance, the bridges, how each soil packs, and which soils are suitable. Each change can be undone.
@@ -63,7 +72,11 @@ Lengths are in meters, and chainages are rounded to whole ones. The last three c
 
 **Where the proofs stop.** They start from the slices' volumes, and end at the figures and rows that are handed to the page. They're about calls that return: outside plan.stet, it isn't proved that the code can't panic, and nowhere that it ends.
 
-**Checked at run time:** the limits on a survey and on each setting, as they're loaded, typed or read back from the browser's storage, that a slice's volumes are from 0 to 10,000,000 m³, and that a river or a station that's being edited hasn't been changed by another tab meanwhile.
+**Checked at run time:**
+
+- The limits on a survey and on each setting, as they're loaded, typed or read back from the browser's storage. The rivers are only counted as a survey is loaded.
+- That a slice's volumes are from 0 to 10,000,000 m³.
+- That a river or a station that's being edited hasn't been changed by another tab meanwhile.
 
 **Only tested:**
 
@@ -72,16 +85,17 @@ Lengths are in meters, and chainages are rounded to whole ones. The last three c
 - Where each row of the Buy and dump list starts and ends, that its amount is the one for that stretch, and its words, such as "Dump surplus rock".
 - That each cutting and embankment is as long as it can be and is numbered in order, and that a flow's stretches are no wider than its hauls.
 - The running balance inside a slice, and what a bridge or another distance would save.
-- Reading and writing files, saving and undo, and passing the settings on screen to the rules.
+- That the rules don't panic on roads as deep, wide and far along as a survey allows.
+- Reading and writing files, the warnings after a load, saving and undo, and passing the settings on screen to the rules.
 - All that's shown. Page tests read the figures, lists and drawings back, on a road that's worked out by hand in small_road.tests, and the figures and downloads on generated roads too. test/wheel.py zooms the built site with Ctrl and the wheel, which a page test can't do, and test/crash.py kills the browser and looks for the latest changes.
 
 ## The code
 
-All of it is in site/src, with each file's tests and styles beside it. sketches.tests generates roads for the tests, and site/src/proofs has the lemmas about flows.
+All of it is in site/src, with each file's tests and styles beside it. sketches.tests generates roads for the tests, and site/src/proofs has the lemmas about flows. The scripts in test/ drive the browser through test/chromium.py.
 
 | | |
 |-|-|
-| What's loaded | chainage, survey, soils, project, survey_file, sample |
+| What's loaded | chainage, thousands, survey, soils, project, survey_file, sample |
 | The rules | volumes, slices, job, plan, balance_line, pairing, ledger |
 | What follows from a plan | works, running_balance, schedule, what_if |
 | State | state, cursors, camera, pointing |

@@ -61,8 +61,8 @@ pub view LoadDialog(on.close) {
       <h3>"Load a survey"</h3>
       <p>
         "Give a row for each station, in meters, under the headings shown below. The last three are "
-        "only for rivers. It replaces the road and its rivers, and your other settings are kept. "
-        "Nothing leaves this browser."
+        "only for rivers. A survey replaces the road and its rivers. Your other settings are kept, "
+        "and nothing leaves this browser."
       </p>
       <DropZone class="empty" on.files={open(value)}>
         <FileButton type="button" accept=".csv,.tsv,.txt" multiple={false} on.files={open(value)}>
