@@ -179,11 +179,14 @@ pub fn flows_of(plan: Plan) -> List<Flow> {
       target: extent(target),
     })
 
+    // Stating this before and after the haul is added spares the prover a long search.
+    prove 0 <= flow.travel <= 2 * plan.job.reach * flow.packed
     flow.source = flow.source.joined(extent(source))
     flow.target = flow.target.joined(extent(target))
     flow.dug += haul.dug
     flow.packed += haul.packed
     flow.travel += haul.packed * (source.middle_in_halves() - target.middle_in_halves()).abs()
+    prove 0 <= flow.travel <= 2 * plan.job.reach * flow.packed
     proof stay_gathered(before, flows, both, i, plan.hauls, cuttings, embankments, plan.job)
   }
 
