@@ -10,24 +10,16 @@ It's written in Stet, whose pages are experimental. It has only been tried in Ch
     stet prove             # proves the claims
     stet release           # writes the site to site/dist
 
-## Questions for the owner
-
-The spec leaves these open, and each can change an order.
-
-1. **Should the plan cost least, or buy least?** It costs least, taking a haul of the worthwhile distance to cost as much as dumping and buying. On the sample it buys 185,557 m³, though hauls within the same 2,000 m could bring that down to 151,590 m³, by hauling more. At 1,000 m the two are 291,951 and 214,933 m³. Costs that differ by soil would need prices, which the page doesn't ask for.
-2. **Should soft ground under an embankment be dug out and replaced?** It isn't, and nor is topsoil stripped, so an order can be short. The sample has 980 m of embankment on peat. Counting it would need a depth for each soil.
-3. **Should a revised survey keep the rivers and corrections that were made on the page?** It replaces them, since it may be of another road. The page warns if that opens a river, and Undo brings them back until the page is reloaded. The soils' ticks are kept, even those that were tried on the sample.
-4. **Is it enough that a cursor divides a slice by length?** Where a slice is part cutting and part embankment, or only part of its fill is bought, some is counted on the wrong side of the cursor. That's less than one slice's volume, which on the sample is at most 3,399 m³ of fill. Totals for the whole road aren't affected.
-
 ## Using it
 
 It opens with a sample of twenty kilometers. Try switching on the bridge over the River Tarn.
 
-- **Load a survey** from a CSV file, or paste rows from a spreadsheet. Correct it under Stations. Loading replaces the rivers too, and warns of any that no longer stop the trucks.
+- **Load a survey** from a CSV file, or paste rows from a spreadsheet. Correct it under Stations. A survey replaces the rivers and the corrections that were made on the page, which warns of any river that no longer stops the trucks. The other settings are kept.
 - **Set the cursors** by dragging or typing, or click a cutting or an embankment. From may be past To, and the amounts are still those between them.
 - **Zoom** with the buttons, a pinch, Ctrl and the wheel, or + and −. Drag to pan.
 - **Read the figures for a place** by pointing at the drawings, or with Shift and the arrow keys. Enter then does what a click would.
-- **Set** the worthwhile distance, the bridges, how each soil packs, and which soils are suitable. Each change can be undone.
+- **Set** the worthwhile distance, the bridges, how each soil packs, which soils are suitable, and how deep each is stripped, from 0.00 to 10.00 m. Each change can be undone.
+- **List the road's layers** from the top, up to six. Each has a name that no other has, whatever the capitals, a thickness from 10 to 1,000 whole millimeters, and a weight from 1.00 to 3.00 tonnes per packed m³. There are no layers and no stripping until you set them.
 - **Download** the places to buy and dump, the hauls or the survey, from the lists under the drawings.
 
 ```
@@ -43,12 +35,17 @@ Lengths are in meters, and chainages are rounded to whole ones. The last three c
 ## How it reckons
 
 - Heights and widths change evenly between stations, and a soil holds until the next station. The ground is taken as level across the road.
-- The road is measured in slices of at most 20 m, in whole cubic meters. A haul's length is from the middle of one slice to the middle of another, and a cursor inside a slice divides it by length.
+- The survey's road height and width are those of the first layer's top. The layers' sides spread downward at the embankment slope, in cuttings too. The last one's underside is the formation, and with no layers that's the road itself. Every layer is bought in full, and none is hauled.
+- Firm ground lies below the surveyed ground by its soil's depth to strip. Cuttings and embankments are measured between firm ground and the formation, from the formation's width.
+- Stripped earth has upright sides, and is as wide as the cutting's top or the embankment's foot. It counts as dug and is all dumped, even if its soil is ticked. Stripping alone doesn't make a place a cutting. Neither stripping nor the layers enter the running balance.
+- The road is measured in slices of at most 20 m, in whole cubic meters, with no rounding error building up along it. A haul's length is from the middle of one slice to the middle of another.
+- A cursor inside a slice divides it by length, even where its earthwork is all at one end.
 - What's dug, placed or dumped is measured in the ground. What's needed, hauled or bought is measured packed. Each slice's fill is rounded down, and the fraction that's left goes to the next slice of suitable soil. A stray cubic meter may still be listed to dump.
 - The worthwhile distance is read as the point where hauling costs as much as dumping and buying, and the plan is the cheapest on those terms. Costs are counted by the packed cubic meter, the same for every soil. That isn't always the plan that buys least: one short haul can beat two long ones.
 - The plan is always for the whole road. The cursors only choose which part of it is added up.
-- A soil that the page doesn't know is unsuitable until it's ticked, and a river has no bridge unless it's said to. Nothing is dug or filled along a bridge's span.
-- Surfacing, ditches, stripped topsoil and digging out soft ground under an embankment aren't counted. The soils' percentages start as rules of thumb.
+- A soil that the page doesn't know is unsuitable until it's ticked, and a river has no bridge unless it's said to. Nothing is dug, filled, laid or stripped along a bridge's span, built or not.
+- Buy and dump has a row for each layer on each stretch between rivers, bridged or not, and one for each unbroken run of a stripped soil. A bridge's span breaks such a run, and a river with no span doesn't. A row that comes to no whole cubic meter is left out.
+- Ditches aren't counted. The soils' percentages start as rules of thumb.
 
 ## The rules, and how they're checked
 
