@@ -15,6 +15,7 @@
   --bought: light-dark(#c93d1c, #ff8462);
   --surplus: light-dark(#6f5bb0, #ad9bee);
   --unsuitable: light-dark(#4a3f3a, #a89a92);
+  --stripped: light-dark(#a8508a, #e393c6);
   --water: light-dark(#2470b8, #6db3f2);
 }
 
@@ -22,6 +23,7 @@
 .tone-bought { --tone: var(--bought) }
 .tone-surplus { --tone: var(--surplus) }
 .tone-unsuitable { --tone: var(--unsuitable) }
+.tone-stripped { --tone: var(--stripped) }
 
 .soil-rock { --tone: #8e97a3 }
 .soil-gravel { --tone: #b9b092 }

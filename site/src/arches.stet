@@ -12,8 +12,10 @@ const height = 122.0
 const strip_top = 86.0
 const strip_height = 17.0
 
+const earthworks: List<Column> = [:placed, :surplus, :unsuitable, :hauled, :bought]
+
 live widest = state.flows.map(flow => flow.span().length()).max() else 1
-live places = Column.all.flat_map(column => ledger.places(state.entries, column, state.road))
+live places = earthworks.flat_map(column => ledger.places(state.entries, column, state.road))
 
 pub view Arches() {
   <Panel

@@ -7,7 +7,7 @@ import ./project { Project }
 import ./running_balance { reading_at, readings_of }
 import ./schedule
 import ./sketches { job_for }
-import ./soils { Percent, Soil }
+import ./soils { Percent, Soil, StripDepth }
 import ./survey { Height, River, Span, Station, Survey, Width }
 import ./volumes { Slopes }
 import ./what_if
@@ -24,6 +24,7 @@ test "the deepest, widest and furthest roads are planned and listed" (
   legs: [Leg; 6],
   is_far: Bool,
   packs_to: Percent,
+  strip: StripDepth,
   slopes: Slopes,
   reach: Reach,
   crossing: (Offset, Span)?,
@@ -43,7 +44,7 @@ test "the deepest, widest and furthest roads are planned and listed" (
     rivers.push(River { name: "Tarn", at: min(start + offset, end), span })
   }
 
-  soils: List<Soil> = [Soil { name: "soil", packs_to, is_suitable: true }]
+  soils: List<Soil> = [Soil { name: "soil", packs_to, is_suitable: true, strip }]
   plan = pair(job_for(Project { name: "Road", survey, rivers, soils, slopes, reach }))
   stretch = Stretch { from: min(start + cursor, end), to: end }
   expect schedule.orders(ledger.entries_of(plan), stretch, 3) returns _

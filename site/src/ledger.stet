@@ -23,19 +23,21 @@ pub fn Stretch.within(self, limits: Stretch) -> Stretch {
   Stretch { from: @from.clamp(limits.from, limits.to), to: @to.clamp(limits.from, limits.to) }
 }
 
-// The first three are what becomes of dug soil, measured in the ground. The last two are where fill
+// The first four are what becomes of dug soil, measured in the ground. The last two are where fill
 // comes from, measured packed.
-pub type Column = placed | surplus | unsuitable | hauled | bought
+pub type Column = placed | surplus | unsuitable | stripped | hauled | bought
 
-// One slice's line in the ledger.
+// One slice's line in the ledger. `placed` and `dumped` are the two parts of its cutting.
 pub data Entry {
   from: Chainage,
   to: Chainage,
   soil: Soil,
   placed: Volume,
   dumped: Volume,
+  stripped: Volume,
   hauled: Volume,
   bought: Volume,
+  is_spanned: Bool,
 } where from < to
 
 pub fn entries_of(plan: Plan) -> List<Entry> {
@@ -45,6 +47,7 @@ pub fn entries_of(plan: Plan) -> List<Entry> {
       and (result[i].dumped, result[i].bought)
         == (plan.leftovers[i].dumped, plan.leftovers[i].bought)
       and result[i].placed + result[i].dumped == slice.dug
+      and result[i].stripped == slice.stripped
       and result[i].hauled + result[i].bought == slice.needed
   }
 
@@ -56,8 +59,10 @@ pub fn entries_of(plan: Plan) -> List<Entry> {
       soil: slice.soil,
       placed: slice.dug - leftover.dumped,
       dumped: leftover.dumped,
+      stripped: slice.stripped,
       hauled: slice.needed - leftover.bought,
       bought: leftover.bought,
+      is_spanned: slice.is_spanned,
     }
   })
 }
@@ -67,6 +72,7 @@ pub fn Entry.amount(self, column: Column) -> Int {
     :placed => @placed
     :surplus => if @soil.is_suitable { @dumped } else { 0 }
     :unsuitable => if @soil.is_suitable { 0 } else { @dumped }
+    :stripped => @stripped
     :hauled => @hauled
     :bought => @bought
   }
@@ -126,9 +132,16 @@ pub proof fn neighbors_add_up(
   }
 }
 
-pub data Tally { placed: Int, surplus: Int, unsuitable: Int, hauled: Int, bought: Int }
+pub data Tally {
+  placed: Int,
+  surplus: Int,
+  unsuitable: Int,
+  stripped: Int,
+  hauled: Int,
+  bought: Int,
+}
 
-pub fn Tally.dumped(self) -> Int { @surplus + @unsuitable }
+pub fn Tally.dumped(self) -> Int { @surplus + @unsuitable + @stripped }
 
 pub fn Tally.dug(self) -> Int { @placed + @dumped() }
 
@@ -138,7 +151,11 @@ pub fn tally(entries: [Entry], stretch: Stretch) -> Tally {
   claim result.placed == total(entries, :placed, stretch)
   claim result.surplus == total(entries, :surplus, stretch)
   claim result.unsuitable == total(entries, :unsuitable, stretch)
-  claim result.dumped() == total(entries, :surplus, stretch) + total(entries, :unsuitable, stretch)
+  claim result.stripped == total(entries, :stripped, stretch)
+  claim result.dumped()
+    == total(entries, :surplus, stretch)
+      + total(entries, :unsuitable, stretch)
+      + total(entries, :stripped, stretch)
   claim result.hauled == total(entries, :hauled, stretch)
   claim result.bought == total(entries, :bought, stretch)
 
@@ -155,7 +172,8 @@ pub fn tally(entries: [Entry], stretch: Stretch) -> Tally {
   spec is_whole_road = every entry in entries { entry.is_inside(stretch) }
   claim if is_whole_road {
     result.placed == entries.sum(entry => entry.placed)
-      and result.dumped() == entries.sum(entry => entry.dumped)
+      and result.dumped() == entries.sum(entry => entry.dumped + entry.stripped)
+      and result.stripped == entries.sum(entry => entry.stripped)
       and result.hauled == entries.sum(entry => entry.hauled)
       and result.bought == entries.sum(entry => entry.bought)
   }
@@ -170,18 +188,20 @@ pub fn tally(entries: [Entry], stretch: Stretch) -> Tally {
     placed: total(entries, :placed, stretch),
     surplus: total(entries, :surplus, stretch),
     unsuitable: total(entries, :unsuitable, stretch),
+    stripped: total(entries, :stripped, stretch),
     hauled: total(entries, :hauled, stretch),
     bought: total(entries, :bought, stretch),
   }
 }
 
 // The figures for the whole road are what its slices dig and need, and what its hauls carry. All
-// the unsuitable soil that's dug is shown as that.
+// that's stripped is shown as that, and so is all the unsuitable soil in the cuttings.
 pub proof fn whole_road_adds_up(plan: Plan, road: Stretch) {
   require every slice in plan.job.slices { road.from <= slice.from and slice.to <= road.to }
 
   spec shown = tally(entries_of(plan), road)
-  claim shown.dug() == plan.job.slices.sum(slice => slice.dug)
+  claim shown.dug() == plan.job.slices.sum(slice => slice.dug + slice.stripped)
+  claim shown.stripped == plan.job.slices.sum(slice => slice.stripped)
   claim shown.needed() == plan.job.slices.sum(slice => slice.needed)
   claim shown.placed == plan.hauls.sum(haul => haul.dug)
   claim shown.hauled == plan.hauls.sum(haul => haul.packed)
@@ -208,7 +228,7 @@ pub fn places(entries: [Entry], column: Column, stretch: Stretch) -> List<Place>
       == entries[..i].sum(done => done.share(column, stretch))
 
     volume = entry.share(column, stretch)
-    if volume == 0 { continue }
+    if volume == 0 and not entry.carries_on(column, stretch) { continue }
 
     (from, to) = (max(entry.from, stretch.from), min(entry.to, stretch.to))
     soil: Str = if column is :hauled | :bought { "" } else { entry.soil.name }
@@ -223,5 +243,13 @@ pub fn places(entries: [Entry], column: Column, stretch: Stretch) -> List<Place>
     }
   }
 
-  found
+  found.filter(place => place.volume > 0)
+}
+
+// Thin stripping may come to no whole cubic meter in a slice, and that doesn't break its run.
+fn Entry.carries_on(self, column: Column, stretch: Stretch) -> Bool {
+  column == :stripped
+    and @soil.strip > 0
+    and not @is_spanned
+    and stretch.overlaps(Stretch { from: @from, to: @to })
 }

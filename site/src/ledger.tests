@@ -20,13 +20,14 @@ fn example() -> List<Entry> {
 
 test "the whole road's tally" {
   all = tally(example(), Stretch { from: 0, to: 1000 })
-  expect all == Tally { placed: 1000, surplus: 70, unsuitable: 300, hauled: 850, bought: 390 }
+  expect all
+    == Tally { placed: 1000, surplus: 70, unsuitable: 300, stripped: 0, hauled: 850, bought: 390 }
   expect (all.dug(), all.dumped(), all.needed()) == (1370, 370, 1240)
 }
 
 test "a cursor inside a slice takes its share by length" {
   expect tally(example(), Stretch { from: 90, to: 220 })
-    == Tally { placed: 1000, surplus: 0, unsuitable: 30, hauled: 170, bought: 30 }
+    == Tally { placed: 1000, surplus: 0, unsuitable: 30, stripped: 0, hauled: 170, bought: 30 }
   expect tally(example(), Stretch { from: 250, to: 250 }).needed() == 0
 }
 

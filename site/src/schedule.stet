@@ -54,7 +54,9 @@ pub fn orders(entries: [Entry], stretch: Stretch, density: Density) -> List<Orde
     })
   }
 
-  dumps = ledger.places(entries, :surplus, stretch) + ledger.places(entries, :unsuitable, stretch)
+  dumps = ledger.places(entries, :surplus, stretch)
+    + ledger.places(entries, :unsuitable, stretch)
+    + ledger.places(entries, :stripped, stretch)
   for i, place in dumps {
     invariant rows.sum(row => row.buy else 0) == bought
     invariant rows.sum(row => row.tonnes else 0) == tonnes(bought, density)

@@ -2,7 +2,7 @@
 import ./job { Job }
 import ./project { Density, Project }
 import ./slices { slice_road }
-import ./soils { Percent, Soil }
+import ./soils { Percent, Soil, StripDepth }
 import ./survey { Height, River, Station, Survey, Width }
 import ./volumes { Slopes }
 
@@ -27,6 +27,7 @@ pub data Sketch {
   legs: [Leg; 7],
   crossings: Crossings,
   packing: [Percent; 3],
+  strips: [StripDepth?; 3],
   is_third_suitable: Bool,
   slopes: Slopes,
   reach: ShortReach,
@@ -59,9 +60,9 @@ pub fn Sketch.project(self) -> Project {
     survey: Survey { stations },
     rivers,
     soils: [
-      Soil { name: "first", packs_to: @packing[0], is_suitable: true },
-      Soil { name: "second", packs_to: @packing[1], is_suitable: true },
-      Soil { name: "third", packs_to: @packing[2], is_suitable: @is_third_suitable },
+      Soil { name: "first", packs_to: @packing[0], is_suitable: true, strip: @strips[0] else 0 },
+      Soil { name: "second", packs_to: @packing[1], is_suitable: true, strip: @strips[1] else 0 },
+      Soil { name: "third", packs_to: @packing[2], is_suitable: @is_third_suitable, strip: @strips[2] else 0 },
     ],
     slopes: @slopes,
     reach: @reach,

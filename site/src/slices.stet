@@ -6,24 +6,27 @@ import ./volumes { Section, Slopes }
 
 const longest_slice = 20
 
-// In whole cubic meters. The deepest and widest slice that a survey allows is under half of this.
+// In whole cubic meters. The deepest and widest slice that a survey allows is about half of this.
 pub type Volume = Int where 0 <= it <= 10_000_000
 
 // Less than a cubic meter of packed fill, in hundredths.
 pub type Crumb = Int where 0 <= it < 100
 
-// `dug` is measured as the soil lies in the ground, and `needed` as it's packed in the embankment.
-// `crumb` is the fill that rounding has left over from the slices before.
+// `dug` is the cutting below firm ground, and `stripped` is what's dug away above that. Both are
+// measured as the soil lies in the ground, and `needed` as it's packed in the embankment. `crumb`
+// is the fill that rounding has left over from the slices before.
 pub data Slice {
   from: Chainage,
   to: Chainage,
   soil: Soil,
   dug: Volume,
   needed: Volume,
+  stripped: Volume = 0,
   crumb: Crumb = 0,
+  is_spanned: Bool = false,
 } where from < to
 
-// The packed fill that can be made of what's dug here and the crumb, in whole cubic meters.
+// The packed fill that can be made of the cutting here and the crumb, in whole cubic meters.
 pub fn Slice.supply(self) -> Int {
   claim if not @soil.is_suitable or @dug == 0 { result == 0 }
   claim if @soil.is_suitable {
@@ -68,7 +71,8 @@ pub fn slice_road(survey: Survey, rivers: [River], soils: [Soil], slopes: Slopes
   // of what their soil packs to, and is never over.
   claim every edge in 0..=result.size { 0 <= lost_in_rounding(result[..edge]) < 100 }
 
-  var slices = List<Slice>(), dug = Rounder {}, needed = Rounder {}, crumb: Crumb = 0
+  var slices = List<Slice>(), crumb: Crumb = 0
+  var dug = Rounder {}, needed = Rounder {}, stripped = Rounder {}
   for i in 1..survey.stations.size {
     invariant run_between(slices, survey.start(), survey.stations[i - 1].at)
     invariant every slice in slices { has_surveyed_soil(slice, survey, soils) }
@@ -85,8 +89,17 @@ pub fn slice_road(survey: Survey, rivers: [River], soils: [Soil], slopes: Slopes
       invariant every edge in 0..=slices.size { 0 <= lost_in_rounding(slices[..edge]) < 100 }
 
       to = slice_end(from, after.at, rivers)
-      (cut, fill) = measure(before, after, from, to, rivers, slopes)
-      slice = Slice { from, to, soil, dug: dug.round(cut), needed: needed.round(fill), crumb }
+      is_spanned = rivers.any(river => river.near_bank() <= from and to <= river.far_bank())
+      var slice = Slice { from, to, soil, dug: 0, needed: 0, crumb, is_spanned }
+      if not is_spanned {
+        (first, last) = (section_at(from, before, after, soil), section_at(to, before, after, soil))
+        length = F64(to - from)
+        slice.dug = dug.round(volumes.cutting(first, last, length, slopes))
+        slice.needed = needed.round(volumes.embankment(first, last, length, slopes))
+        slice.stripped =
+          stripped.round(soil.strip_meters() * volumes.footprint(first, last, length, slopes))
+      }
+
       if soil.is_suitable { crumb = (slice.dug * soil.packs_to + crumb) % 100 }
       slices.push(slice)
       from = to
@@ -140,22 +153,7 @@ fn slice_end(from: Chainage, next_station: Chainage, rivers: [River]) -> Chainag
   end
 }
 
-// The exact volumes of cutting and of embankment, for a slice between two neighboring stations.
-fn measure(
-  before: Station,
-  after: Station,
-  from: Int,
-  to: Int,
-  rivers: [River],
-  slopes: Slopes,
-) -> (F64, F64) {
-  if rivers.any(river => river.near_bank() <= from and to <= river.far_bank()) { return (0.0, 0.0) }
-
-  (first, last) = (section_at(from, before, after), section_at(to, before, after))
-  length = F64(to - from)
-  (volumes.cutting(first, last, length, slopes), volumes.embankment(first, last, length, slopes))
-}
-
-fn section_at(at: Int, before: Station, after: Station) -> Section {
-  Section.of(before).toward(Section.of(after), F64(at - before.at) / F64(after.at - before.at))
+fn section_at(at: Int, before: Station, after: Station, soil: Soil) -> Section {
+  Section.of(before, soil)
+    .toward(Section.of(after, soil), F64(at - before.at) / F64(after.at - before.at))
 }

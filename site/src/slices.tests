@@ -50,29 +50,34 @@ test "the deepest and widest road fits in a Volume" {
   expect slice_road(survey, [], usual_soils, Slopes { cutting: 5 })[0].dug == 4_400_000
 }
 
-// The cutting and the embankment along each meter of the road, measured in steps of 2 mm. It shares
-// nothing with the code.
-fn measured_slowly(road: Project) -> List<(F64, F64)> {
-  var meters = List<(F64, F64)>()
+data Meter { cut: F64, fill: F64, stripped: F64 }
+
+// The volumes along each meter of the road, measured in steps of 2 mm. It shares nothing with the
+// code.
+fn measured_slowly(road: Project) -> List<Meter> {
+  var meters = List<Meter>()
   (cut_slope, fill_slope) =
     (F64(road.slopes.cutting.units) / 100.0, F64(road.slopes.embankment.units) / 100.0)
   for i in 1..road.survey.stations.size {
     (before, after) = (road.survey.stations[i - 1], road.survey.stations[i])
+    strip = F64(road.soils.first_where(it => it.name == before.soil)?.strip.units else 0) / 100.0
     for meter in before.at..after.at {
-      var cut = 0.0, fill = 0.0
+      var cut = 0.0, fill = 0.0, stripped = 0.0
       for step in 0..if is_spanned(meter, road.rivers) { 0 } else { 500 } {
         part = (F64(meter - before.at) + (F64(step) + 0.5) / 500.0) / F64(after.at - before.at)
-        ground = between(before.ground.units, after.ground.units, part) / 1000.0
+        ground = between(before.ground.units, after.ground.units, part) / 1000.0 - strip
         level = between(before.road.units, after.road.units, part) / 1000.0
         width = between(before.width.units, after.width.units, part) / 100.0
         if ground > level {
           cut += (ground - level) * (width + cut_slope * (ground - level)) / 500.0
+          stripped += strip * (width + 2.0 * cut_slope * (ground - level)) / 500.0
         } else {
           fill += (level - ground) * (width + fill_slope * (level - ground)) / 500.0
+          stripped += strip * (width + 2.0 * fill_slope * (level - ground)) / 500.0
         }
       }
 
-      meters.push((cut, fill))
+      meters.push(Meter { cut, fill, stripped })
     }
   }
 
@@ -91,13 +96,15 @@ test "up to the end of each slice, the volumes are those found by measuring slow
 ) {
   road = sketch.project()
   meters = measured_slowly(road)
-  var dug = 0, needed = 0
+  var dug = 0, needed = 0, stripped = 0
   for slice in slice_road(road.survey, road.rivers, road.soils, road.slopes) {
     dug += slice.dug
     needed += slice.needed
+    stripped += slice.stripped
     so_far = meters[..slice.to - road.survey.start()]
-    expect (F64(dug) - so_far.sum(it => it.0)).abs() < 0.52
-    expect (F64(needed) - so_far.sum(it => it.1)).abs() < 0.52
+    expect (F64(dug) - so_far.sum(it => it.cut)).abs() < 0.52
+    expect (F64(needed) - so_far.sum(it => it.fill)).abs() < 0.52
+    expect (F64(stripped) - so_far.sum(it => it.stripped)).abs() < 0.52
     expect slice.to - slice.from <= 20
   }
 }

@@ -5,8 +5,13 @@ import json { Json }
 // takes more, since the pieces never fit together again.
 pub type Percent = Int where 50 <= it <= 150, "Enter a whole percentage from 50 to 150."
 
-pub data Soil { key name: Text, packs_to: Percent, is_suitable: Bool }
+// In meters. This much is dug away and dumped before anything is built, to reach firm ground.
+pub type StripDepth = Decimal(2) where 0 <= it <= 10
+
+pub data Soil { key name: Text, packs_to: Percent, is_suitable: Bool, strip: StripDepth = 0 }
 Soil is Json
+
+pub fn Soil.strip_meters(self) -> F64 { F64(@strip.units) / 100.0 }
 
 // Rules of thumb, until the site's own tests replace them.
 pub const usual_soils: List<Soil> = [

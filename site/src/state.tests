@@ -35,14 +35,15 @@ test "any saved road shows its own plan, and its lists add up to the figures abo
   (placed, hauled) = (wanted.hauls.sum(haul => haul.dug), wanted.hauls.sum(haul => haul.packed))
   (dug, needed) = (wanted.job.slices.sum(it => it.dug), wanted.job.slices.sum(it => it.needed))
   unsuitable = wanted.job.slices.filter(it => not it.soil.is_suitable).sum(it => it.dug)
-  (bought, dumped) = (needed - hauled, dug - placed)
+  stripped = wanted.job.slices.sum(it => it.stripped)
+  (bought, dumped) = (needed - hauled, dug + stripped - placed)
   weight = (bought * project.gravel_density.units + 99) / 100
 
   expect headlines(tab) == ["{bought.with_commas()} m³", "{dumped.with_commas()} m³"]
   expect tab.texts(css("#tonnes")) == ["{weight.with_commas()} t"]
   expect tab.texts(css(".buy dd")).map(it => figure(it)) == [hauled, bought, needed]
   expect tab.texts(css(".dump dd")).map(it => figure(it))
-    == [placed, dumped - unsuitable, unsuitable, dug]
+    == [placed, dug - placed - unsuitable, unsuitable, stripped, dug + stripped]
   expect totals(tab, [3, 4, 5]) == [bought, weight, dumped]
   tab.click(role(:tab, "Hauls"))
   expect totals(tab, [6, 7]) == [placed, hauled]

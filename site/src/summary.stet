@@ -46,6 +46,7 @@ pub view Summary() {
           (:placed, @tally.placed),
           (:surplus, @tally.surplus),
           (:unsuitable, @tally.unsuitable),
+          (:stripped, @tally.stripped),
         ]}
         whole={@tally.dug()}
         caption="dug"

@@ -12,8 +12,8 @@ test "the whole road's amounts" {
   expect tab.texts(css("#tonnes, #length")) == ["1,200 m", "12,222 t"]
   expect tab.texts(css(".buy dt")) == ["hauled", "bought", "needed"]
   expect tab.texts(css(".buy dd")) == ["5,580", "5,820", "11,400"]
-  expect tab.texts(css(".dump dt")) == ["placed", "surplus", "unsuitable", "dug"]
-  expect tab.texts(css(".dump dd")) == ["6,200", "4,000", "2,000", "12,200"]
+  expect tab.texts(css(".dump dt")) == ["placed", "surplus", "unsuitable", "stripped", "dug"]
+  expect tab.texts(css(".dump dd")) == ["6,200", "4,000", "2,000", "0", "12,200"]
 }
 
 test "the amounts follow the cursors, to the meter" {

@@ -29,9 +29,6 @@ pub fn are_close(ground: Height, road: Height) -> Bool {
   (ground.units - road.units).abs() <= max_depth_millimeters
 }
 
-// How far the road is below the ground. It's negative on an embankment.
-pub fn Station.depth(self) -> F64 { F64(@ground.units - @road.units) / 1000.0 }
-
 pub fn Station.ground_meters(self) -> F64 { F64(@ground.units) / 1000.0 }
 
 pub fn Station.road_meters(self) -> F64 { F64(@road.units) / 1000.0 }

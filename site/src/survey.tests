@@ -2,8 +2,6 @@ fn station(at: Chainage) -> Station {
   Station { at, ground: 12.5, road: 10, width: 8, soil: "sand" }
 }
 
-expect station(0).depth() == 2.5
-
 test "a road has two stations or more, in order, and within the longest length" {
   expect is_a_road([station(100), station(101)])
   expect is_a_road([station(100), station(200_100)])

@@ -1,5 +1,6 @@
-// The volume of a cutting or an embankment between two cross-sections, in cubic meters.
+// The volumes of the earthworks between two cross-sections, in cubic meters.
 import json { Json }
+import ./soils { Soil }
 import ./survey { Station }
 
 // How far a bank goes out for each meter that it goes up.
@@ -8,11 +9,14 @@ pub type Slope = Decimal(2) where 0 <= it <= 5, "Enter a slope from 0 to 5."
 pub data Slopes { cutting: Slope = 1.5, embankment: Slope = 2 }
 Slopes is Json
 
-// `depth` is how far the road is below the ground, so it's negative on an embankment.
+// `depth` is how far the road is below firm ground, so it's negative on an embankment.
 pub data Section { depth: F64, width: F64 }
 
-pub fn Section.of(station: Station) -> Section {
-  Section { depth: station.depth(), width: station.width_meters() }
+// The soil is given, since a station ends one stretch of soil and begins another.
+pub fn Section.of(station: Station, soil: Soil) -> Section {
+  // Working in whole millimeters leaves no speck of a cutting where the two are level.
+  millimeters = station.ground.units - 10 * soil.strip.units - station.road.units
+  Section { depth: F64(millimeters) / 1000.0, width: station.width_meters() }
 }
 
 // The section that's this fraction of the way to `other`.
@@ -30,6 +34,23 @@ pub fn cutting(first: Section, last: Section, length: F64, slopes: Slopes) -> F6
 // An embankment is a cutting upside down.
 pub fn embankment(first: Section, last: Section, length: F64, slopes: Slopes) -> F64 {
   below_ground(first.flipped(), last.flipped(), length, F64(slopes.embankment.units) / 100.0)
+}
+
+// The area that the earthwork covers at firm ground, in square meters.
+pub fn footprint(first: Section, last: Section, length: F64, slopes: Slopes) -> F64 {
+  ends = (first.breadth(slopes), last.breadth(slopes))
+  if first.depth * last.depth >= 0.0 { return length * (ends.0 + ends.1) / 2.0 }
+
+  // It narrows to where the cutting turns into an embankment, and widens again.
+  fraction = first.depth / (first.depth - last.depth)
+  waist = first.toward(last, fraction).width
+  length * (fraction * (ends.0 + waist) + (1.0 - fraction) * (waist + ends.1)) / 2.0
+}
+
+// The width of a cutting's top, or of an embankment's foot.
+fn Section.breadth(self, slopes: Slopes) -> F64 {
+  slope = if @depth > 0.0 { slopes.cutting } else { slopes.embankment }
+  @width + 2.0 * @depth.abs() * F64(slope.units) / 100.0
 }
 
 fn Section.flipped(self) -> Section { Section { depth: -@depth, width: @width } }

@@ -24,3 +24,19 @@ test "a road that comes out of the ground has a wedge and two pyramids on either
   expect both(section(6.0), section(-3.0), 90.0) == ("2880.00", "630.00")
   expect both(section(-3.0), section(6.0), 90.0) == ("2880.00", "630.00")
 }
+
+test "the footprint is a cutting's top and an embankment's foot, and narrows where they meet" {
+  // The top is 10 + 2 × 1.5 × 6 = 28 m wide, and the foot is 10 + 2 × 2 × 3 = 22 m.
+  expect footprint(section(6.0), section(6.0), 10.0, Slopes {}) == 280.0
+  expect footprint(section(-3.0), section(-3.0), 10.0, Slopes {}) == 220.0
+
+  // 60 m are on average 19 m wide, and 30 m are 16 m.
+  expect footprint(section(6.0), section(-3.0), 90.0, Slopes {}).to_fixed(2) == "1620.00"
+}
+
+test "a section's depth is from firm ground" {
+  station = Station { at: 0, ground: 12.5, road: 10, width: 8, soil: "sand" }
+  sand = Soil { name: "sand", packs_to: 90, is_suitable: true }
+  expect Section.of(station, sand).depth == 2.5
+  expect Section.of(station, Soil { ..sand, strip: 3 }).depth == -0.5
+}
