@@ -6,7 +6,7 @@ import ./pairing { pair }
 import ./project { Project }
 import ./running_balance { reading_at, readings_of }
 import ./schedule
-import ./sketches { job_for }
+import ./sketches { Paving, job_for, layers_of }
 import ./soils { Percent, Soil, StripDepth }
 import ./survey { Height, River, Span, Station, Survey, Width }
 import ./volumes { Slopes }
@@ -26,6 +26,7 @@ test "the deepest, widest and furthest roads are planned and listed" (
   packs_to: Percent,
   strip: StripDepth,
   slopes: Slopes,
+  paving: Paving,
   reach: Reach,
   crossing: (Offset, Span)?,
   cursor: Offset,
@@ -45,7 +46,16 @@ test "the deepest, widest and furthest roads are planned and listed" (
   }
 
   soils: List<Soil> = [Soil { name: "soil", packs_to, is_suitable: true, strip }]
-  plan = pair(job_for(Project { name: "Road", survey, rivers, soils, slopes, reach }))
+  plan = pair(job_for(Project {
+    name: "Road",
+    survey,
+    rivers,
+    soils,
+    slopes,
+    reach,
+    layers: layers_of(paving),
+  }))
+
   stretch = Stretch { from: min(start + cursor, end), to: end }
   expect schedule.orders(ledger.entries_of(plan), stretch, 3) returns _
   expect schedule.trips(flows_of(plan), stretch) returns _

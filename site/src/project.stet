@@ -1,12 +1,11 @@
 // All that the purchaser has loaded or chosen. The rest of the page is worked out from it.
 import json { Json }
 import ./job { Reach }
+import ./layers { Layers }
 import ./soils { Soil, soil_named, usual_soils }
 import ./survey { River, Survey }
 import ./volumes { Slopes }
-
-// In tonnes for each packed cubic meter.
-pub type Density = Decimal(2) where 1 <= it <= 3, "Enter a weight from 1 to 3 tonnes."
+import ./weight { Density }
 
 pub data Project {
   name: Text,
@@ -16,6 +15,7 @@ pub data Project {
   slopes: Slopes = Slopes {},
   reach: Reach = 1500,
   gravel_density: Density = 2.1,
+  layers: Layers = [],
 }
 
 Project is Json
@@ -77,13 +77,3 @@ pub fn Project.opened_by(self, rivers: [River]) -> List<River> {
     river => not river.has_bridge and rivers.all(it => it.has_bridge or it.at != river.at)
   )
 }
-
-// Gravel is sold by weight. This rounds up, so that an order isn't short.
-pub fn tonnes(packed: Int, density: Density) -> Int {
-  claim (result - 1) * 100 < packed * density.units <= result * 100
-
-  (packed * density.units).ceil_div(100)
-}
-
-expect tonnes(1000, 2.1) == 2100
-expect tonnes(1, 2.1) == 3

@@ -3,7 +3,7 @@ import csv
 import fields
 import ./ledger { Entry, Place, Stretch }
 import ./plan { Plan }
-import ./project { Density, tonnes }
+import ./weight { Density, tonnes }
 import ./works { Flow, flows_of }
 
 // One place to buy or to dump. Each row has only one of the two, so that the columns can be summed.

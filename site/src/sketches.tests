@@ -1,10 +1,12 @@
 // Generated roads, in which all that a purchaser can load or set is varied.
 import ./job { Job }
-import ./project { Density, Project }
+import ./layers { Layer, Thickness }
+import ./project { Project }
 import ./slices { slice_road }
 import ./soils { Percent, Soil, StripDepth }
 import ./survey { Height, River, Station, Survey, Width }
 import ./volumes { Slopes }
+import ./weight { Density }
 
 type Start = Int where 0 <= it <= 50
 type Length = Int where 1 <= it <= 90
@@ -22,6 +24,17 @@ type ShortSpan = Int where 0 <= it <= 45
 type Crossings = List<Crossing> where it.size <= 3
 type ShortReach = Int where 0 <= it <= 250
 
+// The thickness and weight of each layer.
+pub type Paving = List<(Thickness, Density)> where it.size <= 6
+
+pub fn layers_of(paving: Paving) -> List<Layer> {
+  List.filled_by(paving.size, i => Layer {
+    name: "L{i}",
+    thickness: paving[i].0,
+    density: paving[i].1,
+  })
+}
+
 pub data Sketch {
   start: Start,
   legs: [Leg; 7],
@@ -32,6 +45,7 @@ pub data Sketch {
   slopes: Slopes,
   reach: ShortReach,
   gravel_density: Density,
+  paving: Paving,
 }
 
 pub fn Sketch.project(self) -> Project {
@@ -62,17 +76,23 @@ pub fn Sketch.project(self) -> Project {
     soils: [
       Soil { name: "first", packs_to: @packing[0], is_suitable: true, strip: @strips[0] else 0 },
       Soil { name: "second", packs_to: @packing[1], is_suitable: true, strip: @strips[1] else 0 },
-      Soil { name: "third", packs_to: @packing[2], is_suitable: @is_third_suitable, strip: @strips[2] else 0 },
+      Soil {
+        name: "third",
+        packs_to: @packing[2],
+        is_suitable: @is_third_suitable,
+        strip: @strips[2] else 0,
+      },
     ],
     slopes: @slopes,
     reach: @reach,
     gravel_density: @gravel_density,
+    layers: layers_of(@paving),
   }
 }
 
 pub fn job_for(road: Project) -> Job {
   Job {
-    slices: slice_road(road.survey, road.rivers, road.soils, road.slopes),
+    slices: slice_road(road.survey, road.rivers, road.soils, road.slopes, road.layers),
     rivers: road.rivers,
     reach: road.reach,
   }

@@ -1,5 +1,6 @@
 // Divides the road into short slices, each with the whole cubic meters that it gives and needs.
 import ./chainage { Chainage }
+import ./layers { Layers, max_layers }
 import ./soils { Soil, soil_named }
 import ./survey { River, Station, Survey }
 import ./volumes { Section, Slopes }
@@ -13,8 +14,9 @@ pub type Volume = Int where 0 <= it <= 10_000_000
 pub type Crumb = Int where 0 <= it < 100
 
 // `dug` is the cutting below firm ground, and `stripped` is what's dug away above that. Both are
-// measured as the soil lies in the ground, and `needed` as it's packed in the embankment. `crumb`
-// is the fill that rounding has left over from the slices before.
+// measured as the soil lies in the ground, and `needed` as it's packed in the embankment. `laid`
+// has each layer, packed, and 0 past the last. `crumb` is the fill that rounding has left over from
+// the slices before.
 pub data Slice {
   from: Chainage,
   to: Chainage,
@@ -22,6 +24,7 @@ pub data Slice {
   dug: Volume,
   needed: Volume,
   stripped: Volume = 0,
+  laid: [Volume; max_layers] = [0; max_layers],
   crumb: Crumb = 0,
   is_spanned: Bool = false,
 } where from < to
@@ -62,7 +65,13 @@ fn Rounder.round(edit self, exact: F64) -> Volume {
   Volume(whole - replace(edit @given, whole))
 }
 
-pub fn slice_road(survey: Survey, rivers: [River], soils: [Soil], slopes: Slopes) -> List<Slice> {
+pub fn slice_road(
+  survey: Survey,
+  rivers: [River],
+  soils: [Soil],
+  slopes: Slopes,
+  layers: Layers,
+) -> List<Slice> {
   claim run_between(result, survey.start(), survey.end())
   claim every slice in result { has_surveyed_soil(slice, survey, soils) }
   claim every slice in result { slice.to - slice.from <= 20 and is_clear_of(rivers, slice) }
@@ -73,6 +82,7 @@ pub fn slice_road(survey: Survey, rivers: [River], soils: [Soil], slopes: Slopes
 
   var slices = List<Slice>(), crumb: Crumb = 0
   var dug = Rounder {}, needed = Rounder {}, stripped = Rounder {}
+  var laid = [Rounder {}; max_layers]
   for i in 1..survey.stations.size {
     invariant run_between(slices, survey.start(), survey.stations[i - 1].at)
     invariant every slice in slices { has_surveyed_soil(slice, survey, soils) }
@@ -82,6 +92,7 @@ pub fn slice_road(survey: Survey, rivers: [River], soils: [Soil], slopes: Slopes
 
     (before, after) = (survey.stations[i - 1], survey.stations[i])
     soil = soil_named(before.soil, soils)
+    ends = (Section.of(before, soil, layers, slopes), Section.of(after, soil, layers, slopes))
     var from = before.at
     while from < after.at {
       invariant before.at <= from <= after.at and run_between(slices, survey.start(), from)
@@ -92,12 +103,18 @@ pub fn slice_road(survey: Survey, rivers: [River], soils: [Soil], slopes: Slopes
       is_spanned = rivers.any(river => river.near_bank() <= from and to <= river.far_bank())
       var slice = Slice { from, to, soil, dug: 0, needed: 0, crumb, is_spanned }
       if not is_spanned {
-        (first, last) = (section_at(from, before, after, soil), section_at(to, before, after, soil))
+        (first, last) = (
+          ends.0.toward(ends.1, along(from, before, after)),
+          ends.0.toward(ends.1, along(to, before, after)),
+        )
         length = F64(to - from)
         slice.dug = dug.round(volumes.cutting(first, last, length, slopes))
         slice.needed = needed.round(volumes.embankment(first, last, length, slopes))
         slice.stripped =
           stripped.round(soil.strip_meters() * volumes.footprint(first, last, length, slopes))
+        for n in 0..layers.size {
+          slice.laid[n] = laid[n].round(volumes.top_layer(first, last, length, layers[n..], slopes))
+        }
       }
 
       if soil.is_suitable { crumb = (slice.dug * soil.packs_to + crumb) % 100 }
@@ -153,7 +170,7 @@ fn slice_end(from: Chainage, next_station: Chainage, rivers: [River]) -> Chainag
   end
 }
 
-fn section_at(at: Int, before: Station, after: Station, soil: Soil) -> Section {
-  Section.of(before, soil)
-    .toward(Section.of(after, soil), F64(at - before.at) / F64(after.at - before.at))
+// The fraction of the way from one station to the next.
+fn along(at: Int, before: Station, after: Station) -> F64 {
+  F64(at - before.at) / F64(after.at - before.at)
 }

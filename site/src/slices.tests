@@ -1,5 +1,5 @@
 import ./project { Project }
-import ./sketches { Sketch }
+import ./sketches { Sketch, layers_of }
 import ./soils { usual_soils }
 import ./survey { Height }
 
@@ -8,7 +8,7 @@ fn station(at: Chainage, ground: Height, soil: Str = "sand") -> Station {
 }
 
 fn sliced(stations: List<Station>, rivers: [River] = []) -> List<Slice> {
-  slice_road(Survey { stations }, rivers, usual_soils, Slopes {})
+  slice_road(Survey { stations }, rivers, usual_soils, Slopes {}, [])
 }
 
 test "slices end at each station and every twenty meters, and a soil holds until the next station" {
@@ -39,7 +39,7 @@ test "a speck of cutting after a total that ends in a half isn't rounded below n
     width: 9,
   })
 
-  slices = slice_road(Survey { stations }, [], usual_soils, Slopes { cutting: 1 })
+  slices = slice_road(Survey { stations }, [], usual_soils, Slopes { cutting: 1 }, [])
   expect slices.filter(slice => slice.from >= 100).map(slice => slice.dug) == [0, 0, 0]
   expect slices.sum(slice => slice.dug) is 1195 | 1196
 }
@@ -47,10 +47,21 @@ test "a speck of cutting after a total that ends in a half isn't rounded below n
 test "the deepest and widest road fits in a Volume" {
   deep = Station { at: 0, ground: 200, road: 0, width: 100, soil: "rock" }
   survey = Survey { stations: [deep, Station { ..deep, at: 20 }] }
-  expect slice_road(survey, [], usual_soils, Slopes { cutting: 5 })[0].dug == 4_400_000
+  expect slice_road(survey, [], usual_soils, Slopes { cutting: 5 }, [])[0].dug == 4_400_000
+
+  // Stripping makes this 210 m high, less 6 m of layers, which make its top 160 m wide.
+  high = Station { ..deep, ground: 0, road: 200 }
+  slices = slice_road(
+    Survey { stations: [high, Station { ..high, at: 20 }] },
+    [],
+    [Soil { name: "rock", packs_to: 125, is_suitable: true, strip: 10 }],
+    Slopes { embankment: 5 },
+    layers_of(List.filled(6, (1000, 3))),
+  )
+  expect (slices[0].needed, slices[0].stripped, slices[0].laid[5]) == (4_814_400, 440_000, 3100)
 }
 
-data Meter { cut: F64, fill: F64, stripped: F64 }
+data Meter { cut: F64, fill: F64, stripped: F64, laid: List<F64> }
 
 // The volumes along each meter of the road, measured in steps of 2 mm. It shares nothing with the
 // code.
@@ -62,12 +73,19 @@ fn measured_slowly(road: Project) -> List<Meter> {
     (before, after) = (road.survey.stations[i - 1], road.survey.stations[i])
     strip = F64(road.soils.first_where(it => it.name == before.soil)?.strip.units else 0) / 100.0
     for meter in before.at..after.at {
-      var cut = 0.0, fill = 0.0, stripped = 0.0
+      var cut = 0.0, fill = 0.0, stripped = 0.0, laid = List.filled(6, 0.0)
       for step in 0..if is_spanned(meter, road.rivers) { 0 } else { 500 } {
         part = (F64(meter - before.at) + (F64(step) + 0.5) / 500.0) / F64(after.at - before.at)
         ground = between(before.ground.units, after.ground.units, part) / 1000.0 - strip
-        level = between(before.road.units, after.road.units, part) / 1000.0
-        width = between(before.width.units, after.width.units, part) / 100.0
+        var level = between(before.road.units, after.road.units, part) / 1000.0
+        var width = between(before.width.units, after.width.units, part) / 100.0
+        for n, layer in road.layers {
+          thickness = F64(layer.thickness) / 1000.0
+          laid[n] += thickness * (width + fill_slope * thickness) / 500.0
+          level -= thickness
+          width += 2.0 * fill_slope * thickness
+        }
+
         if ground > level {
           cut += (ground - level) * (width + cut_slope * (ground - level)) / 500.0
           stripped += strip * (width + 2.0 * cut_slope * (ground - level)) / 500.0
@@ -77,7 +95,7 @@ fn measured_slowly(road: Project) -> List<Meter> {
         }
       }
 
-      meters.push(Meter { cut, fill, stripped })
+      meters.push(Meter { cut, fill, stripped, laid })
     }
   }
 
@@ -96,8 +114,8 @@ test "up to the end of each slice, the volumes are those found by measuring slow
 ) {
   road = sketch.project()
   meters = measured_slowly(road)
-  var dug = 0, needed = 0, stripped = 0
-  for slice in slice_road(road.survey, road.rivers, road.soils, road.slopes) {
+  var dug = 0, needed = 0, stripped = 0, laid = [0; 6]
+  for slice in slice_road(road.survey, road.rivers, road.soils, road.slopes, road.layers) {
     dug += slice.dug
     needed += slice.needed
     stripped += slice.stripped
@@ -105,6 +123,11 @@ test "up to the end of each slice, the volumes are those found by measuring slow
     expect (F64(dug) - so_far.sum(it => it.cut)).abs() < 0.52
     expect (F64(needed) - so_far.sum(it => it.fill)).abs() < 0.52
     expect (F64(stripped) - so_far.sum(it => it.stripped)).abs() < 0.52
+    for n in 0..6 {
+      laid[n] += slice.laid[n]
+      expect (F64(laid[n]) - so_far.sum(it => it.laid[n])).abs() < 0.52
+    }
+
     expect slice.to - slice.from <= 20
   }
 }

@@ -19,7 +19,11 @@ pub view SoilSettings() {
 }
 
 view SoilSetting(soil: Soil) {
-  live dug = state.sliced.sum(slice => if slice.soil.name == soil.name { slice.dug + slice.stripped } else { 0 })
+  live dug = state.sliced.sum(slice => if slice.soil.name == soil.name {
+    slice.dug + slice.stripped
+  } else {
+    0
+  })
 
   <div class="setting soil">
     <label>

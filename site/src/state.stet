@@ -35,7 +35,7 @@ pub live survey = @current.survey
 pub live rivers = @current.rivers
 pub live road = Stretch { from: @survey.start(), to: @survey.end() }
 
-pub live sliced = slice_road(@survey, @rivers, @current.soils, @current.slopes)
+pub live sliced = slice_road(@survey, @rivers, @current.soils, @current.slopes, @current.layers)
 pub live plan = pairing.pair(Job { slices: @sliced, rivers: @rivers, reach: @reach })
 pub live entries = ledger.entries_of(@plan)
 pub live readings = readings_of(@plan)

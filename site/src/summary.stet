@@ -2,8 +2,8 @@
 import ./chainage
 import ./cursors { Cursor }
 import ./ledger { Column }
-import ./project { tonnes }
 import ./state
+import ./weight { tonnes }
 import ./words
 
 pub view Summary() {

@@ -1,5 +1,6 @@
-// The volumes of the earthworks between two cross-sections, in cubic meters.
+// The volumes of the earthworks and the layers between two cross-sections, in cubic meters.
 import json { Json }
+import ./layers { Layer, meters, millimeters }
 import ./soils { Soil }
 import ./survey { Station }
 
@@ -9,14 +10,24 @@ pub type Slope = Decimal(2) where 0 <= it <= 5, "Enter a slope from 0 to 5."
 pub data Slopes { cutting: Slope = 1.5, embankment: Slope = 2 }
 Slopes is Json
 
-// `depth` is how far the road is below firm ground, so it's negative on an embankment.
+// `depth` is how far the formation is below firm ground, so it's negative on an embankment. `width`
+// is the formation's.
 pub data Section { depth: F64, width: F64 }
 
 // The soil is given, since a station ends one stretch of soil and begins another.
-pub fn Section.of(station: Station, soil: Soil) -> Section {
+pub fn Section.of(station: Station, soil: Soil, layers: [Layer], slopes: Slopes) -> Section {
   // Working in whole millimeters leaves no speck of a cutting where the two are level.
-  millimeters = station.ground.units - 10 * soil.strip.units - station.road.units
-  Section { depth: F64(millimeters) / 1000.0, width: station.width_meters() }
+  firm = station.ground.units - 10 * soil.strip.units
+  formation = station.road.units - millimeters(layers)
+  Section {
+    depth: F64(firm - formation) / 1000.0,
+    width: station.width_meters() + spread(layers, slopes),
+  }
+}
+
+// How much wider these layers are at the bottom than at the top.
+fn spread(layers: [Layer], slopes: Slopes) -> F64 {
+  2.0 * meters(layers) * F64(slopes.embankment.units) / 100.0
 }
 
 // The section that's this fraction of the way to `other`.
@@ -34,6 +45,18 @@ pub fn cutting(first: Section, last: Section, length: F64, slopes: Slopes) -> F6
 // An embankment is a cutting upside down.
 pub fn embankment(first: Section, last: Section, length: F64, slopes: Slopes) -> F64 {
   below_ground(first.flipped(), last.flipped(), length, F64(slopes.embankment.units) / 100.0)
+}
+
+// The volume of the uppermost of `layers`, which go down to the formation.
+pub fn top_layer(
+  first: Section,
+  last: Section,
+  length: F64,
+  layers: [Layer],
+  slopes: Slopes,
+) -> F64 {
+  top = (first.width + last.width) / 2.0 - spread(layers, slopes)
+  length * meters(layers[..1]) * (top + spread(layers[..1], slopes) / 2.0)
 }
 
 // The area that the earthwork covers at firm ground, in square meters.

@@ -37,6 +37,19 @@ test "the footprint is a cutting's top and an embankment's foot, and narrows whe
 test "a section's depth is from firm ground" {
   station = Station { at: 0, ground: 12.5, road: 10, width: 8, soil: "sand" }
   sand = Soil { name: "sand", packs_to: 90, is_suitable: true }
-  expect Section.of(station, sand).depth == 2.5
-  expect Section.of(station, Soil { ..sand, strip: 3 }).depth == -0.5
+  expect Section.of(station, sand, [], Slopes {}).depth == 2.5
+  expect Section.of(station, Soil { ..sand, strip: 3 }, [], Slopes {}).depth == -0.5
+}
+
+test "the layers spread downward at the embankment slope, in a cutting too" {
+  layers = [
+    Layer { name: "base", thickness: 200, density: 2.2 },
+    Layer { name: "subbase", thickness: 300, density: 2 },
+  ]
+  station = Station { at: 0, ground: 12.5, road: 10, width: 10, soil: "sand" }
+  here =
+    Section.of(station, Soil { name: "sand", packs_to: 90, is_suitable: true }, layers, Slopes {})
+  expect (here.depth, here.width) == (3.0, 12.0)
+  expect [0, 1].map(n => top_layer(here, here, 1.0, layers[n..], Slopes {}).to_fixed(3))
+    == ["2.080", "3.420"]
 }
