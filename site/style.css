@@ -35,6 +35,14 @@
 .soil-peat { --tone: #83624b }
 .soil-other { --tone: #c9a3b4 }
 
+/* Neighboring layers are light and dark by turns, so that thin ones can be told apart. */
+.layer-0 { --tone: light-dark(#46597a, #6f87b3) }
+.layer-1 { --tone: #a7c0e4 }
+.layer-2 { --tone: #5f8296 }
+.layer-3 { --tone: #c3dde3 }
+.layer-4 { --tone: #6d7480 }
+.layer-5 { --tone: #cdd0d8 }
+
 .swatch { display: inline-block; flex: none; width: 0.7em; height: 0.7em; margin-right: 0.4em; border-radius: 2px; background: var(--tone) }
 
 html, body { background: var(--desk) }

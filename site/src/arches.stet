@@ -1,6 +1,6 @@
 // Which cuttings feed which embankments, as arches over a strip that stands for the road.
 import ./camera
-import ./ledger { Column, Place, Stretch }
+import ./ledger { Column, Place, Stretch, word }
 import ./panel { Panel }
 import ./soil_colors { hue }
 import ./state
@@ -71,7 +71,7 @@ view Block(place: Place) {
 
   <g
     class={
-      if place.column == :placed { "soil-{hue(place.soil)}" } else { "tone-{place.column.name}" }
+      if place.column == :placed { "soil-{hue(place.soil)}" } else { "tone-{word(place.column)}" }
     }
   >
     <rect

@@ -1,5 +1,6 @@
 // Adds up a plan between two cursors.
 import ./chainage { Chainage }
+import ./layers { LayerIndex, max_layers }
 import ./plan { Plan }
 import ./slices { Volume }
 import ./soils { Soil }
@@ -23,9 +24,19 @@ pub fn Stretch.within(self, limits: Stretch) -> Stretch {
   Stretch { from: @from.clamp(limits.from, limits.to), to: @to.clamp(limits.from, limits.to) }
 }
 
-// The first four are what becomes of dug soil, measured in the ground. The last two are where fill
-// comes from, measured packed.
-pub type Column = placed | surplus | unsuitable | stripped | hauled | bought
+// The first four are what becomes of dug soil, measured in the ground. The next two are where fill
+// comes from, and the last is one of the road's layers. Those are measured packed.
+pub type Column = placed | surplus | unsuitable | stripped | hauled | bought | layer(LayerIndex)
+
+pub table word(column: Column) -> Literal {
+  :placed => "placed"
+  :surplus => "surplus"
+  :unsuitable => "unsuitable"
+  :stripped => "stripped"
+  :hauled => "hauled"
+  :bought => "bought"
+  :layer(_) => "layer"
+}
 
 // One slice's line in the ledger. `placed` and `dumped` are the two parts of its cutting.
 pub data Entry {
@@ -37,7 +48,9 @@ pub data Entry {
   stripped: Volume,
   hauled: Volume,
   bought: Volume,
+  laid: [Volume; max_layers],
   is_spanned: Bool,
+  starts_at_river: Bool,
 } where from < to
 
 pub fn entries_of(plan: Plan) -> List<Entry> {
@@ -47,7 +60,7 @@ pub fn entries_of(plan: Plan) -> List<Entry> {
       and (result[i].dumped, result[i].bought)
         == (plan.leftovers[i].dumped, plan.leftovers[i].bought)
       and result[i].placed + result[i].dumped == slice.dug
-      and result[i].stripped == slice.stripped
+      and (result[i].stripped, result[i].laid) == (slice.stripped, slice.laid)
       and result[i].hauled + result[i].bought == slice.needed
   }
 
@@ -62,7 +75,9 @@ pub fn entries_of(plan: Plan) -> List<Entry> {
       stripped: slice.stripped,
       hauled: slice.needed - leftover.bought,
       bought: leftover.bought,
+      laid: slice.laid,
       is_spanned: slice.is_spanned,
+      starts_at_river: slice.starts_at_river,
     }
   })
 }
@@ -75,6 +90,7 @@ pub fn Entry.amount(self, column: Column) -> Int {
     :stripped => @stripped
     :hauled => @hauled
     :bought => @bought
+    :layer(index) => @laid[index]
   }
 }
 
@@ -213,7 +229,8 @@ pub proof fn whole_road_adds_up(plan: Plan, road: Stretch) {
   }
 }
 
-// An unbroken run of road with something in one column. Where that's dug, it's all of one soil.
+// An unbroken run of road with something in one column. Where that's dug, it's all of one soil,
+// and where it's a layer, it has no river in it.
 pub data Place { column: Column, stretch: Stretch, soil: Text, volume: Int }
 
 pub fn places(entries: [Entry], column: Column, stretch: Stretch) -> List<Place> {
@@ -231,8 +248,9 @@ pub fn places(entries: [Entry], column: Column, stretch: Stretch) -> List<Place>
     if volume == 0 and not entry.carries_on(column, stretch) { continue }
 
     (from, to) = (max(entry.from, stretch.from), min(entry.to, stretch.to))
-    soil: Str = if column is :hauled | :bought { "" } else { entry.soil.name }
-    if found.last() is some(last) and last.stretch.to == from and last.soil == soil {
+    soil: Str = if column is :hauled | :bought | :layer(_) { "" } else { entry.soil.name }
+    is_fresh = column is :layer(_) and entry.starts_at_river
+    if found.last() is some(last) and last.stretch.to == from and last.soil == soil and not is_fresh {
       found[found.size - 1] = Place {
         ..last,
         stretch: Stretch { from: last.stretch.from, to },
@@ -246,10 +264,9 @@ pub fn places(entries: [Entry], column: Column, stretch: Stretch) -> List<Place>
   found.filter(place => place.volume > 0)
 }
 
-// Thin stripping may come to no whole cubic meter in a slice, and that doesn't break its run.
+// A layer or thin stripping may come to no whole cubic meter in a slice, which doesn't end its run.
 fn Entry.carries_on(self, column: Column, stretch: Stretch) -> Bool {
-  column == :stripped
-    and @soil.strip > 0
+  (column is :layer(_) or (column == :stripped and @soil.strip > 0))
     and not @is_spanned
     and stretch.overlaps(Stretch { from: @from, to: @to })
 }

@@ -2,7 +2,7 @@
 import widgets/range_slider { Range }
 import ./camera
 import ./cursors
-import ./ledger { Column, Stretch }
+import ./ledger { Column, Stretch, word }
 import ./state
 
 const leftovers: List<Column> = [:surplus, :unsuitable, :bought]
@@ -22,7 +22,7 @@ pub view Overview() {
       preserveAspectRatio="none"
       aria-hidden="true"
     >
-      for column in leftovers { <path class="tone-{column.name}" d={marks(column)}/> }
+      for column in leftovers key column { <path class="tone-{word(column)}" d={marks(column)}/> }
       <path class="window" d={box(camera.in_view, 0, 10)}/>
     </svg>
     <range_slider.Slider

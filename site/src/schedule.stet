@@ -1,7 +1,8 @@
 // The rows of the tables, as they're shown and as they're downloaded.
 import csv
 import fields
-import ./ledger { Entry, Place, Stretch }
+import ./layers { LayerIndex, Layers }
+import ./ledger { Entry, Place, Stretch, word }
 import ./plan { Plan }
 import ./weight { Density, tonnes }
 import ./works { Flow, flows_of }
@@ -11,6 +12,8 @@ pub data Order {
   from: Int,
   to: Int,
   what: Text,
+  // This is none unless the row buys one of the road's layers.
+  layer: LayerIndex? = none,
   buy: Int? = none,
   tonnes: Int? = none,
   dump: Int? = none,
@@ -20,27 +23,59 @@ pub Order is fields.Fields
 
 pub fn Order.stretch(self) -> Stretch { Stretch { from: @from, to: @to } }
 
-pub fn orders(entries: [Entry], stretch: Stretch, density: Density) -> List<Order> {
+pub fn orders(entries: [Entry], stretch: Stretch, density: Density, layers: Layers) -> List<Order> {
   // The rows add up to the headlines.
   spec shown = ledger.tally(entries, stretch)
-  claim result.sum(row => row.buy else 0) == shown.bought
-  claim result.sum(row => row.tonnes else 0) == tonnes(shown.bought, density)
+  claim packed_in(result, none) == shown.bought
+  claim tonnes_in(result, none) == tonnes(shown.bought, density)
   claim result.sum(row => row.dump else 0) == shown.dumped()
+
+  // All of each layer is bought.
+  claim every i, layer in layers {
+    packed_in(result, i) == ledger.total(entries, :layer(i), stretch)
+      and tonnes_in(result, i) == tonnes(ledger.total(entries, :layer(i), stretch), layer.density)
+  }
 
   // Rows could add up and still be wrong, so each is checked by itself too.
   claim every row in result {
-    stretch.from <= row.from <= row.to <= stretch.to and is_sound(row, density)
+    stretch.from <= row.from <= row.to <= stretch.to
+      and if row.layer is some(i) {
+        i < layers.size and is_sound(row, layers[i].density)
+      } else {
+        is_sound(row, density)
+      }
   }
 
   claim every i in 1..result.size { result[i - 1].from <= result[i].from }
 
+  var rows = purchases(ledger.places(entries, :bought, stretch), "Buy fill", none, density)
+  for i, layer in layers {
+    places = ledger.places(entries, :layer(i), stretch)
+    rows.append(purchases(places, "Buy {layer.name} layer", i, layer.density))
+  }
+
+  dumps = ledger.places(entries, :surplus, stretch)
+    + ledger.places(entries, :unsuitable, stretch)
+    + ledger.places(entries, :stripped, stretch)
+  rows.append(dumps.map(dump_order))
+  rows.sorted_by(row => row.from)
+}
+
+// What the rows buy of one layer, or of fill if that's none.
+spec fn packed_in(rows: [Order], layer: LayerIndex?) -> Int {
+  rows.sum(row => if row.layer == layer { row.buy else 0 } else { 0 })
+}
+
+spec fn tonnes_in(rows: [Order], layer: LayerIndex?) -> Int {
+  rows.sum(row => if row.layer == layer { row.tonnes else 0 } else { 0 })
+}
+
+fn purchases(places: [Place], what: Str, layer: LayerIndex?, density: Density) -> List<Order> {
   var rows = List<Order>(), bought = 0
-  purchases = ledger.places(entries, :bought, stretch)
-  for i, place in purchases {
-    invariant bought == purchases[..i].sum(done => done.volume)
+  for i, place in places {
+    invariant bought == places[..i].sum(done => done.volume)
     invariant rows.sum(row => row.buy else 0) == bought
     invariant rows.sum(row => row.tonnes else 0) == tonnes(bought, density)
-    invariant rows.sum(row => row.dump else 0) == 0
 
     // Weighing the running total keeps the rows' rounding from adding up to more than the whole.
     weight = tonnes(bought + place.volume, density) - tonnes(bought, density)
@@ -48,24 +83,14 @@ pub fn orders(entries: [Entry], stretch: Stretch, density: Density) -> List<Orde
     rows.push(Order {
       from: place.stretch.from,
       to: place.stretch.to,
-      what: "Buy fill",
+      what,
+      layer,
       buy: place.volume,
       tonnes: weight,
     })
   }
 
-  dumps = ledger.places(entries, :surplus, stretch)
-    + ledger.places(entries, :unsuitable, stretch)
-    + ledger.places(entries, :stripped, stretch)
-  for i, place in dumps {
-    invariant rows.sum(row => row.buy else 0) == bought
-    invariant rows.sum(row => row.tonnes else 0) == tonnes(bought, density)
-    invariant rows.sum(row => row.dump else 0) == dumps[..i].sum(done => done.volume)
-
-    rows.push(dump_order(place))
-  }
-
-  rows.sorted_by(row => row.from)
+  rows
 }
 
 // It either dumps something, or buys something whose weight is right to within a tonne.
@@ -82,7 +107,7 @@ fn dump_order(place: Place) -> Order {
   Order {
     from: place.stretch.from,
     to: place.stretch.to,
-    what: "Dump {place.column.name} {place.soil}",
+    what: "Dump {word(place.column)} {place.soil}",
     dump: place.volume,
   }
 }

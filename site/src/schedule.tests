@@ -1,9 +1,11 @@
 import ./helpers { Earth, clay, job_of, peat }
+import ./layers { Layer }
 import ./pairing { pair }
 import ./project { Project }
 import ./sketches { Sketch, job_for }
 import ./soils { Soil }
 import ./survey { River, Station, Survey }
+import ./volumes { Slopes }
 
 type Few = Int where 0 <= it <= 50
 type Along = Int where 0 <= it <= 800
@@ -21,7 +23,7 @@ test "the orders add up to the amounts between the cursors" (
 
   entries = ledger.entries_of(pair(job_of(earth, 100)))
   stretch = Stretch { from: min(one, other), to: max(one, other) }
-  (rows, tally) = (orders(entries, stretch, 2.15), ledger.tally(entries, stretch))
+  (rows, tally) = (orders(entries, stretch, 2.15, []), ledger.tally(entries, stretch))
   expect rows.sum(row => row.buy else 0) == tally.bought
   expect rows.sum(row => row.tonnes else 0) == tonnes(tally.bought, 2.15)
   expect rows.sum(row => row.dump else 0) == tally.dumped()
@@ -35,8 +37,14 @@ test "each order is all that's bought or dumped between its own ends, and names 
   road = sketch.project()
   entries = ledger.entries_of(pair(job_for(road)))
   stretch = Stretch { from: min(one, other) / 4, to: max(one, other) }
-  for row in orders(entries, stretch, road.gravel_density) {
+  for row in orders(entries, stretch, road.gravel_density, road.layers) {
     there = ledger.tally(entries, row.stretch())
+    if row.layer is some(i) {
+      expect row.what == "Buy {road.layers[i].name} layer"
+      expect row.buy == ledger.total(entries, :layer(i), row.stretch())
+      continue
+    }
+
     if row.buy is some(packed) {
       expect (row.what, packed) == ("Buy fill", there.bought)
       continue
@@ -81,7 +89,7 @@ fn footpath() -> Project {
 }
 
 fn listed(road: Project, from: Int, to: Int) -> List<Text> {
-  orders(ledger.entries_of(pair(job_for(road))), Stretch { from, to }, 2)
+  orders(ledger.entries_of(pair(job_for(road))), Stretch { from, to }, 2, road.layers)
     .map(row => "{row.from} {row.to} {row.what} {row.buy else row.dump else 0}")
 }
 
@@ -89,4 +97,49 @@ test "a run of thin stripping is one row, which only another soil or a span brea
   expect listed(footpath(), 0, 100)
     == ["0 40 Dump stripped turf 4", "50 70 Dump stripped turf 2", "70 100 Dump stripped moss 3"]
   expect listed(footpath(), 10, 52) == ["10 40 Dump stripped turf 3"]
+}
+
+// The runs of road between the cursors for which `name` gives the same text at each meter.
+fn runs(road: Project, stretch: Stretch, name: fn(Int) -> Text?) -> List<Stretch> {
+  var found = List<Stretch>(), before: Text? = none
+  for at in max(stretch.from, road.survey.start())..min(stretch.to, road.survey.end()) {
+    is_spanned = road.rivers.any(river => -river.span <= 2 * (at - river.at) < river.span)
+    here = if is_spanned { none } else { name(at) }
+    if here is not none {
+      if here != before { found.push(Stretch { from: at, to: at }) }
+      found[found.size - 1].to = at + 1
+    }
+
+    before = here
+  }
+
+  found
+}
+
+test "each layer has a row on each stretch between rivers, and stripping on each run of a soil" (
+  sketch: Sketch,
+  one: Along,
+  other: Along,
+) {
+  road = sketch.project()
+  entries = ledger.entries_of(pair(job_for(road)))
+  stretch = Stretch { from: min(one, other) / 4, to: max(one, other) }
+  rows = orders(entries, stretch, road.gravel_density, road.layers)
+
+  between_rivers = runs(road, stretch, at => "{road.rivers.count(river => river.at <= at)}")
+  for i in 0..road.layers.size {
+    expect rows.filter(row => row.layer == i).map(row => row.stretch())
+      == between_rivers.filter(it => ledger.total(entries, :layer(i), it) > 0)
+  }
+
+  soils = runs(road, stretch, at => road.survey.stations.last_where(it => it.at <= at)?.soil)
+  expect rows.filter(row => row.what.starts_with("Dump stripped")).map(row => row.stretch())
+    == soils.filter(it => ledger.total(entries, :stripped, it) > 0)
+}
+
+test "a thin layer's rows end at each river, whether or not that has a span or a bridge" {
+  layers: Layers = [Layer { name: "grit", thickness: 100, density: 2 }]
+  road = Project { ..footpath(), layers, slopes: Slopes { embankment: 0 } }
+  expect listed(road, 0, 100).filter(row => row.contains("Buy"))
+    == ["0 20 Buy grit layer 2", "20 40 Buy grit layer 2", "50 100 Buy grit layer 5"]
 }

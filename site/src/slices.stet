@@ -27,6 +27,7 @@ pub data Slice {
   laid: [Volume; max_layers] = [0; max_layers],
   crumb: Crumb = 0,
   is_spanned: Bool = false,
+  starts_at_river: Bool = false,
 } where from < to
 
 // The packed fill that can be made of the cutting here and the crumb, in whole cubic meters.
@@ -101,7 +102,8 @@ pub fn slice_road(
 
       to = slice_end(from, after.at, rivers)
       is_spanned = rivers.any(river => river.near_bank() <= from and to <= river.far_bank())
-      var slice = Slice { from, to, soil, dug: 0, needed: 0, crumb, is_spanned }
+      starts_at_river = rivers.any(river => river.at == from)
+      var slice = Slice { from, to, soil, dug: 0, needed: 0, crumb, is_spanned, starts_at_river }
       if not is_spanned {
         (first, last) = (
           ends.0.toward(ends.1, along(from, before, after)),

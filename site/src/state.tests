@@ -11,14 +11,19 @@ fn figure(text: Str) -> Int {
   text.replace(",", "").to_int() else panic("{text} is a figure")
 }
 
-// Adds up some columns of the list that's showing. It reads the download, which has all the pages.
-fn totals(tab: BrowserTab, columns: [Int]) -> List<Int> {
+// The cells of the list that's showing. The download has all its pages.
+fn download(tab: BrowserTab) -> List<List<Text>> {
   tab.click("Download CSV")
   file = tab.downloads().last() else panic("a file was downloaded")
   text = file.text()
-  columns.map(column => text.lines()[1..].sum(line => {
-    cell: Text = line.split(',').list()[column]
-    if cell == "" { 0 } else { figure(cell) }
+  text.lines()[1..].map(line => line.split(',').list().map(cell => "{cell}"))
+}
+
+fn totals(rows: [List<Text>], columns: [Int]) -> List<Int> {
+  columns.map(column => rows.sum(cells => if cells[column] == "" {
+    0
+  } else {
+    figure(cells[column])
   }))
 }
 
@@ -44,9 +49,22 @@ test "any saved road shows its own plan, and its lists add up to the figures abo
   expect tab.texts(css(".buy dd")).map(it => figure(it)) == [hauled, bought, needed]
   expect tab.texts(css(".dump dd")).map(it => figure(it))
     == [placed, dug - placed - unsuitable, unsuitable, stripped, dug + stripped]
-  expect totals(tab, [3, 4, 5]) == [bought, weight, dumped]
+
+  orders = download(tab)
+  expect totals(orders.filter(cells => not cells[2].ends_with(" layer")), [3, 4, 5])
+    == [bought, weight, dumped]
+  shown = tab.texts(css(".layers dd"))
+  expect shown.size == project.layers.size
+  for i, layer in project.layers {
+    packed = wanted.job.slices.sum(it => it.laid[i])
+    tonnes = (packed * layer.density.units + 99) / 100
+    expect shown[i] == "{packed.with_commas()} m³ packed, or {tonnes.with_commas()} t"
+    expect totals(orders.filter(cells => cells[2] == "Buy {layer.name} layer"), [3, 4, 5])
+      == [packed, tonnes, 0]
+  }
+
   tab.click(role(:tab, "Hauls"))
-  expect totals(tab, [6, 7]) == [placed, hauled]
+  expect totals(download(tab), [6, 7]) == [placed, hauled]
 }
 
 test "the keys for Undo and Redo take a bridge away and put it back" {

@@ -29,6 +29,15 @@ dt { font-size: 0.8rem; color: var(--muted-foreground); font-weight: 400; white-
 dd { margin: 0; font-weight: 600; font-variant-numeric: tabular-nums }
 .sum { margin-left: auto; text-align: right }
 
+.layers { grid-column: 1 / -1; display: grid; grid-template-columns: subgrid; align-items: baseline; margin-top: -0.25rem; padding-top: 0.6rem; border-top: 1px solid var(--border) }
+.layers h2 { margin: 0 }
+.layers > :not(h2) { grid-column: 2 / -1; min-width: 0; font-size: 0.85rem }
+.layers dl { gap: 0.4rem 1.75rem }
+.layers dt { white-space: normal; overflow-wrap: anywhere }
+.layers dd { font-size: 0.85rem; font-weight: 400; color: var(--muted-foreground) }
+.layers strong { font-size: 1.15rem; color: var(--foreground) }
+
 @media (max-width: 56rem) {
   .summary { grid-template-columns: 1fr; padding: 1rem }
+  .layers > :not(h2) { grid-column: auto; margin-top: 0.25rem }
 }

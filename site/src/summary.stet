@@ -1,7 +1,7 @@
 // The answer: how much to buy and to dump between the cursors, and how that's arrived at.
 import ./chainage
 import ./cursors { Cursor }
-import ./ledger { Column }
+import ./ledger { Column, word }
 import ./state
 import ./weight { tonnes }
 import ./words
@@ -52,21 +52,44 @@ pub view Summary() {
         caption="dug"
       />
     </div>
+    <LayersToBuy/>
   </section>
+}
+
+view LayersToBuy() {
+  <div class="layers">
+    <h2>"Layers to buy"</h2>
+    if state.current.layers.is_empty() {
+      <p class="muted">"No layers are counted. Add them under Road layers."</p>
+    } else {
+      <dl>
+        for i, layer in state.current.layers {
+          packed = ledger.total(state.entries, :layer(i), cursors.stretch)
+          <div>
+            <dt><i class="swatch layer-{i}"></i>{layer.name}</dt>
+            <dd>
+              <strong>{words.volume(packed)}</strong>
+              " packed, or {tonnes(packed, layer.density).with_commas()} t"
+            </dd>
+          </div>
+        }
+      </dl>
+    }
+  </div>
 }
 
 view Bar(parts: [(Column, Int)], whole: Int, caption: Str) {
   <div class="bar" aria-hidden="true">
     for (column, amount) in parts key column {
       if amount > 0 {
-        <span class="tone-{column.name}" style.flex-grow={amount}></span>
+        <span class="tone-{word(column)}" style.flex-grow={amount}></span>
       }
     }
   </div>
   <dl>
     for (column, amount) in parts key column {
       <div>
-        <dt><i class="swatch tone-{column.name}"></i>{column.name}</dt>
+        <dt><i class="swatch tone-{word(column)}"></i>{word(column)}</dt>
         <dd>{amount.with_commas()}</dd>
       </div>
     }

@@ -76,3 +76,8 @@ test "wherever the cursors were, they end up at the two places that are typed" {
     }
   }
 }
+
+test "with no layers, the page says that none are counted" {
+  expect open_small_road().texts(css(".layers p, .layers dd"))
+    == ["No layers are counted. Add them under Road layers."]
+}

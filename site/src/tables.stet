@@ -36,7 +36,9 @@ pub view Tables() {
 }
 
 view Orders() {
-  live rows = schedule.orders(state.entries, cursors.stretch, state.current.gravel_density)
+  live rows = schedule.orders(
+    state.entries, cursors.stretch, state.current.gravel_density, state.current.layers,
+  )
   live columns = [
     column("from", "Where", cell_class: "place"),
     column("what", "What"),
@@ -47,7 +49,7 @@ view Orders() {
   live table = data_table.table(@rows, row => "{row.from} {row.what}", @columns)
 
   <Caption on.download={download("buy-and-dump.csv", schedule.orders_as_csv(@rows))}>
-    "Each place between the cursors where the site can't supply or use its own earth."
+    "Each place between the cursors where fill or a layer is bought, or earth is dumped."
   </Caption>
   <Table
     table={@table}
