@@ -1,4 +1,4 @@
-import test_tabs { css }
+import test_tabs { css, role }
 import ./small_road { enter, headlines, open_small_road }
 
 with test_tabs
@@ -40,4 +40,30 @@ test "the tonnes follow the gravel's weight" {
   tab = open_small_road()
   enter(tab, "Gravel weight", "2")
   expect tab.texts(css("#tonnes")) == ["11,640 t"]
+}
+
+test "a soil that isn't ticked can be stripped, which counts as dug" {
+  tab = open_small_road()
+
+  // 3 m is stripped from 100 m of road, which turns the cutting in peat into a bank 1 m high.
+  enter(tab, "Depth of peat to strip", each("3", "3,00"))
+  expect tab.value("Depth of peat to strip") == "3.00"
+  expect tab.texts(css(".soil small")) == ["3,000 m³", "6,200 m³", "4,000 m³"]
+  expect headlines(tab) == ["6,820 m³", "7,000 m³"]
+  tab.click("Undo")
+  expect headlines(tab) == ["5,820 m³", "6,000 m³"]
+  expect tab.value("Depth of peat to strip") == "0.00"
+}
+
+test "a depth that's out of range is refused, with what's allowed" {
+  tab = open_small_road()
+  for text in ["-0.1", "−0.1", "10.01", "0.005", "", "deep"] {
+    enter(tab, "Depth of sand to strip", text)
+    expect tab.texts(role(:alert)) == ["Enter a depth from 0.00 to 10.00 m, in whole centimeters."]
+    expect tab.value("Depth of sand to strip") == "0.00" and tab.is_disabled("Undo")
+    expect headlines(tab) == ["5,820 m³", "6,000 m³"]
+  }
+
+  enter(tab, "Depth of sand to strip", "10")
+  expect tab.count(role(:alert)) == 0 and tab.value("Depth of sand to strip") == "10.00"
 }

@@ -1,12 +1,13 @@
 // How each kind of soil behaves when it's dug up and packed into an embankment.
 import json { Json }
+import ./survey { Hundredths }
 
 // The room that soil takes when it's packed, as a share of what it took in the ground. Blasted rock
 // takes more, since the pieces never fit together again.
 pub type Percent = Int where 50 <= it <= 150, "Enter a whole percentage from 50 to 150."
 
 // In meters. This much is dug away and dumped before anything is built, to reach firm ground.
-pub type StripDepth = Decimal(2) where 0 <= it <= 10
+pub type StripDepth = Hundredths where 0 <= it <= 10
 
 pub data Soil { key name: Text, packs_to: Percent, is_suitable: Bool, strip: StripDepth = 0 }
 Soil is Json
