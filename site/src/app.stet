@@ -2,6 +2,7 @@ import widgets/shortcuts { Command }
 import widgets/toasts { ToastList }
 import widgets/tooltips { Tooltips }
 import ./chart { Chart }
+import ./layer_settings { LayerSettings }
 import ./reach { ReachSetting }
 import ./river_settings { RiverSettings }
 import ./soil_settings { ShapeSettings, SoilSettings }
@@ -40,6 +41,7 @@ view Page() {
       <aside class="sheet settings" aria-label="Settings">
         <ReachSetting/>
         <RiverSettings/>
+        <LayerSettings/>
         <SoilSettings/>
         <ShapeSettings/>
       </aside>

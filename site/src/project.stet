@@ -1,7 +1,7 @@
 // All that the purchaser has loaded or chosen. The rest of the page is worked out from it.
 import json { Json }
 import ./job { Reach }
-import ./layers { Layers }
+import ./layers { Layer, Layers }
 import ./soils { Soil, soil_named, usual_soils }
 import ./survey { River, Survey }
 import ./volumes { Slopes }
@@ -69,6 +69,31 @@ pub fn Project.remove_river(edit self, river: River) {
   claim identical(self, Project { ..old self, rivers: @rivers })
 
   _ = @rivers.remove(@rivers.find(river) else panic("the river is there"))
+}
+
+// A new layer goes at the bottom.
+pub fn Project.add_layer(edit self, layer: Layer) {
+  claim @layers == old @layers + [layer]
+  claim identical(self, Project { ..old self, layers: @layers })
+
+  @layers.push(layer)
+}
+
+// `before` has to be the layer as it is now, so that a change never undoes a later one.
+pub fn Project.change_layer(edit self, before: Layer, after: Layer) {
+  require @layers.has(before)
+  claim @layers == (old @layers).map(layer => if layer == before { after } else { layer })
+  claim identical(self, Project { ..old self, layers: @layers })
+
+  @layers = @layers.map(layer => if layer == before { after } else { layer })
+}
+
+pub fn Project.remove_layer(edit self, layer: Layer) {
+  require @layers.has(layer)
+  claim @layers == (old @layers).filter(other => other != layer)
+  claim identical(self, Project { ..old self, layers: @layers })
+
+  @layers.retain(other => other != layer)
 }
 
 // The rivers that stop the trucks now, where none of `rivers` would.

@@ -36,12 +36,14 @@ pub fn small_project() -> Project {
   }
 }
 
-pub fn open_small_road() -> BrowserTab {
+pub fn open_small_road() -> BrowserTab { open_project(small_project()) }
+
+pub fn open_project(project: Project) -> BrowserTab {
   tab = open_blank_tab()
   tab.resize(1500, 900)
 
   // A test can't write to :unsent before the page has opened.
-  tab.store(:local, "project", json.encode(small_project()))
+  tab.store(:local, "project", json.encode(project))
   tab.visit("/")
   tab
 }
@@ -52,4 +54,12 @@ pub fn headlines(tab: BrowserTab) -> List<Text> { tab.texts(css("#to-buy, #to-du
 pub fn enter(tab: BrowserTab, label: Str, text: Str) {
   tab.type(label, text)
   tab.press("enter")
+}
+
+pub fn add_layer(tab: BrowserTab, name: Str, millimeters: Str, tonnes: Str) {
+  tab.click("Add a layer")
+  tab.type("Name", name)
+  tab.type("Thickness in millimeters", millimeters)
+  tab.type("Weight in tonnes per packed m³", tonnes)
+  tab.click("Save")
 }

@@ -33,9 +33,10 @@ pub live is_unreadable = if @has_saved {
 pub live reach: Reach = @trial_reach else @current.reach
 pub live survey = @current.survey
 pub live rivers = @current.rivers
+pub live layers = @current.layers
 pub live road = Stretch { from: @survey.start(), to: @survey.end() }
 
-pub live sliced = slice_road(@survey, @rivers, @current.soils, @current.slopes, @current.layers)
+pub live sliced = slice_road(@survey, @rivers, @current.soils, @current.slopes, @layers)
 pub live plan = pairing.pair(Job { slices: @sliced, rivers: @rivers, reach: @reach })
 pub live entries = ledger.entries_of(@plan)
 pub live readings = readings_of(@plan)

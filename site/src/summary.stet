@@ -59,11 +59,11 @@ pub view Summary() {
 view LayersToBuy() {
   <div class="layers">
     <h2>"Layers to buy"</h2>
-    if state.current.layers.is_empty() {
+    if state.layers.is_empty() {
       <p class="muted">"No layers are counted. Add them under Road layers."</p>
     } else {
       <dl>
-        for i, layer in state.current.layers {
+        for i, layer in state.layers {
           packed = ledger.total(state.entries, :layer(i), cursors.stretch)
           <div>
             <dt><i class="swatch layer-{i}"></i>{layer.name}</dt>

@@ -37,7 +37,7 @@ pub view Tables() {
 
 view Orders() {
   live rows = schedule.orders(
-    state.entries, cursors.stretch, state.current.gravel_density, state.current.layers,
+    state.entries, cursors.stretch, state.current.gravel_density, state.layers,
   )
   live columns = [
     column("from", "Where", cell_class: "place"),

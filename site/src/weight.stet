@@ -1,7 +1,8 @@
 // What fill and the road's layers weigh.
+import ./survey { Hundredths }
 
 // In tonnes for each packed cubic meter.
-pub type Density = Decimal(2) where 1 <= it <= 3, "Enter a weight from 1 to 3 tonnes."
+pub type Density = Hundredths where 1 <= it <= 3, "Enter a weight from 1 to 3 tonnes."
 
 // Gravel is sold by weight. This rounds up, so that an order isn't short.
 pub fn tonnes(packed: Int, density: Density) -> Int {
