@@ -1,6 +1,6 @@
 header { position: relative; z-index: 1; pointer-events: none; display: flex; flex-wrap: wrap; align-items: baseline; justify-content: space-between; gap: 0 1rem; padding: 0.5rem 0.5rem 0.2rem }
 h2 { margin: 0; font: 600 0.85rem var(--font-sans) }
-.legend { display: flex; flex-wrap: wrap; gap: 0 0.8rem; margin: 0; font-size: 0.75rem; color: var(--muted-foreground) }
+.legend { display: flex; flex-wrap: wrap; gap: 0 0.8rem; margin: 0; font-size: 0.75rem; color: var(--muted-foreground); overflow-wrap: anywhere }
 
 .drawing { position: relative }
 svg { display: block; width: 100% }

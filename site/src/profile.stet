@@ -1,5 +1,6 @@
-// The long profile: the ground, the road, and the earthworks between them.
+// The long profile: the ground, the road and its layers, and the earthworks between them.
 import ./camera
+import ./layers { LayerIndex, meters }
 import ./ledger { Column, Place }
 import ./panel { Panel, ticks_of }
 import ./scale { Scale, point }
@@ -10,25 +11,39 @@ import ./terrain { Levels, levels_at, outline }
 
 const height = 230.0
 
-live points = outline(state.survey, camera.in_view)
-live up = Scale.upright(@points.flat_map(it => [it.ground, it.road]), 6.0, height, 24.0, 16.0)
+live points = outline(state.current, camera.in_view)
+
+live up = Scale.upright(
+  @points.flat_map(it => [it.ground, it.firm(), it.road, it.formation()]),
+  6.0,
+  height,
+  24.0,
+  16.0,
+)
 
 pub view Profile() {
   live dug = in_view(:placed) + in_view(:surplus) + in_view(:unsuitable)
   live ground = line(@points, it => it.ground)
+  live stripped = bands(in_view(:stripped), it => it.ground, it => it.firm())
 
   <Panel
     id="profile"
     title="Long profile"
     aria-label="The heights of the ground and the road"
     height={height}
-    ticks={ticks_of(@up, meters => "{meters} m")}
+    ticks={ticks_of(@up, level => "{level} m")}
   >
     view legend() {
       <span><i class="swatch cutting"></i>"cutting, colored by soil"</span>
       <span><i class="swatch cutting hatched"></i>"unsuitable"</span>
       <span><i class="swatch tone-hauled"></i>"hauled fill"</span>
       <span><i class="swatch tone-bought"></i>"bought fill"</span>
+      if state.entries.any(entry => entry.stripped > 0) {
+        <span><i class="swatch speckled"></i>"stripped"</span>
+      }
+      for i, layer in state.layers {
+        <span><i class="swatch layer-{i}"></i>{layer.name}</span>
+      }
     }
     <defs>
       <pattern
@@ -40,8 +55,12 @@ pub view Profile() {
       >
         <path class="hatch" d="M1,0V5"/>
       </pattern>
+      <pattern id="speckles" width="4" height="4" patternUnits="userSpaceOnUse">
+        <circle class="speckle" cx="2" cy="2" r="0.9"/>
+      </pattern>
     </defs>
     <path class="earth" d="M{@ground} V{height} H0 Z"/>
+    <path class="stripped" d={@stripped}/>
     for soil in Set.of(@dug.map(place => place.soil)) {
       <path
         class="cut soil-{hue(soil)}"
@@ -51,6 +70,9 @@ pub view Profile() {
     <path class="unsuitable" fill="url(#hatching)" d={shapes(in_view(:unsuitable), :cutting)}/>
     <path class="fill tone-hauled" d={shapes(in_view(:hauled), :embankment)}/>
     <path class="fill tone-bought" d={shapes(in_view(:bought), :embankment)}/>
+    // The speckles go over the fill, which may take the place of what's stripped.
+    <path class="speckles" fill="url(#speckles)" d={@stripped}/>
+    for i, layer in state.layers { <path class="paving layer-{i}" d={layer_shapes(i)}/> }
     for i, river in state.rivers key i {
       if state.road.from <= river.at <= state.road.to { <Crossing river={river}/> }
     }
@@ -61,7 +83,7 @@ pub view Profile() {
 
 // A river, with its bridge or the gap that's left for one.
 view Crossing(river: River) {
-  live levels = levels_at(state.survey, river.at)
+  live levels = levels_at(state.current, river.at)
   live x = camera.across.at(river.at)
   live half = max(camera.across.at(river.far_bank()) - @x, 4.0)
   live deck = @up.pixel(@levels.road)
@@ -102,18 +124,30 @@ fn line(levels: [Levels], height_of: fn(Levels) -> F64) -> Text {
 
 type Side = cutting | embankment
 
-// The area between the road and the ground at each place, on one side of the road only.
+// The area between the formation and firm ground at each place, on one side of the formation only.
 fn shapes(places: [Place], side: Side) -> Text {
+  bands(
+    places,
+    it => if side == :cutting {
+      max(it.firm(), it.formation())
+    } else {
+      min(it.firm(), it.formation())
+    },
+    it => it.formation(),
+  )
+}
+
+fn layer_shapes(index: LayerIndex) -> Text {
+  (top, bottom) = (meters(state.layers[..index]), meters(state.layers[..index + 1]))
+  bands(in_view(:layer(index)), it => it.road - top, it => it.road - bottom)
+}
+
+// The area between two lines, at each place.
+fn bands(places: [Place], one: fn(Levels) -> F64, other: fn(Levels) -> F64) -> Text {
   var path = ""
   for place in places {
-    levels = outline(state.survey, place.stretch)
-    out = line(levels, it => if side == :cutting {
-      max(it.ground, it.road)
-    } else {
-      min(it.ground, it.road)
-    })
-
-    path.add("M{out} {line(levels.reversed(), it => it.road)}Z")
+    levels = outline(state.current, place.stretch)
+    path.add("M{line(levels, one)} {line(levels.reversed(), other)}Z")
   }
 
   path

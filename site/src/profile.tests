@@ -1,7 +1,8 @@
 import test_tabs { BrowserTab, css }
 import ./drawings { axis_of, number, points_of }
+import ./layered_road { with_river }
 import ./scale { nearest }
-import ./small_road { open_small_road }
+import ./small_road { open_project, open_small_road }
 
 with test_tabs
 
@@ -35,4 +36,26 @@ test "cuttings are colored by their soil, and embankments by where their fill co
   // The sand's 5,490 m³ fills the wedge and 269.5 m more, so it runs out in the slice from 680.
   expect bounds(tab, ".fill.tone-bought") == [680, 1000, 98, 100]
   expect bounds(tab, ".fill.tone-hauled")[0] == 400
+}
+
+// A shape's corners, with their heights in decimeters.
+fn corners(tab: BrowserTab, path: Str) -> List<(Int, Int)> {
+  points_of(tab, "#profile", path).map(((at, meters)) => (at, nearest(meters * 10.0)))
+}
+
+test "the layers hang from the road and the stripping from the ground, except along a span" {
+  tab = open_project(with_river())
+  expect corners(tab, ".layer-0") == [
+    (0, 1000), (200, 1000), (200, 998), (0, 998), (300, 1000), (500, 1000), (500, 998), (300, 998),
+  ]
+  expect corners(tab, ".layer-1")[..4] == [(0, 998), (200, 998), (200, 995), (0, 995)]
+  expect corners(tab, ".stripped") == [
+    (0, 1020), (200, 1020), (200, 1015), (0, 1015), (300, 980), (500, 980), (500, 975), (300, 975),
+  ]
+
+  // The earthworks lie between firm ground and the formation.
+  expect corners(tab, ".soil-sand") == [(0, 1015), (200, 1015), (200, 995), (0, 995)]
+  expect corners(tab, ".fill.tone-bought") == [(300, 975), (500, 975), (500, 995), (300, 995)]
+  expect tab.texts(css("header:has(+ * #profile) .legend span"))[4..]
+    == ["stripped", "base", "subbase"]
 }

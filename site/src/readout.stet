@@ -9,8 +9,9 @@ import ./words
 // With `is_low`, the card is at the foot of the drawings, clear of a pointer that's higher up.
 pub view Readout(x: F64, is_low: Bool) {
   live at = camera.chainage_at(x)
-  live levels = levels_at(state.survey, @at)
+  live levels = levels_at(state.current, @at)
   live soil = state.survey.stations[station_before(state.survey, @at)].soil
+  live stripped = if state.is_spanned(@at) { 0.0 } else { @levels.strip }
   live reading = reading_at(state.readings, @at)
   live carried = @reading.carried()
 
@@ -20,6 +21,8 @@ pub view Readout(x: F64, is_low: Bool) {
       <dl>
         <dt>"Ground"</dt><dd>"{@levels.ground.to_fixed(2)} m, {@soil}"</dd>
         <dt>"Road"</dt><dd>"{@levels.road.to_fixed(2)} m"</dd>
+        <dt>"Formation"</dt><dd>"{@levels.formation().to_fixed(2)} m"</dd>
+        <dt>"Stripped"</dt><dd>"{@stripped.to_fixed(2)} m"</dd>
         <dt>"Balance"</dt><dd>{words.volume(@reading.balance)}</dd>
         <dt>"Hauled past"</dt>
         <dd>

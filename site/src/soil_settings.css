@@ -5,5 +5,5 @@ small.setting span + span { flex: none; width: 4.4rem; text-align: right }
 .soil .swatch { margin: 0 }
 .soil-name { overflow-wrap: anywhere }
 .soil small { font-variant-numeric: tabular-nums }
-.setting.soil .input { width: 4.4rem }
+.setting.soil .input { width: 4.4rem; padding: 0 0.35rem; gap: 0.15rem }
 p { margin: 0.2rem 0 0.35rem; font-size: 0.78rem }

@@ -50,6 +50,10 @@ pub live can_redo = @history.can_redo()
 // The end of the road counts as part of the work that runs up to it.
 pub fn work_under(works: [Work], at: Int) -> Work? { work_at(works, min(at, @road.to - 1)) }
 
+pub fn is_spanned(at: Int) -> Bool {
+  @sliced[@sliced.partition_point(slice => slice.to <= min(at, @road.to - 1))].is_spanned
+}
+
 // Makes a change that Undo takes back as one step.
 pub fn change(make_change: fn(edit Project)) {
   var next = copy @current
