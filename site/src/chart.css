@@ -7,8 +7,9 @@
 .shade { position: absolute; top: 0; bottom: 1.5rem; background: var(--paper); opacity: 0.55; pointer-events: none }
 
 .cursor { position: absolute; top: 0; bottom: 1.5rem; width: 15px; margin-left: -7.5px; cursor: ew-resize; touch-action: none; background: linear-gradient(var(--foreground) 0 0) center / 1.5px 100% no-repeat }
-.cursor.away { background: none; bottom: auto; opacity: 0.6 }
-.cursor span { position: absolute; top: -0.25rem; padding: 0.05rem 0.45rem; font-size: 0.75rem; font-weight: 600; font-variant-numeric: tabular-nums; color: var(--paper); background: var(--foreground) }
+.cursor.away { background: none; bottom: auto }
+.cursor.away span { opacity: 0.6 }
+.cursor span { position: absolute; z-index: 1; top: -0.25rem; padding: 0.05rem 0.45rem; font-size: 0.75rem; font-weight: 600; font-variant-numeric: tabular-nums; color: var(--paper); background: var(--foreground) }
 .cursor:hover span { background: var(--primary-text) }
 
 /* The flags point away from each other, so that both can be grabbed when the cursors meet. */
@@ -17,7 +18,7 @@
 
 /* There's no room for a flag past the right edge, so there it turns in, and the other steps down. */
 .cursor-to.at-edge span { left: auto; right: 6.75px; border-radius: 5px 0 0 5px }
-.cursor-from.at-edge span { top: 1.1rem }
+.cursor-from.at-edge span { top: 2.75rem }
 
 .controls { display: flex; flex-wrap: wrap; align-items: center; justify-content: end; gap: 0.5rem }
 .hint { margin: 0.2rem 0 0; font-size: 0.8rem; color: var(--muted-foreground) }

@@ -1,4 +1,5 @@
-header { position: relative; z-index: 1; pointer-events: none; display: flex; flex-wrap: wrap; align-items: baseline; justify-content: space-between; gap: 0 1rem; padding: 0.5rem 0.5rem 0.2rem }
+/* The cursors' lines pass behind this, even at the very edges. */
+header { position: relative; z-index: 1; pointer-events: none; display: flex; flex-wrap: wrap; align-items: baseline; justify-content: space-between; gap: 0 1rem; margin: 0.4rem -2px 0; padding: 0.1rem calc(0.5rem + 2px) 0.2rem; background: var(--paper) }
 h2 { margin: 0; font: 600 0.85rem var(--font-sans) }
 .legend { display: flex; flex-wrap: wrap; gap: 0 0.8rem; margin: 0; font-size: 0.75rem; color: var(--muted-foreground); overflow-wrap: anywhere }
 
