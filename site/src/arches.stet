@@ -15,6 +15,7 @@ const strip_height = 17.0
 const earthworks: List<Column> = [:placed, :surplus, :unsuitable, :hauled, :bought]
 
 live widest = state.flows.map(flow => flow.span().length()).max() else 1
+live drawn = state.flows.filter(flow => is_legible(flow.span(), 2.0))
 live places = earthworks.flat_map(column => ledger.places(state.entries, column, state.road))
 
 pub view Arches() {
@@ -37,9 +38,7 @@ pub view Arches() {
         <path class="barrier" d="M{camera.across.at(river.at)},0V{height}"/>
       }
     }
-    for flow in state.flows key flow.name() {
-      if is_legible(flow.span(), 2.0) { <Arch flow={flow}/> }
-    }
+    for flow in @drawn key flow.name() { <Arch flow={flow}/> }
     for label in labels() {
       <text class="load" x={label.x} y={label.y}>{label.text}</text>
     }
@@ -58,12 +57,17 @@ pub view Arches() {
 view Arch(flow: Flow) {
   live outer = flow.span()
   live inner = flow.gap()
-  live spine = Stretch { from: (@outer.from + @inner.from) / 2, to: (@outer.to + @inner.to) / 2 }
 
   <g class="arch" class.back={not flow.is_forward()} data-flow={flow.name()}>
     <path class="band" d="{arc(@outer)} H{camera.across.at(@inner.to)} {arc_back(@inner)} Z"/>
-    <path class="traffic" d={arc(@spine)}/>
+    <path class="traffic" d={arc(spine(flow))}/>
   </g>
+}
+
+// The arc that the dots run along, in the middle of the band.
+fn spine(flow: Flow) -> Stretch {
+  (outer, inner) = (flow.span(), flow.gap())
+  Stretch { from: (outer.from + inner.from) / 2, to: (outer.to + inner.to) / 2 }
 }
 
 view Block(place: Place) {
@@ -94,28 +98,51 @@ view Block(place: Place) {
 
 data Label { key flow: Text, text: Text, x: F64, y: F64 }
 
-// The largest flows are labeled first. Each goes above its arch, or failing that just inside it.
+// From the top of an arch down to its label's baseline, in the order that they're tried.
+const drops = [-3.0, 13.0, -7.0, -11.0, -15.0, -19.0, -23.0, -27.0]
+
+// The largest flows are labeled first. Each goes above its arch, or failing that just inside it, or
+// else higher up, wherever it's first clear of the other labels and the dots.
 fn labels() -> List<Label> {
   var placed = List<Label>()
-  for flow in state.flows.filter(it => is_legible(it.span(), 30.0)).sorted_by(it => -it.packed) {
-    (x, top) = (middle(flow.span()), strip_top - rise(flow.span()))
-    y = [top - 3.0, top + 13.0].first_where(it => it < strip_top and is_free(placed, x, it))
-      else continue
+  spines = @drawn.map(flow => spine(flow))
+  for flow in @drawn.filter(it => is_legible(it.span(), 30.0)).sorted_by(it => -it.packed) {
     amount = if pixels(flow.span()) > 110.0 {
       flow.packed.with_commas()
     } else {
       words.rounded(flow.packed)
     }
 
-    placed.push(Label {
-      flow: flow.name(),
-      text: if flow.is_forward() { "{amount} →" } else { "← {amount}" },
-      x,
-      y,
-    })
+    text = if flow.is_forward() { "{amount} →" } else { "← {amount}" }
+    (x, top) = (middle(flow.span()), strip_top - rise(flow.span()))
+    for drop in drops {
+      label = Label { flow: flow.name(), text, x, y: top + drop }
+      if 10.0 <= label.y < strip_top
+          and is_free(placed, x, label.y)
+          and not spines.any(it => crosses(it, label)) {
+        placed.push(label)
+        break
+      }
+    }
   }
 
   placed
+}
+
+// Whether the arc passes through a box round the label, which has room for a dot on each side.
+fn crosses(stretch: Stretch, label: Label) -> Bool {
+  (radius, peak) = (pixels(stretch) / 2.0, rise(stretch))
+  off_center = (label.x - camera.across.at(stretch.from) - radius).abs()
+  half_width = 3.5 * F64(label.text.char_count()) + 4.0
+  (bottom, top) = (strip_top - label.y - 5.0, strip_top - label.y + 12.0)
+
+  // It does if the box's nearest point is inside the ellipse, and its furthest is outside.
+  is_inside(max(off_center - half_width, 0.0), max(bottom, 0.0), radius, peak)
+    and not is_inside(off_center + half_width, top, radius, peak)
+}
+
+fn is_inside(x: F64, y: F64, radius: F64, peak: F64) -> Bool {
+  x <= radius and (x * peak).pow(2.0) + (y * radius).pow(2.0) <= (radius * peak).pow(2.0)
 }
 
 fn is_free(labels: [Label], x: F64, y: F64) -> Bool {

@@ -1,7 +1,7 @@
-import test_tabs { css }
+import test_tabs { BoundingBox, BrowserTab, css, open_tab }
 import ./drawings { axis_of, extents_of, number }
 import ./scale { nearest }
-import ./small_road { open_small_road }
+import ./small_road { add_layer, enter, open_small_road }
 
 with test_tabs
 
@@ -31,4 +31,51 @@ test "the traffic runs backward only on a haul toward the start of the road" {
   tab = open_small_road()
   tab.click("Bridge over Tarn")
   expect tab.attribute(css(".arch.back"), "data-flow") == "C2 to E1"
+}
+
+test "no haul's label has dots in it, and the sample's C2 keeps its label" {
+  set_time_limit(120s)
+  tab = open_tab("/")
+  for width in [1500, 1100, 1900] {
+    tab.resize(width, 1000)
+    expect tab.texts(css("#arches .load")).has("36k →")
+    expect_clear_labels(tab)
+  }
+
+  add_layer(tab, "base", "500", "2")
+  enter(tab, "Depth of peat to strip", "2")
+  enter(tab, "To", "9+000")
+  tab.click("Zoom to cursors")
+  for _ in 0..3 {
+    expect_clear_labels(tab)
+    tab.click("Zoom in")
+  }
+}
+
+// The dots are 3 pixels across, and run along half an ellipse.
+fn expect_clear_labels(tab: BrowserTab) {
+  frame = tab.bounding_box(css("#arches"))
+  labels = tab.bounding_boxes(css("#arches .load"))
+  expect not labels.is_empty()
+  for i in 1..=tab.count(css(".arch")) {
+    path = tab.attribute(css("#arches g:nth-of-type({i}) .traffic"), "d") else ""
+    [left, base, radius, peak, ..] = path
+        .replace("M", "")
+        .replace("A", "")
+        .replace(",", " ")
+        .words()
+        .list()
+        .map(it => number(it))
+      else panic("it's an arc")
+    for degrees in 0..=180 {
+      angle = F64(degrees) * 3.14159 / 180.0
+      (x, y) = (frame.x + left + radius * (1.0 - angle.cos()), frame.y + base - peak * angle.sin())
+      expect not labels.any(it => it.overlaps(BoundingBox {
+        x: x - 1.5,
+        y: y - 1.5,
+        width: 3.0,
+        height: 3.0,
+      }))
+    }
+  }
 }
