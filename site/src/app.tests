@@ -17,6 +17,17 @@ test "the help opens and closes" {
   expect not tab.is_visible("Two kinds of cubic meter")
 }
 
+test "the help names the parts of an embankment and of a cutting" {
+  tab = open_tab("/")
+  tab.click("How it works")
+  names = tab.texts(css(".help svg text"))
+  for name in [
+    "surveyed road", "layers", "formation", "surveyed ground", "stripped", "firm ground",
+  ] {
+    expect names.count(it => it == name) == 2
+  }
+}
+
 test "the page fits a phone" {
   tab = open_tab("/")
   tab.resize(360, 740)

@@ -1,5 +1,6 @@
 // How to read the drawings, and what the figures leave out.
 import widgets/dialog { Dialog }
+import ./cross_section { CuttingSection, EmbankmentSection }
 
 pub view HelpDialog(on.close) {
   <Dialog class="help" aria-label="How it works" on.close={on.close()}>
@@ -13,6 +14,23 @@ pub view HelpDialog(on.close) {
     <p>
       "The running balance climbs through usable cuttings and falls through embankments. A shaded "
       "loop is a stretch that feeds itself. Between the loops, a climb is dumped and a fall is bought."
+    </p>
+    <h3>"Layers and stripping"</h3>
+    <p>
+      "The survey's road height and width are those of the first layer's top. The layers spread "
+      "downward at the embankment slope, in cuttings too, and the last one's underside is the "
+      "formation. With no layers, that's the road itself. Every layer is bought in full."
+    </p>
+    <EmbankmentSection/>
+    <CuttingSection/>
+    <p>
+      "Each soil is stripped to the depth that you give it, which is where firm ground lies. The "
+      "stripped earth has upright sides, and is as wide as a cutting's top or an embankment's foot. "
+      "It counts as dug and is all dumped, even if its soil is ticked."
+    </p>
+    <p>
+      "Cuttings and embankments are measured between firm ground and the formation, and only they "
+      "enter the running balance. Nothing is laid or stripped along a bridge's span."
     </p>
     <h3>"Two kinds of cubic meter"</h3>
     <p>
@@ -28,9 +46,8 @@ pub view HelpDialog(on.close) {
     </p>
     <h3>"What's left out"</h3>
     <p>
-      "The ground is taken as level across the road, and the road's height as the top of the "
-      "earthworks. Surfacing, ditches, stripped topsoil and digging out soft ground under an "
-      "embankment aren't counted, so allow for those in your order."
+      "The ground is taken as level across the road. Ditches aren't counted, and nor are layers or "
+      "stripping until you set them."
     </p>
     <footer><button class="primary" on.click={on.close()}>"Close"</button></footer>
   </Dialog>

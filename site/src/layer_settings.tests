@@ -67,3 +67,11 @@ test "a layer is moved by its handle, with the keys" {
   tab.click("Undo")
   expect tab.texts(css(".layer strong")) == ["a", "b", "c"]
 }
+
+test "six layers with long names fit a phone" {
+  set_time_limit(120s)
+  tab = open_small_road()
+  for i in 1..=6 { add_layer(tab, "{"bindlager".repeat(8)}{i}", "1000", "3") }
+  tab.resize(360, 740)
+  expect not tab.overflows_horizontally(css("html"))
+}

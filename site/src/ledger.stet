@@ -29,13 +29,13 @@ pub fn Stretch.within(self, limits: Stretch) -> Stretch {
 pub type Column = placed | surplus | unsuitable | stripped | hauled | bought | layer(LayerIndex)
 
 pub table word(column: Column) -> Literal {
-  :placed => "placed"
-  :surplus => "surplus"
+  :placed     => "placed"
+  :surplus    => "surplus"
   :unsuitable => "unsuitable"
-  :stripped => "stripped"
-  :hauled => "hauled"
-  :bought => "bought"
-  :layer(_) => "layer"
+  :stripped   => "stripped"
+  :hauled     => "hauled"
+  :bought     => "bought"
+  :layer(_)   => "layer"
 }
 
 // One slice's line in the ledger. `placed` and `dumped` are the two parts of its cutting.
@@ -250,7 +250,10 @@ pub fn places(entries: [Entry], column: Column, stretch: Stretch) -> List<Place>
     (from, to) = (max(entry.from, stretch.from), min(entry.to, stretch.to))
     soil: Str = if column is :hauled | :bought | :layer(_) { "" } else { entry.soil.name }
     is_fresh = column is :layer(_) and entry.starts_at_river
-    if found.last() is some(last) and last.stretch.to == from and last.soil == soil and not is_fresh {
+    if found.last() is some(last)
+        and last.stretch.to == from
+        and last.soil == soil
+        and not is_fresh {
       found[found.size - 1] = Place {
         ..last,
         stretch: Stretch { from: last.stretch.from, to },

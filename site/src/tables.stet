@@ -36,9 +36,8 @@ pub view Tables() {
 }
 
 view Orders() {
-  live rows = schedule.orders(
-    state.entries, cursors.stretch, state.current.gravel_density, state.layers,
-  )
+  live rows =
+    schedule.orders(state.entries, cursors.stretch, state.current.gravel_density, state.layers)
   live columns = [
     column("from", "Where", cell_class: "place"),
     column("what", "What"),
