@@ -188,7 +188,7 @@ pub fn tally(entries: [Entry], stretch: Stretch) -> Tally {
   spec is_whole_road = every entry in entries { entry.is_inside(stretch) }
   claim if is_whole_road {
     result.placed == entries.sum(entry => entry.placed)
-      and result.dumped() == entries.sum(entry => entry.dumped + entry.stripped)
+      and result.surplus + result.unsuitable == entries.sum(entry => entry.dumped)
       and result.stripped == entries.sum(entry => entry.stripped)
       and result.hauled == entries.sum(entry => entry.hauled)
       and result.bought == entries.sum(entry => entry.bought)
@@ -200,6 +200,8 @@ pub fn tally(entries: [Entry], stretch: Stretch) -> Tally {
         == entries.sum(entry => if entry.soil.is_suitable { 0 } else { entry.dumped })
   }
 
+  proof shares_are_whole(entries, stretch)
+
   Tally {
     placed: total(entries, :placed, stretch),
     surplus: total(entries, :surplus, stretch),
@@ -207,6 +209,25 @@ pub fn tally(entries: [Entry], stretch: Stretch) -> Tally {
     stripped: total(entries, :stripped, stretch),
     hauled: total(entries, :hauled, stretch),
     bought: total(entries, :bought, stretch),
+  }
+}
+
+// For the whole road, each slice's share is all of it. The prover only finds this by itself when it
+// has nothing else to consider.
+proof fn shares_are_whole(entries: [Entry], stretch: Stretch) {
+  spec surplus = total(entries, :surplus, stretch)
+  spec unsuitable = total(entries, :unsuitable, stretch)
+  claim if every entry in entries { entry.is_inside(stretch) } {
+    surplus == entries.sum(entry => if entry.soil.is_suitable { entry.dumped } else { 0 })
+      and unsuitable == entries.sum(entry => if entry.soil.is_suitable { 0 } else { entry.dumped })
+      and surplus + unsuitable == entries.sum(entry => entry.dumped)
+  }
+
+  claim if every entry in entries { entry.is_inside(stretch) } {
+    total(entries, :placed, stretch) == entries.sum(entry => entry.placed)
+      and total(entries, :stripped, stretch) == entries.sum(entry => entry.stripped)
+      and total(entries, :hauled, stretch) == entries.sum(entry => entry.hauled)
+      and total(entries, :bought, stretch) == entries.sum(entry => entry.bought)
   }
 }
 
@@ -218,6 +239,12 @@ pub proof fn whole_road_adds_up(plan: Plan, road: Stretch) {
   spec shown = tally(entries_of(plan), road)
   claim shown.dug() == plan.job.slices.sum(slice => slice.dug + slice.stripped)
   claim shown.stripped == plan.job.slices.sum(slice => slice.stripped)
+  claim every index: LayerIndex {
+    total(entries_of(plan), :layer(index), road) == plan.job.slices.sum(slice => slice.laid[index])
+  }
+
+  claim shown.placed
+    <= plan.job.slices.sum(slice => if slice.soil.is_suitable { slice.dug } else { 0 })
   claim shown.needed() == plan.job.slices.sum(slice => slice.needed)
   claim shown.placed == plan.hauls.sum(haul => haul.dug)
   claim shown.hauled == plan.hauls.sum(haul => haul.packed)
@@ -226,6 +253,22 @@ pub proof fn whole_road_adds_up(plan: Plan, road: Stretch) {
 
   prove every i, slice in plan.job.slices {
     slice.soil.is_suitable or plan.leftovers[i].dumped == slice.dug
+  }
+}
+
+// No plan makes fill of what's stripped, or any part of a layer. Wherever the cursors are, the two
+// come to the same as if nothing were hauled.
+pub proof fn hauls_leave_alone(plan: Plan, column: Column, stretch: Stretch) {
+  require column is :stripped | :layer(_)
+  claim total(entries_of(plan), column, stretch)
+    == total(entries_of(Plan(plan.job)), column, stretch)
+
+  // That's so in each slice by itself.
+  spec planned = entries_of(plan)
+  spec unplanned = entries_of(Plan(plan.job))
+  prove every i, entry in planned {
+    entry.amount(column) == unplanned[i].amount(column)
+      and entry.share(column, stretch) == unplanned[i].share(column, stretch)
   }
 }
 
@@ -243,6 +286,9 @@ pub fn places(entries: [Entry], column: Column, stretch: Stretch) -> List<Place>
   for i, entry in entries {
     invariant found.sum(place => place.volume)
       == entries[..i].sum(done => done.share(column, stretch))
+    invariant every place in found {
+      place.column == column and place.volume >= 0 and stretch.holds(place.stretch)
+    }
 
     volume = entry.share(column, stretch)
     if volume == 0 and not entry.carries_on(column, stretch) { continue }

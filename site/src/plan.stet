@@ -22,7 +22,8 @@ pub type Plan {
   claim every haul in @hauls {
     haul.source < @job.slices.size and haul.target < @job.slices.size
   }
-  // Every cubic meter that's dug is either placed or dumped.
+  // Every cubic meter of a cutting is either placed or dumped. That leaves a haul nothing else to
+  // take, so what's stripped is never used.
   claim every i, slice in @job.slices { slice.dug == dug_from(@hauls, i) + @leftovers[i].dumped }
   // Every cubic meter that's needed is either hauled or bought.
   claim every i, slice in @job.slices {

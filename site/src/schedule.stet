@@ -1,7 +1,7 @@
 // The rows of the tables, as they're shown and as they're downloaded.
 import csv
 import fields
-import ./layers { LayerIndex, Layers }
+import ./layers { Layer, LayerIndex, Layers }
 import ./ledger { Entry, Place, Stretch, word }
 import ./plan { Plan }
 import ./weight { Density, tonnes }
@@ -31,34 +31,55 @@ pub fn orders(entries: [Entry], stretch: Stretch, density: Density, layers: Laye
   claim result.sum(row => row.dump else 0) == shown.dumped()
 
   // All of each layer is bought.
-  claim every i, layer in layers {
-    packed_in(result, i) == ledger.total(entries, :layer(i), stretch)
-      and tonnes_in(result, i) == tonnes(ledger.total(entries, :layer(i), stretch), layer.density)
-  }
+  claim every i, layer in layers { buys_all(result, i, layer.density, entries, stretch) }
 
   // Rows could add up and still be wrong, so each is checked by itself too.
-  claim every row in result {
-    stretch.from <= row.from <= row.to <= stretch.to
-      and if row.layer is some(i) {
-        i < layers.size and is_sound(row, layers[i].density)
-      } else {
-        is_sound(row, density)
-      }
-  }
-
+  claim every row in result { is_listed(row, stretch, density, layers) }
   claim every i in 1..result.size { result[i - 1].from <= result[i].from }
 
   var rows = purchases(ledger.places(entries, :bought, stretch), "Buy fill", none, density)
   for i, layer in layers {
+    invariant packed_in(rows, none) == shown.bought
+    invariant tonnes_in(rows, none) == tonnes(shown.bought, density)
+    invariant rows.sum(row => row.dump else 0) == 0
+    invariant every done in 0..i { buys_all(rows, done, layers[done].density, entries, stretch) }
+    invariant every row in rows {
+      (row.layer else -1) < i and is_listed(row, stretch, density, layers)
+    }
+
     places = ledger.places(entries, :layer(i), stretch)
-    rows.append(purchases(places, "Buy {layer.name} layer", i, layer.density))
+    more = purchases(places, "Buy {layer.name} layer", i, layer.density)
+    prove packed_in(rows, i) == 0 and tonnes_in(rows, i) == 0
+    prove every done in 0..i { packed_in(more, done) == 0 and tonnes_in(more, done) == 0 }
+    rows.append(more)
   }
 
-  dumps = ledger.places(entries, :surplus, stretch)
-    + ledger.places(entries, :unsuitable, stretch)
-    + ledger.places(entries, :stripped, stretch)
-  rows.append(dumps.map(dump_order))
+  dumps = dump_orders(entries, stretch)
+  prove every i in 0..layers.size { packed_in(dumps, i) == 0 and tonnes_in(dumps, i) == 0 }
+  prove packed_in(dumps, none) == 0 and tonnes_in(dumps, none) == 0
+  rows.append(dumps)
   rows.sorted_by(row => row.from)
+}
+
+spec fn buys_all(
+  rows: [Order],
+  layer: LayerIndex,
+  density: Density,
+  entries: [Entry],
+  stretch: Stretch,
+) -> Bool {
+  packed = ledger.total(entries, :layer(layer), stretch)
+  packed_in(rows, layer) == packed and tonnes_in(rows, layer) == tonnes(packed, density)
+}
+
+// It lies between the cursors, and is weighed as its own layer, or else as fill.
+spec fn is_listed(row: Order, stretch: Stretch, density: Density, layers: [Layer]) -> Bool {
+  stretch.from <= row.from <= row.to <= stretch.to
+    and if row.layer is some(i) {
+      i < layers.size and is_sound(row, layers[i].density)
+    } else {
+      is_sound(row, density)
+    }
 }
 
 // What the rows buy of one layer, or of fill if that's none.
@@ -71,6 +92,15 @@ spec fn tonnes_in(rows: [Order], layer: LayerIndex?) -> Int {
 }
 
 fn purchases(places: [Place], what: Str, layer: LayerIndex?, density: Density) -> List<Order> {
+  proved require every place in places { place.volume > 0 }
+  claim packed_in(result, layer) == places.sum(place => place.volume)
+  claim tonnes_in(result, layer) == tonnes(places.sum(place => place.volume), density)
+  claim every row in result {
+    row.layer == layer and row.dump is none and is_sound(row, density) and any place in places {
+      place.stretch.from == row.from and place.stretch.to == row.to
+    }
+  }
+
   var rows = List<Order>(), bought = 0
   for i, place in places {
     invariant bought == places[..i].sum(done => done.volume)
@@ -103,13 +133,24 @@ spec fn is_sound(row: Order, density: Density) -> Bool {
   }
 }
 
-fn dump_order(place: Place) -> Order {
-  Order {
+fn dump_orders(entries: [Entry], stretch: Stretch) -> List<Order> {
+  claim result.sum(row => row.dump else 0) == ledger.tally(entries, stretch).dumped()
+  claim every row in result {
+    stretch.from <= row.from <= row.to <= stretch.to
+      and (row.layer, row.buy, row.tonnes) == (none, none, none)
+      and (row.dump else 0) > 0
+  }
+
+  places = ledger.places(entries, :surplus, stretch)
+    + ledger.places(entries, :unsuitable, stretch)
+    + ledger.places(entries, :stripped, stretch)
+  prove places.sum(place => place.volume) == ledger.tally(entries, stretch).dumped()
+  places.map(place => Order {
     from: place.stretch.from,
     to: place.stretch.to,
     what: "Dump {word(place.column)} {place.soil}",
     dump: place.volume,
-  }
+  })
 }
 
 pub fn orders_as_csv(rows: [Order]) -> Text {

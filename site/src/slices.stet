@@ -76,6 +76,7 @@ pub fn slice_road(
   claim run_between(result, survey.start(), survey.end())
   claim every slice in result { has_surveyed_soil(slice, survey, soils) }
   claim every slice in result { slice.to - slice.from <= 20 and is_clear_of(rivers, slice) }
+  claim every slice in result { minds_the_spans(rivers, slice) }
 
   // However many slices there are, the fill up to any one of them is less than a cubic meter short
   // of what their soil packs to, and is never over.
@@ -88,6 +89,7 @@ pub fn slice_road(
     invariant run_between(slices, survey.start(), survey.stations[i - 1].at)
     invariant every slice in slices { has_surveyed_soil(slice, survey, soils) }
     invariant every slice in slices { slice.to - slice.from <= 20 and is_clear_of(rivers, slice) }
+    invariant every slice in slices { minds_the_spans(rivers, slice) }
     invariant lost_in_rounding(slices) == crumb
     invariant every edge in 0..=slices.size { 0 <= lost_in_rounding(slices[..edge]) < 100 }
 
@@ -156,11 +158,26 @@ spec fn is_clear_of(rivers: [River], slice: Slice) -> Bool {
   every river in rivers { river.at <= slice.from or slice.to <= river.at }
 }
 
+// If any of the slice is along a bridge's span, nothing is dug, filled, stripped or laid in it.
+spec fn minds_the_spans(rivers: [River], slice: Slice) -> Bool {
+  if any river in rivers {
+    max(river.near_bank(), slice.from) < min(river.far_bank(), slice.to)
+  } {
+    (slice.dug, slice.needed, slice.stripped) == (0, 0, 0)
+      and every laid in slice.laid { laid == 0 }
+  } else {
+    true
+  }
+}
+
 // A slice ends at a river and at each of its banks, so it's wholly on one side of each.
 fn slice_end(from: Chainage, next_station: Chainage, rivers: [River]) -> Chainage {
   require from < next_station
   claim from < result <= min(from + longest_slice, next_station)
   claim every river in rivers { river.at <= from or result <= river.at }
+  claim every river in rivers {
+    not (from < river.near_bank() < result) and not (from < river.far_bank() < result)
+  }
 
   var end = min((from / longest_slice + 1) * longest_slice, next_station)
   for river in rivers {
