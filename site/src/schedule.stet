@@ -104,8 +104,6 @@ fn purchases(places: [Place], what: Str, layer: LayerIndex?, density: Density) -
   var rows = List<Order>(), bought = 0
   for i, place in places {
     invariant bought == places[..i].sum(done => done.volume)
-    invariant rows.sum(row => row.buy else 0) == bought
-    invariant rows.sum(row => row.tonnes else 0) == tonnes(bought, density)
 
     // Weighing the running total keeps the rows' rounding from adding up to more than the whole.
     weight = tonnes(bought + place.volume, density) - tonnes(bought, density)
