@@ -1,5 +1,6 @@
 // The largest survey that the page accepts.
 import test_tabs { css, open_tab }
+import ./small_road { add_layer, enter }
 
 // It's 200 km of rough ground, with 1,000 rivers and a station every 20 m that's off the round
 // numbers.
@@ -28,4 +29,21 @@ test "the largest survey loads, and can be zoomed and replanned" with test_tabs 
   shown = tab.texts(css("#to-buy"))[0]
   tab.reload()
   expect tab.texts(css("#reach-curve text")) == ["whole road buys {shown}"]
+}
+
+test "the largest survey can have the most layers, and the deepest stripping" with test_tabs {
+  set_time_limit(120s)
+  tab = open_tab("/")
+  for i in 1..=6 { add_layer(tab, "L{i}", "1000", "3") }
+  enter(tab, "Depth of peat to strip", "10")
+  tab.click("Load a survey")
+  tab.add_file("long.csv", "text/csv", longest_survey().bytes)
+  tab.drop_files(css(".drop-zone"), ["long.csv"])
+
+  // The top layer is 11 m wide in the middle, and each of the others is 4 m wider than the last.
+  expect tab.texts(css(".layers strong"))
+    == [11, 15, 19, 23, 27, 31].map(width => "{(width * 200_000).with_commas()} m³")
+  tab.click("Download CSV")
+  text = tab.downloads()[0].text()
+  expect text.lines().count(line => line.contains("Buy L6 layer")) == 1001
 }
