@@ -1,6 +1,6 @@
 # Dirt Along the Road
 
-A page for whoever orders fill for a new road. From a survey, it works out the cuttings and embankments, pairs them within a worthwhile hauling distance, and gives the amounts to buy and to dump between two cursors. It draws the long profile, the hauls and the running balance on one zoomable scale. There's no server, and your road is kept in your browser.
+A page for whoever orders fill for a new road. From a survey, it works out the cuttings and embankments, pairs them within a worthwhile hauling distance, and gives the amounts to buy and to dump between two cursors, including the road's layers and the ground that's stripped under it. It draws the long profile, the hauls and the running balance on one zoomable scale. There's no server, and your road is kept in your browser.
 
 It's written in Stet, whose pages are experimental. It has only been tried in Chromium.
 
@@ -19,7 +19,7 @@ It opens with a sample of twenty kilometers. Try switching on the bridge over th
 - **Zoom** with the buttons, a pinch, Ctrl and the wheel, or + and −. Drag to pan.
 - **Read the figures for a place** by pointing at the drawings, or with Shift and the arrow keys. Enter then does what a click would.
 - **Set** the worthwhile distance, the bridges, how each soil packs, which soils are suitable, and how deep each is stripped, from 0.00 to 10.00 m. Each change can be undone.
-- **List the road's layers** from the top, up to six. Each has a name that no other has, whatever the capitals, a thickness from 10 to 1,000 whole millimeters, and a weight from 1.00 to 3.00 tonnes per packed m³. There are no layers and no stripping until you set them.
+- **List the road's layers** from the top, up to six. Each has a name that no other has, whatever the capitals, a thickness from 10 to 1,000 whole millimeters, and a weight from 1.00 to 3.00 tonnes per packed m³. Drag a layer's handle to move it, or press Space and the arrows. There are no layers and no stripping until you set them.
 - **Download** the places to buy and dump, the hauls or the survey, from the lists under the drawings.
 
 ```
@@ -40,30 +40,31 @@ Lengths are in meters, and chainages are rounded to whole ones. The last three c
 - Stripped earth has upright sides, and is as wide as the cutting's top or the embankment's foot. It counts as dug and is all dumped, even if its soil is ticked. Stripping alone doesn't make a place a cutting. Neither stripping nor the layers enter the running balance.
 - The road is measured in slices of at most 20 m, in whole cubic meters, with no rounding error building up along it. A haul's length is from the middle of one slice to the middle of another.
 - A cursor inside a slice divides it by length, even where its earthwork is all at one end.
-- What's dug, placed or dumped is measured in the ground. What's needed, hauled or bought is measured packed. Each slice's fill is rounded down, and the fraction that's left goes to the next slice of suitable soil. A stray cubic meter may still be listed to dump.
+- What's dug, placed, stripped or dumped is measured in the ground. What's needed, hauled or bought is measured packed, as are the layers. Each slice's fill is rounded down, and the fraction that's left goes to the next slice of suitable soil. A stray cubic meter may still be listed to dump.
 - The worthwhile distance is read as the point where hauling costs as much as dumping and buying, and the plan is the cheapest on those terms. Costs are counted by the packed cubic meter, the same for every soil. That isn't always the plan that buys least: one short haul can beat two long ones.
 - The plan is always for the whole road. The cursors only choose which part of it is added up.
 - A soil that the page doesn't know is unsuitable until it's ticked, and a river has no bridge unless it's said to. Nothing is dug, filled, laid or stripped along a bridge's span, built or not.
 - Buy and dump has a row for each layer on each stretch between rivers, bridged or not, and one for each unbroken run of a stripped soil. A bridge's span breaks such a run, and a river with no span doesn't. A row that comes to no whole cubic meter is left out.
-- Ditches aren't counted. The soils' percentages start as rules of thumb.
+- Ditches aren't counted, and nor is refilling the stripped ground beside an embankment's foot. The soils' percentages start as rules of thumb.
 
 ## The rules, and how they're checked
 
 **Proved of every plan** (site/src/plan.stet):
 
-- In each slice, every whole cubic meter that's dug is either placed by a haul or dumped, and every one that's needed is either hauled or bought.
-- No haul takes unsuitable soil.
+- In each slice, every whole cubic meter of cutting is either placed by a haul or dumped, and every one that's needed is either hauled or bought.
+- No haul takes unsuitable soil, and the hauls from a slice take no more than its cutting, so none takes stripped earth.
 - No haul crosses a river that has no bridge, or is longer than the worthwhile distance.
 - The soil placed from a slice makes the fill that it packs to, to within 1 m³ over and 1.5 m³ under. Each haul by itself is within 1.5 m³ either way.
 
 **Proved of the steps before and after:**
 
 - The slices cover the road with no gap or overlap, are at most 20 m long, and have no river inside them. Each has the soil named at the station before it, and a soil is only suitable if it's listed as such (slices.stet, soils.stet).
+- Nothing is dug, filled, stripped or laid in a slice that's along a bridge's span (slices.stet).
 - The fill that the slices can make, from the start of the road to any slice's edge, is never more than their soil packs to, and is less than 1 m³ short of it (slices.stet).
-- A change to a soil takes effect, and leaves the other soils alone. Adding, changing or removing a river leaves the other rivers alone, and correcting a station leaves the other stations alone (project.stet, survey.stet).
+- A change to a soil takes effect, and leaves the other soils alone. Adding, changing or removing a river leaves the other rivers alone. So it is with a layer, and the others keep their order. Correcting a station leaves the other stations alone (project.stet, survey.stet).
 - No fill is bought while a slice that could haul there has fill to spare (pairing.stet).
-- **The amounts between the cursors** include all of each slice inside them, none of a slice outside, and a share by length, to within 1 m³, of one that a cursor divides. Neighboring stretches add up exactly. For the whole road, they're what the slices dig and need and what the hauls carry. Only suitable soil is counted as surplus, and only unsuitable soil as unsuitable (ledger.stet).
-- **The Buy and dump list** adds up to the amounts between the cursors, in cubic meters bought, in tonnes and in cubic meters dumped. The total in tonnes is rounded up, and each row's is right to within a tonne. The rows are in order, and lie between the cursors (schedule.stet, project.stet).
+- **The amounts between the cursors** include all of each slice inside them, none of a slice outside, and a share by length, to within 1 m³, of one that a cursor divides. Neighboring stretches add up exactly, in cubic meters. All that goes for the stripping and each layer too, and those are the same whatever is hauled. For the whole road, the amounts are what the slices dig, strip, need and lay, and what the hauls carry. What's dug, stripping included, is what's placed and dumped, and all that's stripped is dumped. Only suitable soil is counted as surplus, and only unsuitable soil as unsuitable (ledger.stet).
+- **The Buy and dump list** adds up to the amounts between the cursors, in cubic meters and tonnes of fill, in cubic meters and tonnes of each layer, and in cubic meters dumped. So all of every layer is bought. Each total in tonnes is rounded up, and each row's is right to within a tonne. The rows are in order, and lie between the cursors (schedule.stet, weight.stet).
 - **The Hauls list and the arches** are made from flows. A flow has the amounts of just those hauls that run between its two stretches, and the names of the cutting and the embankment that those lie in. None reaches over a river with no bridge, or has a mean haul longer than the worthwhile distance. The list has each flow that starts or ends between the cursors, and for the whole road it adds up to what's placed and hauled (works.stet, schedule.stet).
 - **The running balance,** at each slice's edge, is the fill that the cuttings so far can make, less what's needed so far. The gap between it and its line is what the plan's hauls carry forward past that edge, less what they carry back. That's nothing at either end of the road, and at a river with no bridge (running_balance.stet).
 
@@ -71,20 +72,21 @@ Lengths are in meters, and chainages are rounded to whole ones. The last three c
 
 **Checked at run time:**
 
-- The limits on a survey and on each setting, as they're loaded, typed or read back from the browser's storage. The rivers are only counted as a survey is loaded.
+- The limits on a survey and on each setting, and that no two layers have the same name, as they're loaded, typed or read back from the browser's storage. The rivers are only counted as a survey is loaded.
 - That a slice's volumes are from 0 to 10,000,000 m³.
-- That a river or a station that's being edited hasn't been changed by another tab meanwhile.
+- That a river, a layer or a station that's being edited hasn't been changed by another tab meanwhile.
 
 **Only tested:**
 
-- The volumes, against sums by hand, and against measuring 2 mm at a time on generated roads with varied heights, widths, slopes and bridge spans.
+- The volumes, including the stripping and the layers, and that their rounding doesn't build up. They're compared with sums by hand, and with measuring 2 mm at a time on generated roads with varied heights, widths, slopes, layers, depths to strip and bridge spans.
+- That with no layers and no stripping the figures are as they were before there were any, on the sample and the roads that are worked out by hand.
 - That the plan is the cheapest. Small jobs with uneven slices, mixed soils and several rivers are compared with a slow search. For generated surveys and the whole sample road, a second search looks for any change that would save something.
 - Where each row of the Buy and dump list starts and ends, that its amount is the one for that stretch, and its words, such as "Dump surplus rock".
 - That each cutting and embankment is as long as it can be and is numbered in order, and that a flow's stretches are no wider than its hauls.
 - The running balance inside a slice, and what a bridge or another distance would save.
 - That the rules don't panic on roads as deep, wide and far along as a survey allows.
-- Reading and writing files, the warnings after a load, saving and undo, and passing the settings on screen to the rules.
-- All that's shown. Page tests read the figures, lists and drawings back, on a road that's worked out by hand in small_road.tests, and the figures and downloads on generated roads too. test/wheel.py zooms the built site with Ctrl and the wheel, which a page test can't do, and test/crash.py kills the browser and looks for the latest changes.
+- Reading and writing files, the warnings after a load, reordering the layers, saving and undo, and passing the settings on screen to the rules.
+- All that's shown. Page tests read the figures, lists and drawings back, on roads that are worked out by hand in small_road.tests and layered_road.tests, and the figures and downloads on generated roads too. test/wheel.py zooms the built site with Ctrl and the wheel, which a page test can't do, test/legends.py looks for the cursors' lines in the titles and legends, and test/crash.py kills the browser and looks for the latest changes.
 
 ## The code
 
@@ -92,11 +94,11 @@ All of it is in site/src, with each file's tests and styles beside it. sketches.
 
 | | |
 |-|-|
-| What's loaded | chainage, thousands, survey, soils, project, survey_file, sample |
+| What's loaded | chainage, thousands, survey, soils, layers, weight, typed, project, survey_file, sample |
 | The rules | volumes, slices, job, plan, balance_line, pairing, ledger |
 | What follows from a plan | works, running_balance, schedule, what_if |
 | State | state, cursors, camera, pointing |
 | Drawings | chart, panel, profile, arches, balance, readout, overview, with terrain, scale and frame |
-| The rest of the page | app, toolbar, summary, reach, river_settings, soil_settings, tables, station_grid, loading, help |
+| The rest of the page | app, toolbar, summary, reach, river_settings, layer_settings, soil_settings, tables, station_grid, loading, help, cross_section |
 
-It uses Stet's look, data_table and its grid, gestures, undo, uploads, icons, and the dialog, tabs, toasts, tooltips, shortcuts and range_slider widgets. Two parts were left. From extra/zoomable it takes only the buttons, since that magnifies a picture both ways, and these drawings zoom along the road and refit their heights. extra/panes isn't used, since the page scrolls as one sheet and has nothing to resize.
+It uses Stet's look, data_table and its grid, gestures, sortable, undo, uploads, icons, and the dialog, tabs, toasts, tooltips, shortcuts and range_slider widgets. Two parts were left. From extra/zoomable it takes only the buttons, since that magnifies a picture both ways, and these drawings zoom along the road and refit their heights. extra/panes isn't used, since the page scrolls as one sheet and has nothing to resize.

@@ -46,8 +46,8 @@ pub view HelpDialog(on.close) {
     </p>
     <h3>"What's left out"</h3>
     <p>
-      "The ground is taken as level across the road. Ditches aren't counted, and nor are layers or "
-      "stripping until you set them."
+      "The ground is taken as level across the road. Ditches aren't counted, and nor is refilling "
+      "the stripped ground beside an embankment's foot, so allow for those in your order."
     </p>
     <footer><button class="primary" on.click={on.close()}>"Close"</button></footer>
   </Dialog>
