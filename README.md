@@ -61,7 +61,7 @@ Lengths are in meters, and chainages are rounded to whole ones. The last three c
 - The slices cover the road with no gap or overlap, are at most 20 m long, and have no river inside them. Each has the soil named at the station before it, and a soil is only suitable if it's listed as such (slices.stet, soils.stet).
 - Nothing is dug, filled, stripped or laid in a slice that's along a bridge's span (slices.stet).
 - The fill that the slices can make, from the start of the road to any slice's edge, is never more than their soil packs to, and is less than 1 m³ short of it (slices.stet).
-- A change to a soil takes effect, and leaves the other soils alone. Adding, changing or removing a river leaves the other rivers alone. So it is with a layer, and the others keep their order. Correcting a station leaves the other stations alone (project.stet, survey.stet).
+- A change to a soil takes effect, and leaves the other soils alone. Adding, changing or removing a river or a layer leaves the others alone, and correcting a station leaves the other stations alone (project.stet, survey.stet).
 - No fill is bought while a slice that could haul there has fill to spare (pairing.stet).
 - **The amounts between the cursors** include all of each slice inside them, none of a slice outside, and a share by length, to within 1 m³, of one that a cursor divides. Neighboring stretches add up exactly, in cubic meters. All that goes for the stripping and each layer too, and those are the same whatever is hauled. For the whole road, the amounts are what the slices dig, strip, need and lay, and what the hauls carry. What's dug, stripping included, is what's placed and dumped, and all that's stripped is dumped. Only suitable soil is counted as surplus, and only unsuitable soil as unsuitable (ledger.stet).
 - **The Buy and dump list** adds up to the amounts between the cursors, in cubic meters and tonnes of fill, in cubic meters and tonnes of each layer, and in cubic meters dumped. So all of every layer is bought. Each total in tonnes is rounded up, and each row's is right to within a tonne. The rows are in order, and lie between the cursors (schedule.stet, weight.stet).

@@ -1,6 +1,6 @@
 .summary {
   display: grid;
-  grid-template-columns: 12rem 1fr 1.4fr;
+  grid-template-columns: 12rem 1fr 1.25fr;
   gap: 1rem 1.75rem;
   padding: 1rem 1.25rem;
 }
