@@ -38,6 +38,21 @@ pub fn readings_of(plan: Plan) -> List<Reading> {
   first = plan.job.slices.first() else return []
   var now = Reading { at: first.from }, readings: List<Reading> = [now]
   for i, slice in plan.job.slices {
+    invariant readings.size == i + 1 and now == readings[i]
+    invariant every edge, reading in readings {
+      reading.at == (if edge == 0 { slices[0].from } else { slices[edge - 1].to })
+        and reading.balance == slices[..edge].sum(done => done.supply() - done.needed)
+        and reading.line == plan.leftovers[..edge].sum(leftover => leftover.spare - leftover.bought)
+    }
+
+    invariant every edge, reading in readings {
+      reading.carried() == carried_past(plan.hauls, edge)
+    }
+
+    // What's carried past the slice's far edge differs by just what's loaded and unloaded in it.
+    prove carried_past(plan.hauls, i + 1) - carried_past(plan.hauls, i)
+      == plan.hauls.sum(haul => if haul.source == i { haul.packed } else { 0 })
+        - plan.hauls.sum(haul => if haul.target == i { haul.packed } else { 0 })
     now = Reading {
       at: slice.to,
       balance: now.balance + slice.supply() - slice.needed,
@@ -45,6 +60,15 @@ pub fn readings_of(plan: Plan) -> List<Reading> {
     }
 
     readings.push(now)
+  }
+
+  // A river with no bridge has both ends of each haul on the same side of it.
+  prove every edge, reading in readings {
+    every river in plan.job.rivers {
+      river.has_bridge
+        or river.at != reading.at
+        or every haul in plan.hauls { (haul.source < edge) == (haul.target < edge) }
+    }
   }
 
   readings
