@@ -10,6 +10,13 @@ It's written in Stet, whose pages are experimental. It has only been tried in Ch
     stet prove             # proves the claims
     stet release           # writes the site to site/dist
 
+## Questions for the owner
+
+The ticket for the gates doesn't mention rivers, but no haul may cross one that has no bridge. The page keeps that rule for the hauls to and from gates, which leaves two things open.
+
+- **Should a row that runs across such a river be split there?** It isn't, since gates only add columns to the list. No one gate reaches both banks, so the row says "none". A cursor at the river gives each bank's gate.
+- **Which bank is a gate on, if it's at the river's own chainage?** The page can't tell, and lets a row on either bank use it. Set it a meter to one side to say which.
+
 ## Using it
 
 It opens with a sample of twenty kilometers. Try switching on the bridge over the River Tarn.
@@ -20,6 +27,7 @@ It opens with a sample of twenty kilometers. Try switching on the bridge over th
 - **Read the figures for a place** by pointing at the drawings, or with Shift and the arrow keys. Enter then does what a click would.
 - **Set** the worthwhile distance, the bridges, how each soil packs, which soils are suitable, and how deep each is stripped, from 0.00 to 10.00 m. Each change can be undone.
 - **List the road's layers** from the top, up to six. Each has a name that no other has, whatever the capitals, a thickness from 10 to 1,000 whole millimeters, and a weight from 1.00 to 3.00 tonnes per packed m³. Drag a layer's handle to move it, or press Space and the arrows. There are no layers and no stripping until you set them.
+- **List the gates** where trucks can get on and off the road, under Hauling. Give up to 20 different chainages, with spaces between, written as for the cursors. A bad entry is refused whole. A gate beyond either end of the road is kept but not used, and the page says so. The profile marks the others. There are none until you set them.
 - **Download** the places to buy and dump, the hauls or the survey, from the lists under the drawings.
 
 ```
@@ -45,6 +53,8 @@ Lengths are in meters, and chainages are rounded to whole ones. The last three c
 - The plan is always for the whole road. The cursors only choose which part of it is added up.
 - A soil that the page doesn't know is unsuitable until it's ticked, and a river has no bridge unless it's said to. Nothing is dug, filled, laid or stripped along a bridge's span, built or not.
 - Buy and dump has a row for each layer on each stretch between rivers, bridged or not, and one for each unbroken run of a stripped soil. A bridge's span breaks such a run, and a river with no span doesn't. A row that comes to no whole cubic meter is left out.
+- While any gate is set, Buy and dump and its download give each row's gate and longest haul. That haul runs along the road from the gate to the farther end of the row, as it's listed between the cursors. The gate is the one that makes it shortest, or the lower of two that tie. The cursors and the worthwhile distance don't limit which is used. Gates change no total, and no haul between a cutting and an embankment.
+- A row can only use a gate that's on the road, and that reaches all of the row without crossing a river that has no bridge. If there's no such gate, it says "none". Along a span, a gate is on the bank that's on its side of the river's chainage.
 - Ditches aren't counted, and nor is refilling the stripped ground beside an embankment's foot. The soils' percentages start as rules of thumb.
 
 ## The rules, and how they're checked
