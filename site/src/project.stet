@@ -1,5 +1,6 @@
 // All that the purchaser has loaded or chosen. The rest of the page is worked out from it.
 import json { Json }
+import ./gates { Gates }
 import ./job { Reach }
 import ./layers { Layer, Layers }
 import ./soils { Soil, soil_named, usual_soils }
@@ -16,6 +17,7 @@ pub data Project {
   reach: Reach = 1500,
   gravel_density: Density = 2.1,
   layers: Layers = [],
+  gates: Gates = [],
 }
 
 Project is Json

@@ -1,4 +1,5 @@
 // The worthwhile hauling distance, over a curve of what each distance would leave to buy.
+import ./gate_settings { GateSetting }
 import ./job { Job, Reach, max_reach }
 import ./scale { Scale, point }
 import ./state
@@ -46,6 +47,7 @@ pub view ReachSetting() {
     />
     <p class="ends"><span>"0"</span><span>"{@limit / 1000} km"</span></p>
     <small>"Any further, and it's cheaper to dump the earth and buy fill."</small>
+    <GateSetting/>
   </section>
 }
 

@@ -36,6 +36,12 @@ pub fn small_project() -> Project {
   }
 }
 
+// The owner's road for the gates. It's one embankment of 1,000 m, which buys 28 m³ for each.
+pub fn bank() -> Project {
+  stations = [0, 1000].map(at => Station { at, ground: 100, road: 102, width: 10, soil: "sand" })
+  Project { name: "The bank", survey: Survey { stations } }
+}
+
 pub fn open_small_road() -> BrowserTab { open_project(small_project()) }
 
 pub fn open_project(project: Project) -> BrowserTab {

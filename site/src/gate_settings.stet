@@ -1,0 +1,47 @@
+// The field for the gates, under Hauling.
+import ./chainage { Chainage }
+import ./gates { max_gates }
+import ./state
+
+pub view GateSetting() {
+  var is_refused = false
+  live unused = state.current.gates.filter(at => not (state.road.from <= at <= state.road.to))
+
+  fn enter(text: Str) {
+    entered = gates.parse(text)
+    @is_refused = entered is none
+    if entered is some(chainages) { state.change(it => it.gates = chainages) }
+  }
+
+  task forget_refusal {
+    restart on state.current.gates
+
+    @is_refused = false
+  }
+
+  <label>
+    "Gates"
+    <input
+      aria-describedby="about-gates"
+      autocomplete="off"
+      value={gates.label(state.current.gates)}
+      on.change={enter(value)}
+    />
+  </label>
+  if @is_refused {
+    <p role="alert" class="danger">
+      "Enter up to {max_gates} different chainages, like 4+250 or 4250, with spaces between them."
+    </p>
+  }
+  <p id="unused-gates" role="status" class="warning">{describe_unused(@unused)}</p>
+  <small id="about-gates">"Where trucks get on and off the road, as in 2+000 9+000."</small>
+}
+
+fn describe_unused(unused: [Chainage]) -> Text {
+  listed = unused.map(at => chainage.label(at)).join(", ")
+  match unused.size {
+    0 => ""
+    1 => "The gate at {listed} is off the road, and isn't used."
+    else => "The gates at {listed} are off the road, and aren't used."
+  }
+}
