@@ -1,9 +1,12 @@
 // The rows of the tables, as they're shown and as they're downloaded.
 import csv
 import fields
+import ./chainage { Chainage }
+import ./gates { best_for, longest_haul }
 import ./layers { Layer, LayerIndex, Layers }
 import ./ledger { Entry, Place, Stretch, word }
 import ./plan { Plan }
+import ./survey { River }
 import ./weight { Density, tonnes }
 import ./works { Flow, flows_of }
 
@@ -17,6 +20,9 @@ pub data Order {
   buy: Int? = none,
   tonnes: Int? = none,
   dump: Int? = none,
+  // These two are none unless the row has a gate to use.
+  gate: Chainage? = none,
+  longest_haul: Int? = none,
 }
 
 pub Order is fields.Fields
@@ -151,25 +157,26 @@ fn dump_orders(entries: [Entry], stretch: Stretch) -> List<Order> {
   })
 }
 
-pub fn orders_as_csv(rows: [Order]) -> Text {
+pub fn through_gates(rows: [Order], gates: [Chainage], road: Stretch, rivers: [River]) -> List<Order> {
+  rows.map(row => {
+    gate = best_for(row.stretch(), gates, road, rivers)
+    Order { ..row, gate, longest_haul: gate.map(at => longest_haul(row.stretch(), at)) }
+  })
+}
+
+pub fn orders_as_csv(rows: [Order], has_gates: Bool) -> Text {
   var out = csv.Writer.for_people(',')
-  out.write_row([
-    "from (m)",
-    "to (m)",
-    "what",
-    "buy (packed m3)",
-    "buy (t)",
-    "dump (m3 in the ground)",
-  ])
+  var headings: List<Text> = [
+    "from (m)", "to (m)", "what", "buy (packed m3)", "buy (t)", "dump (m3 in the ground)",
+  ]
+  if has_gates { headings.extend(["gate (m)", "longest haul (m)"]) }
+  out.write_row(headings)
   for row in rows {
-    out.write_row([
-      "{row.from}",
-      "{row.to}",
-      row.what,
-      cell(row.buy),
-      cell(row.tonnes),
-      cell(row.dump),
-    ])
+    var cells: List<Text> = [
+      "{row.from}", "{row.to}", row.what, cell(row.buy), cell(row.tonnes), cell(row.dump),
+    ]
+    if has_gates { cells.extend([cell(row.gate), cell(row.longest_haul)]) }
+    out.write_row(cells)
   }
 
   out.take_text()

@@ -1,9 +1,10 @@
 // The plan as lists, under the drawings.
 import browser
 import icons { Icon }
-import extra/data_table { Footer, Table, column }
+import extra/data_table { Column, Footer, Table, column }
 import widgets/tabs { Panel, Tabs }
 import ./camera
+import ./chainage
 import ./cursors
 import ./ledger { Stretch }
 import ./schedule
@@ -36,19 +37,39 @@ pub view Tables() {
 }
 
 view Orders() {
-  live rows =
+  live has_gates = not state.current.gates.is_empty()
+  live orders =
     schedule.orders(state.entries, cursors.stretch, state.current.gravel_density, state.layers)
+  live rows = if @has_gates {
+    schedule.through_gates(@orders, state.current.gates, state.road, state.rivers)
+  } else {
+    @orders
+  }
+
+  live gate_columns: List<Column> = if @has_gates {
+    [
+      column("gate", "Gate", numeric: true),
+      column("longest_haul", "Longest haul, m", numeric: true),
+    ]
+  } else {
+    []
+  }
+
   live columns = [
     column("from", "Where", cell_class: "place"),
     column("what", "What"),
     column("buy", "Buy, packed m³", numeric: true),
     column("tonnes", "Buy, tonnes", numeric: true),
     column("dump", "Dump, m³ in the ground", numeric: true),
-  ]
+  ] + @gate_columns
   live table = data_table.table(@rows, row => "{row.from} {row.what}", @columns)
 
-  <Caption on.download={download("buy-and-dump.csv", schedule.orders_as_csv(@rows))}>
+  <Caption on.download={download("buy-and-dump.csv", schedule.orders_as_csv(@rows, @has_gates))}>
     "Each place between the cursors where fill or a layer is bought, or earth is dumped."
+    if @has_gates and state.rivers.any(river => not river.has_bridge) {
+      " No load crosses a river with no bridge. A row that runs across one has no gate, so put a "
+      "cursor at the river to get each bank's."
+    }
   </Caption>
   <Table
     table={@table}
@@ -61,7 +82,9 @@ view Orders() {
         "what" => <span class.buying={row.buy is not none}>{row.what}</span>
         "buy" => "{figure(row.buy)}"
         "tonnes" => "{figure(row.tonnes)}"
-        else => "{figure(row.dump)}"
+        "dump" => "{figure(row.dump)}"
+        "gate" => "{row.gate.map(at => chainage.label(at)) else "none"}"
+        else => "{figure(row.longest_haul)}"
       }
     }
   </Table>
