@@ -16,3 +16,8 @@
 .marker { stroke: var(--water); stroke-opacity: 0.5 }
 .river text { fill: var(--water); font-size: 0.75rem; font-weight: 600; stroke: var(--paper); stroke-width: 3; paint-order: stroke }
 .unbridged .bridge { stroke-dasharray: 2 3; stroke-width: 1 }
+
+.gate .mark { fill: var(--foreground); stroke: var(--paper); stroke-width: 1.5 }
+.gate .post { stroke: var(--foreground); stroke-opacity: 0.6; stroke-dasharray: 2 2 }
+.gate text { fill: var(--foreground); font-size: 0.7rem; font-weight: 600; text-anchor: middle; font-variant-numeric: tabular-nums }
+.diamond { --tone: var(--foreground); border-radius: 0; rotate: 45deg; scale: 0.85 }

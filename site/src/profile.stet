@@ -1,5 +1,6 @@
 // The long profile: the ground, the road and its layers, and the earthworks between them.
 import ./camera
+import ./chainage { Chainage }
 import ./layers { LayerIndex, meters }
 import ./ledger { Column, Place }
 import ./panel { Panel, ticks_of }
@@ -10,6 +11,10 @@ import ./survey { River }
 import ./terrain { Levels, levels_at, outline }
 
 const height = 230.0
+const gate_name_width = 60.0
+
+live gates_in_view =
+  state.current.gates.filter(at => camera.in_view.from <= at <= camera.in_view.to)
 
 live points = outline(state.current, camera.in_view)
 
@@ -24,6 +29,7 @@ live up = Scale.upright(
 pub view Profile() {
   live dug = in_view(:placed) + in_view(:surplus) + in_view(:unsuitable)
   live ground = line(@points, it => it.ground)
+  live named_gates = with_room(@gates_in_view)
   live stripped = bands(in_view(:stripped), it => it.ground, it => it.firm())
 
   <Panel
@@ -43,6 +49,9 @@ pub view Profile() {
       }
       for i, layer in state.layers {
         <span><i class="swatch layer-{i}"></i>{layer.name}</span>
+      }
+      if state.current.gates.any(at => state.road.from <= at <= state.road.to) {
+        <span><i class="swatch diamond"></i>"gate"</span>
       }
     }
     <defs>
@@ -78,6 +87,7 @@ pub view Profile() {
     }
     <path class="ground" d="M{@ground}"/>
     <path class="road" d="M{line(@points, it => it.road)}"/>
+    for at in @gates_in_view { <Gate at={at} is_named={@named_gates.has(at)}/> }
   </Panel>
 }
 
@@ -114,6 +124,37 @@ fn has_room(river: River) -> Bool {
     other => (river.has_bridge, river.at) <= (other.has_bridge, other.at)
       or (camera.across.at(river.at) - camera.across.at(other.at)).abs() > 150.0
   )
+}
+
+// A diamond on the road, with a line down to its chainage.
+view Gate(at: Int, is_named: Bool) {
+  live x = camera.across.at(at)
+  live y = @up.pixel(levels_at(state.current, at).road)
+
+  <g class="gate">
+    <path class="post" d="M{@x},{@y} V{height - 14.0}"/>
+    <path class="mark" d="M{@x - 6.0},{@y} l6,-6 l6,6 l-6,6 Z"/>
+    if is_named {
+      <text x={name_position(at)} y={height - 3.0}>{chainage.label(at)}</text>
+    }
+  </g>
+}
+
+// The middle of a gate's chainage, which is kept inside the drawing.
+fn name_position(at: Int) -> F64 {
+  max(min(camera.across.at(at), camera.width - gate_name_width / 2.0), gate_name_width / 2.0)
+}
+
+// Of two gates whose chainages would overlap, the first is named.
+fn with_room(gates: [Chainage]) -> List<Chainage> {
+  var named = List<Chainage>()
+  for at in gates {
+    if named.all(other => name_position(at) - name_position(other) >= gate_name_width) {
+      named.push(at)
+    }
+  }
+
+  named
 }
 
 fn in_view(column: Column) -> List<Place> { ledger.places(state.entries, column, camera.in_view) }

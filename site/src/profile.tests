@@ -1,8 +1,8 @@
 import test_tabs { BrowserTab, css }
-import ./drawings { axis_of, number, points_of }
+import ./drawings { axis_of, extents_of, number, points_of }
 import ./layered_road { with_river }
 import ./scale { nearest }
-import ./small_road { open_project, open_small_road }
+import ./small_road { bank, enter, open_project, open_small_road }
 
 with test_tabs
 
@@ -58,4 +58,22 @@ test "the layers hang from the road and the stripping from the ground, except al
   expect corners(tab, ".fill.tone-bought") == [(300, 975), (500, 975), (500, 995), (300, 995)]
   expect tab.texts(css("header:has(+ * #profile) .legend span"))[4..]
     == ["stripped", "base", "subbase"]
+}
+
+fn marked_gates(tab: BrowserTab) -> List<Int> {
+  extents_of(tab, ".gate .mark").map(((from, to)) => (from + to) / 2)
+}
+
+test "the gates that are on the road are marked, and named where there's room" {
+  tab = open_project(bank())
+  enter(tab, "Gates", "1001")
+  expect tab.count(css(".gate")) == 0 and tab.count(css(".legend .diamond")) == 0
+
+  enter(tab, "Gates", "0 480 500 520 1000 1001")
+  expect marked_gates(tab) == [0, 480, 500, 520, 1000] and tab.count(css(".legend .diamond")) == 1
+  expect tab.texts(css(".gate text")) == ["0+000", "0+480", "1+000"]
+
+  for _ in 0..4 { tab.click("Zoom in") }
+  expect marked_gates(tab) == [480, 500, 520]
+  expect tab.texts(css(".gate text")) == ["0+480", "0+500", "0+520"]
 }
