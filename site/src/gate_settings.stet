@@ -4,29 +4,41 @@ import ./gates { max_gates }
 import ./state
 
 pub view GateSetting() {
+  // What's been typed and not yet entered.
+  var draft: Text? = none
   var is_refused = false
   live unused = state.current.gates.filter(at => not (state.road.from <= at <= state.road.to))
 
   fn enter(text: Str) {
     entered = gates.parse(text)
-    @is_refused = entered is none
+    (@draft, @is_refused) = (none, entered is none)
     if entered is some(chainages) { state.change(it => it.gates = chainages) }
   }
 
-  task forget_refusal {
+  task forget_entry {
     restart on state.current.gates
 
-    @is_refused = false
+    (@draft, @is_refused) = (none, false)
   }
 
   <label>
     "Gates"
-    <input
+    // Twenty gates take several lines, but Enter ends the entry as it does in the other fields.
+    <textarea
+      rows="1"
+      spellcheck="false"
       aria-describedby="about-gates"
       autocomplete="off"
-      value={gates.label(state.current.gates)}
+      value={@draft else gates.label(state.current.gates)}
+      on.input={@draft = value}
       on.change={enter(value)}
-    />
+      // After Enter, a browser reports no change if the text goes back to what it was before.
+      on.blur={if @draft is not none { enter(value) }}
+      on.keydown.enter={
+        event.prevent_default()
+        enter(value)
+      }
+    ></textarea>
   </label>
   if @is_refused {
     <p role="alert" class="danger">

@@ -48,6 +48,24 @@ test "a bad entry of gates is refused whole, and changes nothing" {
   expect tab.value("Gates") == "" and tab.is_disabled("Undo") and tab.count(role(:alert)) == 0
 }
 
+test "leaving the field enters the gates, and doesn't hide that an entry was refused" {
+  tab = open_project(bank())
+  tab.type("Gates", "700\n300")
+  tab.press("tab")
+  expect tab.value("Gates") == "0+300 0+700"
+  enter(tab, "Gates", "abc")
+  tab.press("tab")
+  expect tab.texts(role(:alert)) == [refusal] and tab.value("Gates") == "0+300 0+700"
+}
+
+test "gates that are entered and then rubbed out, without leaving the field between, are gone" {
+  tab = open_bank("0+300")
+  for _ in 0..5 { tab.press("backspace") }
+  tab.press("tab")
+  tab.reload()
+  expect tab.value("Gates") == ""
+}
+
 test "gates outlast Undo, a reload, and loading the survey again" {
   tab = open_bank("300")
   enter(tab, "Gates", "500")

@@ -140,3 +140,13 @@ test "the list sorts by longest haul, and goes back to its order when that colum
   expect rows(tab)
     == ["0+000 to 0+580|Buy fill|16,240|34,104|", "0+620 to 1+000|Buy fill|10,640|22,344|"]
 }
+
+test "every column is in sight on a small laptop, and the page fits a phone" {
+  tab = open_tab("/")
+  enter(tab, "Gates", List.filled_by(20, i => "{i * 1100}").join(" "))
+  tab.resize(1160, 800)
+  (sheet, list) = (tab.bounding_box(css(".tables")), tab.bounding_box(css("table")))
+  expect list.x + list.width <= sheet.x + sheet.width
+  tab.resize(360, 740)
+  expect not tab.overflows_horizontally(css("html"))
+}

@@ -126,17 +126,17 @@ fn has_room(river: River) -> Bool {
   )
 }
 
-// A diamond on the road, with a line down to its chainage.
+// A diamond on the road, with a line down to its chainage if there's room for that.
 view Gate(at: Int, is_named: Bool) {
   live x = camera.across.at(at)
   live y = @up.pixel(levels_at(state.current, at).road)
 
   <g class="gate">
-    <path class="post" d="M{@x},{@y} V{height - 14.0}"/>
-    <path class="mark" d="M{@x - 6.0},{@y} l6,-6 l6,6 l-6,6 Z"/>
     if is_named {
+      <path class="post" d="M{@x},{@y} V{height - 14.0}"/>
       <text x={name_position(at)} y={height - 3.0}>{chainage.label(at)}</text>
     }
+    <path class="mark" d="M{@x - 6.0},{@y} l6,-6 l6,6 l-6,6 Z"/>
   </g>
 }
 

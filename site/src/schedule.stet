@@ -157,7 +157,12 @@ fn dump_orders(entries: [Entry], stretch: Stretch) -> List<Order> {
   })
 }
 
-pub fn through_gates(rows: [Order], gates: [Chainage], road: Stretch, rivers: [River]) -> List<Order> {
+pub fn through_gates(
+  rows: [Order],
+  gates: [Chainage],
+  road: Stretch,
+  rivers: [River],
+) -> List<Order> {
   rows.map(row => {
     gate = best_for(row.stretch(), gates, road, rivers)
     Order { ..row, gate, longest_haul: gate.map(at => longest_haul(row.stretch(), at)) }
@@ -167,13 +172,23 @@ pub fn through_gates(rows: [Order], gates: [Chainage], road: Stretch, rivers: [R
 pub fn orders_as_csv(rows: [Order], has_gates: Bool) -> Text {
   var out = csv.Writer.for_people(',')
   var headings: List<Text> = [
-    "from (m)", "to (m)", "what", "buy (packed m3)", "buy (t)", "dump (m3 in the ground)",
+    "from (m)",
+    "to (m)",
+    "what",
+    "buy (packed m3)",
+    "buy (t)",
+    "dump (m3 in the ground)",
   ]
   if has_gates { headings.extend(["gate (m)", "longest haul (m)"]) }
   out.write_row(headings)
   for row in rows {
     var cells: List<Text> = [
-      "{row.from}", "{row.to}", row.what, cell(row.buy), cell(row.tonnes), cell(row.dump),
+      "{row.from}",
+      "{row.to}",
+      row.what,
+      cell(row.buy),
+      cell(row.tonnes),
+      cell(row.dump),
     ]
     if has_gates { cells.extend([cell(row.gate), cell(row.longest_haul)]) }
     out.write_row(cells)

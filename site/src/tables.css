@@ -11,3 +11,8 @@ b { display: inline-block; min-width: 2.3em }
 .tables :global(table:has(.place + .place) :is(th:nth-child(2), th:nth-child(2) > *)) { text-align: start; justify-content: start; flex-direction: row }
 .tables :global(td:first-child) { text-align: start }
 .tables :global(table) { margin-bottom: 0.5rem }
+
+/* With the gates' columns, the headings have to wrap on a small laptop. */
+.tables :global(table:has(th:nth-child(7)) :is(th, th *)) { height: auto; white-space: normal; line-height: 1.2; vertical-align: bottom }
+.tables :global(table:has(th:nth-child(7)) th button) { padding-block: 0.35rem }
+.tables :global(table:has(th:nth-child(7)) .place) .link { white-space: nowrap }
