@@ -44,6 +44,13 @@ pub view HelpDialog(on.close) {
       "buying fill, and the page finds the cheapest plan on those terms. The plan is always for the "
       "whole road, so fill between the cursors may be hauled from outside them."
     </p>
+    <h3>"Gates"</h3>
+    <p>
+      "Each row of Buy and dump goes through one gate: the one with the shortest haul to the row's "
+      "farther end, or the lower of two that tie. No load crosses a river with no bridge, so a row "
+      "says \"none\" if it has no gate on its own side, or runs across such a river. Gates change "
+      "no amount, and the worthwhile distance doesn't limit their hauls."
+    </p>
     <h3>"What's left out"</h3>
     <p>
       "The ground is taken as level across the road. Ditches aren't counted, and nor is refilling "
