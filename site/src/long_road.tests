@@ -31,11 +31,13 @@ test "the largest survey loads, and can be zoomed and replanned" with test_tabs 
   expect tab.texts(css("#reach-curve text")) == ["whole road buys {shown}"]
 }
 
-test "the largest survey can have the most layers, and the deepest stripping" with test_tabs {
+test "the largest survey can have the most layers and gates, and the deepest stripping"
+    with test_tabs {
   set_time_limit(120s)
   tab = open_tab("/")
   for i in 1..=6 { add_layer(tab, "L{i}", "1000", "3") }
   enter(tab, "Depth of peat to strip", "10")
+  enter(tab, "Gates", List.filled_by(20, i => "{i * 10_000 + 150}").join(" "))
   tab.click("Load a survey")
   tab.add_file("long.csv", "text/csv", longest_survey().bytes)
   tab.drop_files(css(".drop-zone"), ["long.csv"])
@@ -46,4 +48,8 @@ test "the largest survey can have the most layers, and the deepest stripping" wi
   tab.click("Download CSV")
   text = tab.downloads()[0].text()
   expect text.lines().count(line => line.contains("Buy L6 layer")) == 1001
+
+  // No river has a bridge, so each gate only serves the 200 m between two of them.
+  expect text.lines().count(line => line.contains("Buy L6 layer") and line.ends_with(",157")) == 20
+  expect text.lines().count(line => line.contains("Buy L6 layer") and line.ends_with(",,,")) == 981
 }

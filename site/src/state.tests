@@ -3,7 +3,7 @@ import json
 import test_tabs { BrowserTab, css, open_blank_tab, role }
 import ./pairing { pair }
 import ./sketches { Sketch, job_for }
-import ./small_road { headlines, open_small_road }
+import ./small_road { enter, headlines, open_small_road }
 
 with test_tabs
 
@@ -74,4 +74,33 @@ test "the keys for Undo and Redo take a bridge away and put it back" {
   expect headlines(tab) == ["5,820 m³", "6,000 m³"] and not tab.is_checked("Bridge over Tarn")
   tab.press("ctrl+shift+z")
   expect headlines(tab) == ["820 m³", "2,000 m³"] and tab.is_checked("Bridge over Tarn")
+}
+
+type Along = Int where 0 <= it <= 650
+
+test "on any road, gates change no figure, and each row has the best that it can use" (
+  sketch: Sketch,
+  gates: [Along; 4],
+) {
+  set_time_limit(120s)
+  project = sketch.project()
+  tab = open_blank_tab()
+  tab.store(:local, "project", json.encode(project))
+  tab.visit("/")
+  (figures, before) = (tab.texts(css(".summary dd, .summary strong, #arches text")), download(tab))
+
+  enter(tab, "Gates", gates.map(at => "{at}").join(" "))
+  after = download(tab)
+  expect tab.texts(css(".summary dd, .summary strong, #arches text")) == figures
+  expect after.map(cells => cells[..6].list()) == before
+  for cells in after {
+    (from, to) = (figure(cells[0]), figure(cells[1]))
+    choices = gates
+      .filter(at => project.survey.start() <= at <= project.survey.end())
+      .filter(
+        at => project.rivers.all(it => it.has_bridge or not (min(from, at) < it.at < max(to, at)))
+      )
+      .map(at => (max((at - from).abs(), (at - to).abs()), at))
+    expect cells[6..].join(",") == (choices.min().map(((meters, at)) => "{at},{meters}") else ",")
+  }
 }
