@@ -2,7 +2,7 @@
 import csv
 import fields
 import ./chainage { Chainage }
-import ./gates { best_for, longest_haul }
+import ./gates { best_for, is_best, longest_haul, to_farther_end }
 import ./layers { Layer, LayerIndex, Layers }
 import ./ledger { Entry, Place, Stretch, word }
 import ./plan { Plan }
@@ -163,10 +163,43 @@ pub fn through_gates(
   road: Stretch,
   rivers: [River],
 ) -> List<Order> {
+  // No row is added, lost or moved, and each keeps its place, its words and its amounts.
+  claim result.size == rows.size
+  claim every i, row in rows {
+    result[i] == Order { ..row, gate: result[i].gate, longest_haul: result[i].longest_haul }
+  }
+
+  claim every row in result { is_best(row.gate, row.stretch(), gates, road, rivers) }
+  claim every row in result {
+    match (row.gate, row.longest_haul) {
+      (some(gate), some(meters)) => meters == to_farther_end(row.stretch(), gate)
+      (none, none) => true
+      else => false
+    }
+  }
+
   rows.map(row => {
     gate = best_for(row.stretch(), gates, road, rivers)
     Order { ..row, gate, longest_haul: gate.map(at => longest_haul(row.stretch(), at)) }
   })
+}
+
+// Wherever in a row a truck is sent, it drives no further than was quoted, and doesn't find a river
+// with no bridge in its way.
+pub proof fn loads_can_be_driven(
+  rows: [Order],
+  gates: [Chainage],
+  road: Stretch,
+  rivers: [River],
+  place: Int,
+) {
+  claim every row in through_gates(rows, gates, road, rivers) {
+    if row.gate is some(gate) and row.from <= place <= row.to {
+      (place - gate).abs() <= (row.longest_haul else -1) and every river in rivers {
+        river.has_bridge or not (gate < river.at < place or place < river.at < gate)
+      }
+    }
+  }
 }
 
 pub fn orders_as_csv(rows: [Order], has_gates: Bool) -> Text {
