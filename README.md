@@ -27,7 +27,7 @@ It opens with a sample of twenty kilometers. Try switching on the bridge over th
 - **Read the figures for a place** by pointing at the drawings, or with Shift and the arrow keys. Enter then does what a click would.
 - **Set** the worthwhile distance, the bridges, how each soil packs, which soils are suitable, and how deep each is stripped, from 0.00 to 10.00 m. Each change can be undone.
 - **List the road's layers** from the top, up to six. Each has a name that no other has, whatever the capitals, a thickness from 10 to 1,000 whole millimeters, and a weight from 1.00 to 3.00 tonnes per packed m³. Drag a layer's handle to move it, or press Space and the arrows. There are no layers and no stripping until you set them.
-- **List the gates** where trucks can get on and off the road, under Hauling. Give up to 20 different chainages, with spaces between, written as for the cursors. A bad entry is refused whole. A gate beyond either end of the road is kept but not used, and the page says so. The profile marks the others. There are none until you set them.
+- **List the gates** where trucks can get on and off the road, under Hauling. Give up to 20 different chainages, with spaces between, written as for the cursors. A bad entry is refused whole. A gate beyond either end of the road is kept but not used, and the page says so. The profile marks the others. Gates are saved, and a change to them can be undone. There are none until you set them.
 - **Download** the places to buy and dump, the hauls or the survey, from the lists under the drawings.
 
 ```
@@ -75,6 +75,7 @@ Lengths are in meters, and chainages are rounded to whole ones. The last three c
 - No fill is bought while a slice that could haul there has fill to spare (pairing.stet).
 - **The amounts between the cursors** include all of each slice inside them, none of a slice outside, and a share by length, to within 1 m³, of one that a cursor divides. Neighboring stretches add up exactly, in cubic meters. All that goes for the stripping and each layer too, and those are the same whatever is hauled. For the whole road, the amounts are what the slices dig, strip, need and lay, and what the hauls carry. What's dug, stripping included, is what's placed and dumped, and all that's stripped is dumped. Only suitable soil is counted as surplus, and only unsuitable soil as unsuitable (ledger.stet).
 - **The Buy and dump list** adds up to the amounts between the cursors, in cubic meters and tonnes of fill, in cubic meters and tonnes of each layer, and in cubic meters dumped. So all of every layer is bought. Each total in tonnes is rounded up, and each row's is right to within a tonne. The rows are in order, and lie between the cursors (schedule.stet, weight.stet).
+- **Each row's gate** is one of those that are set, is on the road, and has no river without a bridge between it and any part of the row. No other such gate would shorten the row's longest haul, and a tie goes to the lower. A row only has none if there's no such gate. Its longest haul is the distance to its farther end, so no load goes further. Giving the rows their gates adds, drops and changes nothing else in the list (gates.stet, schedule.stet).
 - **The Hauls list and the arches** are made from flows. A flow has the amounts of just those hauls that run between its two stretches, and the names of the cutting and the embankment that those lie in. None reaches over a river with no bridge, or has a mean haul longer than the worthwhile distance. The list has each flow that starts or ends between the cursors, and for the whole road it adds up to what's placed and hauled (works.stet, schedule.stet).
 - **The running balance,** at each slice's edge, is the fill that the cuttings so far can make, less what's needed so far. The gap between it and its line is what the plan's hauls carry forward past that edge, less what they carry back. That's nothing at either end of the road, and at a river with no bridge (running_balance.stet).
 
@@ -82,7 +83,7 @@ Lengths are in meters, and chainages are rounded to whole ones. The last three c
 
 **Checked at run time:**
 
-- The limits on a survey and on each setting, and that no two layers have the same name, as they're loaded, typed or read back from the browser's storage. The rivers are only counted as a survey is loaded.
+- The limits on a survey and on each setting, that no two layers have the same name, and that the gates are in order and each there once, as they're loaded, typed or read back from the browser's storage. The rivers are only counted as a survey is loaded.
 - That a slice's volumes are from 0 to 10,000,000 m³.
 - That a river, a layer or a station that's being edited hasn't been changed by another tab meanwhile.
 
@@ -92,11 +93,13 @@ Lengths are in meters, and chainages are rounded to whole ones. The last three c
 - That with no layers and no stripping the figures are as they were before there were any, on the sample and the roads that are worked out by hand.
 - That the plan is the cheapest. Small jobs with uneven slices, mixed soils and several rivers are compared with a slow search. For generated surveys and the whole sample road, a second search looks for any change that would save something.
 - Where each row of the Buy and dump list starts and ends, that its amount is the one for that stretch, and its words, such as "Dump surplus rock".
+- That gates leave the totals and the hauls on the page as they were. The code that works those out is never given the gates.
+- Reading what's typed under Gates, and which gates the page calls off the road.
 - That each cutting and embankment is as long as it can be and is numbered in order, and that a flow's stretches are no wider than its hauls.
 - The running balance inside a slice, and what a bridge or another distance would save.
 - That the rules don't panic on roads as deep, wide and far along as a survey allows.
 - Reading and writing files, the warnings after a load, reordering the layers, saving and undo, and passing the settings on screen to the rules.
-- All that's shown. Page tests read the figures, lists and drawings back, on roads that are worked out by hand in small_road.tests and layered_road.tests, and the figures and downloads on generated roads too. test/wheel.py zooms the built site with Ctrl and the wheel, which a page test can't do, test/legends.py looks for the cursors' lines in the titles and legends, and test/crash.py kills the browser and looks for the latest changes.
+- All that's shown. Page tests read the figures, lists and drawings back, on roads that are worked out by hand in small_road.tests, layered_road.tests and gated_road.tests, and the figures and downloads on generated roads too. test/wheel.py zooms the built site with Ctrl and the wheel, which a page test can't do, test/legends.py looks for the cursors' lines in the titles and legends, and test/crash.py kills the browser and looks for the latest changes.
 
 ## The code
 
@@ -104,11 +107,11 @@ All of it is in site/src, with each file's tests and styles beside it. sketches.
 
 | | |
 |-|-|
-| What's loaded | chainage, thousands, survey, soils, layers, weight, typed, project, survey_file, sample |
+| What's loaded | chainage, thousands, survey, soils, layers, gates, weight, typed, project, survey_file, sample |
 | The rules | volumes, slices, job, plan, balance_line, pairing, ledger |
 | What follows from a plan | works, running_balance, schedule, what_if |
 | State | state, cursors, camera, pointing |
 | Drawings | chart, panel, profile, arches, balance, readout, overview, with terrain, scale and frame |
-| The rest of the page | app, toolbar, summary, reach, river_settings, layer_settings, soil_settings, tables, station_grid, loading, help, cross_section |
+| The rest of the page | app, toolbar, summary, reach, gate_settings, river_settings, layer_settings, soil_settings, tables, station_grid, loading, help, cross_section |
 
-It uses Stet's look, data_table and its grid, gestures, sortable, undo, uploads, icons, and the dialog, tabs, toasts, tooltips, shortcuts and range_slider widgets. Two parts were left. From extra/zoomable it takes only the buttons, since that magnifies a picture both ways, and these drawings zoom along the road and refit their heights. extra/panes isn't used, since the page scrolls as one sheet and has nothing to resize.
+It uses Stet's look, data_table and its grid, gestures, sortable, undo, uploads, icons, and the dialog, tabs, toasts, tooltips, shortcuts and range_slider widgets. Three parts were left. From extra/zoomable it takes only the buttons, since that magnifies a picture both ways, and these drawings zoom along the road and refit their heights. extra/panes isn't used, since the page scrolls as one sheet and has nothing to resize. The gates aren't in combobox's MultiSelect, since they're one entry of text that's taken or refused whole, with nothing to pick from.
