@@ -25,7 +25,7 @@ pub view GateSetting() {
     "Gates"
     // Twenty gates take several lines, but Enter ends the entry as it does in the other fields.
     <textarea
-      rows="1"
+      rows="2"
       spellcheck="false"
       aria-describedby="about-gates"
       autocomplete="off"
@@ -40,13 +40,20 @@ pub view GateSetting() {
       }
     ></textarea>
   </label>
-  if @is_refused {
-    <p role="alert" class="danger">
-      "Enter up to {max_gates} different chainages, like 4+250 or 4250, with spaces between them."
-    </p>
-  }
-  <p id="unused-gates" role="status" class="warning">{describe_unused(@unused)}</p>
-  <small id="about-gates">"Where trucks get on and off the road, as in 2+000 9+000."</small>
+  <div id="about-gates">
+    if @is_refused {
+      <p role="alert" class="danger">
+        "Enter up to {max_gates} different chainages, like 4+250 or 4250, with spaces between them."
+      </p>
+    }
+    <p id="unused-gates" role="status" class="warning">{describe_unused(@unused)}</p>
+    if not @is_refused and @unused.is_empty() {
+      <small>
+        "Where trucks get on and off the road. Give up to {max_gates} chainages with spaces between "
+        "them, as in 2+000 9+000."
+      </small>
+    }
+  </div>
 }
 
 fn describe_unused(unused: [Chainage]) -> Text {
@@ -54,6 +61,6 @@ fn describe_unused(unused: [Chainage]) -> Text {
   match unused.size {
     0 => ""
     1 => "The gate at {listed} is off the road, and isn't used."
-    else => "The gates at {listed} are off the road, and aren't used."
+    else => "These gates are off the road, and aren't used: {listed}."
   }
 }

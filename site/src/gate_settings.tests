@@ -66,6 +66,26 @@ test "gates that are entered and then rubbed out, without leaving the field betw
   expect tab.value("Gates") == ""
 }
 
+// How far down the page a control is, in each of its two columns.
+fn heights(tab: BrowserTab) -> List<F64> {
+  top = tab.bounding_box(css("main")).y
+  ["Add a river", "Download CSV"].map(label => tab.bounding_box(label).y - top)
+}
+
+test "an entry moves nothing, so a click that ends it lands where it was aimed" {
+  tab = open_tab("/")
+  tab.resize(1200, 900)
+  places = heights(tab)
+  off_road = List.filled_by(20, i => "{i + 30_000}").join(" ")
+  for text in ["abc", "2000 21000", off_road, "-5", ""] {
+    tab.type("Gates", text)
+    tab.click("Bridge over Alder Beck")
+    expect not tab.is_checked("Bridge over Alder Beck")
+    tab.click("Bridge over Alder Beck")
+    expect places == heights(tab)
+  }
+}
+
 test "gates outlast Undo, a reload, and loading the survey again" {
   tab = open_bank("300")
   enter(tab, "Gates", "500")
@@ -82,7 +102,7 @@ test "a gate beyond either end of the road is kept, and the page says that it is
   tab = open_bank("0 500 1+000 1+001")
   expect warning(tab) == "The gate at 1+001 is off the road, and isn't used."
   load_bank(tab, 1, 999)
-  expect warning(tab) == "The gates at 0+000, 1+000, 1+001 are off the road, and aren't used."
+  expect warning(tab) == "These gates are off the road, and aren't used: 0+000, 1+000, 1+001."
   load_bank(tab, 0, 1001)
   expect warning(tab) == "" and tab.value("Gates") == "0+000 0+500 1+000 1+001"
 }

@@ -120,7 +120,7 @@ test "no load goes to a gate over a river until that has its bridge" {
 test "a row that runs across a river with no bridge has no gate, though each bank's part has" {
   tab = open_with(bank_with_river(0), "300 900")
   expect routes(tab) == ["0+000 to 1+000|Buy fill|none|"]
-  expect tab.has_text(css(".caption"), "put a cursor at the river")
+  expect tab.has_text(css(".tables"), "put a cursor at the river")
   enter(tab, "To", "600")
   expect routes(tab) == ["0+000 to 0+600|Buy fill|0+300|300"]
   enter(tab, "From", "1000")
@@ -129,7 +129,7 @@ test "a row that runs across a river with no bridge has no gate, though each ban
   tab.click("Whole road")
   tab.click("Bridge over Tarn")
   expect routes(tab) == ["0+000 to 1+000|Buy fill|0+300|700"]
-  expect not tab.has_text(css(".caption"), "put a cursor at the river")
+  expect not tab.has_text(css(".tables"), "put a cursor at the river")
 }
 
 test "the list sorts by longest haul, and goes back to its order when that column goes" {

@@ -66,10 +66,6 @@ view Orders() {
 
   <Caption on.download={download("buy-and-dump.csv", schedule.orders_as_csv(@rows, @has_gates))}>
     "Each place between the cursors where fill or a layer is bought, or earth is dumped."
-    if @has_gates and state.rivers.any(river => not river.has_bridge) {
-      " No load crosses a river with no bridge. A row that runs across one has no gate, so put a "
-      "cursor at the river to get each bank's."
-    }
   </Caption>
   <Table
     table={@table}
@@ -89,6 +85,12 @@ view Orders() {
     }
   </Table>
   <Footer table={@table}/>
+  if @has_gates and state.rivers.any(river => not river.has_bridge) {
+    <p class="footnote">
+      "No load crosses a river with no bridge. A row that runs across one has no gate, so put a "
+      "cursor at the river to get each bank's."
+    </p>
+  }
 }
 
 view Hauls() {
