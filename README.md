@@ -59,27 +59,59 @@ Lengths are in meters, and chainages are rounded to whole ones. The last three c
 
 ## The rules, and how they're checked
 
-**Proved of every plan** (site/src/plan.stet):
+The rules work on slices of the road, each at most 20 m long. The files that are named are in site/src.
 
-- In each slice, every whole cubic meter of cutting is either placed by a haul or dumped, and every one that's needed is either hauled or bought.
-- No haul takes unsuitable soil, and the hauls from a slice take no more than its cutting, so none takes stripped earth.
-- No haul crosses a river that has no bridge, or is longer than the worthwhile distance.
-- The soil placed from a slice makes the fill that it packs to, to within 1 m³ over and 1.5 m³ under. Each haul by itself is within 1.5 m³ either way.
+**Proved of the hauls** (plan.stet, pairing.stet):
 
-**Proved of the steps before and after:**
+- In each slice, every whole cubic meter of cutting is either placed or dumped, and every one that's needed is either hauled or bought.
+- No haul takes unsuitable soil. The hauls from a slice take no more than its cutting, so none takes stripped earth.
+- No haul crosses a river that has no bridge, or is longer than the worthwhile distance, from the middle of one slice to the middle of the other.
+- No fill is bought while a slice that could haul there has fill to spare.
+- The soil placed from a slice makes as much fill as it packs to, at most 1 m³ more or 1.5 m³ less. Each single haul is within 1.5 m³ either way.
 
-- The slices cover the road with no gap or overlap, are at most 20 m long, and have no river inside them. Each has the soil named at the station before it, and a soil is only suitable if it's listed as such (slices.stet, soils.stet).
-- Nothing is dug, filled, stripped or laid in a slice that's along a bridge's span (slices.stet).
-- The fill that the slices can make, from the start of the road to any slice's edge, is never more than their soil packs to, and is less than 1 m³ short of it (slices.stet).
-- A change to a soil takes effect, and leaves the other soils alone. Adding, changing or removing a river or a layer leaves the others alone, and correcting a station leaves the other stations alone (project.stet, survey.stet).
-- No fill is bought while a slice that could haul there has fill to spare (pairing.stet).
-- **The amounts between the cursors** include all of each slice inside them, none of a slice outside, and a share by length, to within 1 m³, of one that a cursor divides. Neighboring stretches add up exactly, in cubic meters. All that goes for the stripping and each layer too, and those are the same whatever is hauled. For the whole road, the amounts are what the slices dig, strip, need and lay, and what the hauls carry. What's dug, stripping included, is what's placed and dumped, and all that's stripped is dumped. Only suitable soil is counted as surplus, and only unsuitable soil as unsuitable (ledger.stet).
-- **The Buy and dump list** adds up to the amounts between the cursors, in cubic meters and tonnes of fill, in cubic meters and tonnes of each layer, and in cubic meters dumped. So all of every layer is bought. Each total in tonnes is rounded up, and each row's is right to within a tonne. The rows are in order, and lie between the cursors (schedule.stet, weight.stet).
-- **Each row's gate** is one of those that are set, is on the road, and has no river without a bridge between it and any part of the row. No other such gate would shorten the row's longest haul, and a tie goes to the lower. A row only has none if there's no such gate. Its longest haul is the distance to its farther end, so no load goes further. Giving the rows their gates adds, drops and changes nothing else in the list (gates.stet, schedule.stet).
-- **The Hauls list and the arches** are made from flows. A flow has the amounts of just those hauls that run between its two stretches, and the names of the cutting and the embankment that those lie in. None reaches over a river with no bridge, or has a mean haul longer than the worthwhile distance. The list has each flow that starts or ends between the cursors, and for the whole road it adds up to what's placed and hauled (works.stet, schedule.stet).
-- **The running balance,** at each slice's edge, is the fill that the cuttings so far can make, less what's needed so far. The gap between it and its line is what the plan's hauls carry forward past that edge, less what they carry back. That's nothing at either end of the road, and at a river with no bridge (running_balance.stet).
+**Proved of the slices** (slices.stet, soils.stet):
 
-**Where the proofs stop.** They start from the slices' volumes, and end at the figures and rows that are handed to the page. They're about calls that return: outside plan.stet, it isn't proved that the code can't panic, and nowhere that it ends.
+- They cover the road with no gap or overlap, and none is over 20 m long or has a river inside it.
+- Each has the soil named at the station before it, and that soil is only suitable if it's ticked.
+- Nothing is dug, filled, stripped or laid along a bridge's span. Working out where the span starts and ends is only tested.
+- Counted from the start of the road, rounding the fill to whole cubic meters adds none, and loses less than 1 m³ however many slices there are.
+
+**Proved of the amounts between the cursors** (ledger.stet):
+
+- They count all of each slice between the cursors, and none of a slice outside. A slice that a cursor divides is shared by length, to within 1 m³.
+- Neighboring stretches add up exactly, in cubic meters. This rule and the last hold for the stripping and each layer too.
+- For the whole road, they're the sums of what the slices dig, strip, need and lay, and of what the hauls carry.
+- What's dug, stripping included, is what's placed plus what's dumped. All that's stripped is dumped.
+- The stripping and the layers are the same whatever is hauled.
+- Only suitable soil is counted as surplus, and only unsuitable soil as unsuitable.
+
+**Proved of Buy and dump** (schedule.stet, weight.stet, gates.stet):
+
+- The rows add up to the amounts between the cursors: the fill and each layer in cubic meters and in tonnes, and what's dumped in cubic meters. So all of every layer is bought.
+- Each total in tonnes is rounded up, and each row's weight is right to within a tonne.
+- The rows are in order, and lie between the cursors. Where each one starts and ends, that its amount is the one for that stretch, and its words, such as "Dump surplus rock", are only tested. The rules for gates take each row's ends as they're listed.
+- A row's gate is one of those that are set, is on the road, and reaches all of the row without crossing a river that has no bridge. A row only says "none" if there's no such gate.
+- That rule takes a river as one point, and ignores its span. So it allows a gate on a bridge that isn't built, and lets a gate at the river's own chainage serve both banks.
+- No other gate that the row could use would shorten its longest haul, and a tie goes to the lower. The longest haul is the distance from the gate to the row's farther end.
+- Gates add no row, drop none, and change nothing else in the list.
+
+**Proved of the Hauls list** (works.stet, schedule.stet), whose rows each gather the hauls from one cutting to one embankment:
+
+- A row's amounts are those of just the hauls between its two stretches, and it names the cutting and the embankment that those lie in.
+- No row reaches over a river with no bridge, or has a mean haul longer than the worthwhile distance.
+- Every row that starts or ends between the cursors is listed. For the whole road, the list adds up to what's placed and hauled.
+
+**Proved of the running balance,** at each slice's edge (running_balance.stet):
+
+- It's the fill that the cuttings so far can make, less the fill that's needed so far.
+- What's "hauled past" a place is what the hauls carry forward there, less what they carry back. That's nothing at either end of the road, and at a river with no bridge.
+
+**Proved of changes** (project.stet, survey.stet):
+
+- A change to a soil takes effect, and leaves the other soils alone.
+- Adding, changing or removing a river or a layer leaves the others alone, and so does correcting a station.
+
+**Where the proofs stop.** Reading the survey and measuring each slice's volumes come before the proofs, and are only tested. That includes how much of a slice is cutting and how much is stripped. Showing and downloading the figures come after them, and are only tested too. It isn't proved that a calculation finishes, or, outside plan.stet, that it can't stop with an error.
 
 **Checked at run time:**
 
@@ -87,15 +119,14 @@ Lengths are in meters, and chainages are rounded to whole ones. The last three c
 - That a slice's volumes are from 0 to 10,000,000 m³.
 - That a river, a layer or a station that's being edited hasn't been changed by another tab meanwhile.
 
-**Only tested:**
+**Only tested,** besides the parts named above:
 
 - The volumes, including the stripping and the layers, and that their rounding doesn't build up. They're compared with sums by hand, and with measuring 2 mm at a time on generated roads with varied heights, widths, slopes, layers, depths to strip and bridge spans.
 - That with no layers and no stripping the figures are as they were before there were any, on the sample and the roads that are worked out by hand.
 - That the plan is the cheapest. Small jobs with uneven slices, mixed soils and several rivers are compared with a slow search. For generated surveys and the whole sample road, a second search looks for any change that would save something.
-- Where each row of the Buy and dump list starts and ends, that its amount is the one for that stretch, and its words, such as "Dump surplus rock".
 - That gates leave the totals and the hauls on the page as they were. The code that works those out is never given the gates.
 - Reading what's typed under Gates, and which gates the page calls off the road.
-- That each cutting and embankment is as long as it can be and is numbered in order, and that a flow's stretches are no wider than its hauls.
+- That each cutting and embankment is as long as it can be and is numbered in order, and that a row of the Hauls list has stretches no wider than its hauls.
 - The running balance inside a slice, and what a bridge or another distance would save.
 - That the rules don't panic on roads as deep, wide and far along as a survey allows.
 - Reading and writing files, the warnings after a load, reordering the layers, saving and undo, and passing the settings on screen to the rules.
@@ -103,7 +134,7 @@ Lengths are in meters, and chainages are rounded to whole ones. The last three c
 
 ## The code
 
-All of it is in site/src, with each file's tests and styles beside it. sketches.tests generates roads for the tests, and site/src/proofs has the lemmas about flows. The scripts in test/ drive the browser through test/chromium.py.
+All of it is in site/src, with each file's tests and styles beside it. sketches.tests generates roads for the tests, and site/src/proofs has the lemmas about flows, which is the code's word for the rows of the Hauls list and the arches. The scripts in test/ drive the browser through test/chromium.py.
 
 | | |
 |-|-|
