@@ -1,11 +1,13 @@
 import test_tabs { BrowserTab, css, open_tab, role }
-import ./small_road { headlines, open_small_road, small_project }
+import ./project { Project }
+import ./small_road { headlines, open_project, small_project }
+import ./survey { Station, Survey }
 import ./survey_file
 
 with test_tabs
 
-fn open_stations() -> BrowserTab {
-  tab = open_small_road()
+fn open_stations(project: Project = small_project()) -> BrowserTab {
+  tab = open_project(project)
   tab.click(role(:tab, "Stations"))
   tab
 }
@@ -73,4 +75,54 @@ test "an edit doesn't take back what another tab has done to the station meanwhi
   tab.press("enter")
   expect tab.texts(cell(2, 2)) + tab.texts(cell(2, 5)) == ["102.000", "peat"]
   expect tab.is_visible("That station has been changed in another tab, so your entry wasn't kept.")
+}
+
+// The owner's road for the soils. Its first 200 m are a cutting of 5,200 m³.
+fn mixed_road() -> Project {
+  peat = Station { at: 0, ground: 102, road: 100, width: 10, soil: "peat" }
+  stations: List<Station> = [
+    peat,
+    Station { ..peat, at: 200, soil: "sand" },
+    Station { ..peat, at: 300, ground: 98, soil: "sand" },
+    Station { ..peat, at: 500, ground: 98, soil: "sand" },
+  ]
+  Project { name: "The mixed road", survey: Survey { stations } }
+}
+
+fn press_keys(tab: BrowserTab, text: Str) {
+  for key in text.chars {
+    tab.press(if key == ' ' { "space" } else { "{key}" })
+  }
+}
+
+test "a soil that's typed after one click is stored, and one Undo takes it back" {
+  set_time_limit(120s)
+  tab = open_stations(mixed_road())
+  for (name, bought, dumped) in [
+    ("topsoil", "5,693", "5,200"), ("silt", "5,693", "5,200"), ("gravel", "753", "0"),
+    ("till", "909", "0"), ("sand", "1,013", "0"),
+  ] {
+    tab.click(cell(1, 5))
+    press_keys(tab, name)
+    tab.press("enter")
+    expect tab.texts(cell(1, 5)) == [name]
+    expect headlines(tab) == ["{bought} m³", "{dumped} m³"]
+    tab.click("Undo")
+    expect tab.texts(cell(1, 5)) == ["peat"] and tab.is_disabled("Undo")
+  }
+}
+
+const usual_names = "peat, sand, rock, gravel, till, clay, silt, topsoil"
+
+test "a word that isn't a soil changes nothing, and the page says which soils it takes" {
+  name = each("tuff", "sludge", "sandy clay")
+  tab = open_stations(mixed_road())
+  tab.click(cell(1, 5))
+  press_keys(tab, name)
+  tab.press("enter")
+  expect tab.texts(cell(1, 5)) == ["peat"] and tab.is_disabled("Undo")
+  expect headlines(tab) == ["5,693 m³", "5,200 m³"]
+  expect tab.is_visible(
+    "Nothing was changed, since \"{name}\" isn't one of the soils: {usual_names}."
+  )
 }
