@@ -126,3 +126,34 @@ test "a word that isn't a soil changes nothing, and the page says which soils it
     "Nothing was changed, since \"{name}\" isn't one of the soils: {usual_names}."
   )
 }
+
+type Opening = click | double_click | enter
+type Ending = enter | tab | click_away
+
+test "however a soil is typed, the station gets the one that's named or keeps its own" {
+  set_time_limit(120s)
+  (opening, ending) = each(
+    (Opening.click, Ending.enter),
+    (Opening.click, Ending.click_away),
+    (Opening.double_click, Ending.tab),
+    (Opening.enter, Ending.enter),
+  )
+
+  // The survey's own soils begin as usual ones do.
+  var project = mixed_road()
+  project.survey.stations[2].soil = "sandy loam"
+  project.survey.stations[3].soil = "tillite"
+  known = Set.of(project.soil_names() + project.soils.map(soil => soil.name)).keys()
+
+  tab = open_stations(project)
+  var soil = "peat"
+  for word in known.flat_map(name => [name, "{name[..3]}", "{name}s"].list()) + ["Clay", "x"] {
+    if opening == :double_click { tab.double_click(cell(1, 5)) } else { tab.click(cell(1, 5)) }
+    if opening == :enter { tab.press("enter") }
+    press_keys(tab, word)
+    if ending == :click_away { tab.click(cell(3, 2)) } else { tab.press(ending.name) }
+
+    if known.has(word.lower_ascii()) { soil = word.lower_ascii() }
+    expect tab.texts(css("tbody td:nth-child(5)")) == [soil, "sand", "sandy loam", "tillite"]
+  }
+}
