@@ -21,7 +21,8 @@ The ticket for the gates doesn't mention rivers, but no haul may cross one that 
 
 It opens with a sample of twenty kilometers. Try switching on the bridge over the River Tarn.
 
-- **Load a survey** from a CSV file, or paste rows from a spreadsheet. Correct it under Stations. A survey replaces the rivers and the corrections that were made on the page, which warns of any river that no longer stops the trucks. The other settings are kept.
+- **Load a survey** from a CSV file, or paste rows from a spreadsheet. A survey replaces the rivers and the corrections that were made on the page, which warns of any river that no longer stops the trucks. The other settings are kept.
+- **Correct it** under Stations, by typing or pasting. A soil has to be one of the survey's or one that the page knows, by its whole name in any capitals, or picked from the list under the field. Any other word, even the start of a name, changes nothing, and the page says which soils it takes.
 - **Set the cursors** by dragging or typing, or click a cutting or an embankment. From may be past To, and the amounts are still those between them.
 - **Zoom** with the buttons, a pinch, Ctrl and the wheel, or + and −. Drag to pan.
 - **Read the figures for a place** by pointing at the drawings, or with Shift and the arrow keys. Enter then does what a click would.
@@ -145,4 +146,4 @@ All of it is in site/src, with each file's tests and styles beside it. sketches.
 | Drawings | chart, panel, profile, arches, balance, readout, overview, with terrain, scale and frame |
 | The rest of the page | app, toolbar, summary, reach, gate_settings, river_settings, layer_settings, soil_settings, tables, station_grid, loading, help, cross_section |
 
-It uses Stet's look, data_table and its grid, gestures, sortable, undo, uploads, icons, and the dialog, tabs, toasts, tooltips, shortcuts and range_slider widgets. Three parts were left. From extra/zoomable it takes only the buttons, since that magnifies a picture both ways, and these drawings zoom along the road and refit their heights. extra/panes isn't used, since the page scrolls as one sheet and has nothing to resize. The gates aren't in combobox's MultiSelect, since they're one entry of text that's taken or refused whole, with nothing to pick from.
+It uses Stet's look, data_table and its grid, gestures, sortable, undo, uploads, icons, and the combobox, dialog, tabs, toasts, tooltips, shortcuts and range_slider widgets. Three parts were left. From extra/zoomable it takes only the buttons, since that magnifies a picture both ways, and these drawings zoom along the road and refit their heights. extra/panes isn't used, since the page scrolls as one sheet and has nothing to resize. The gates aren't in combobox's MultiSelect, since they're one entry of text that's taken or refused whole, with nothing to pick from.

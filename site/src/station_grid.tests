@@ -122,9 +122,7 @@ test "a word that isn't a soil changes nothing, and the page says which soils it
   tab.press("enter")
   expect tab.texts(cell(1, 5)) == ["peat"] and tab.is_disabled("Undo")
   expect headlines(tab) == ["5,693 m³", "5,200 m³"]
-  expect tab.is_visible(
-    "Nothing was changed, since \"{name}\" isn't one of the soils: {usual_names}."
-  )
+  expect tab.is_visible("Nothing was changed. \"{name}\" isn't one of the soils: {usual_names}.")
 }
 
 type Opening = click | double_click | enter
@@ -156,4 +154,43 @@ test "however a soil is typed, the station gets the one that's named or keeps it
     if known.has(word.lower_ascii()) { soil = word.lower_ascii() }
     expect tab.texts(css("tbody td:nth-child(5)")) == [soil, "sand", "sandy loam", "tillite"]
   }
+}
+
+test "a soil can be picked from the list, and Escape or an untouched field changes nothing" {
+  tab = open_stations(mixed_road())
+  tab.click(cell(1, 5))
+  press_keys(tab, "sand")
+  tab.press("escape")
+  tab.click(cell(3, 2))
+  tab.double_click(cell(1, 5))
+  tab.press("enter")
+  expect tab.texts(cell(1, 5)) == ["peat"] and tab.is_disabled("Undo")
+
+  tab.double_click(cell(1, 5))
+  tab.click(css("tbody input"))
+  expect tab.texts(role(:option)).join(", ") == usual_names
+  tab.click(role(:option, "gravel"))
+  expect headlines(tab) == ["753 m³", "0 m³"] and tab.is_focused(css(".stations table"))
+
+  tab.click(cell(1, 5))
+  press_keys(tab, "t")
+  tab.press("down")
+  expect tab.texts(role(:option)) == ["till", "topsoil"]
+  tab.press("enter")
+  expect tab.texts(cell(1, 5)) == ["till"]
+}
+
+fn paste(tab: BrowserTab, target: Str, text: Str) {
+  tab.click(target)
+  tab.paste(css(".stations table"), text.replace("|", "\t"))
+}
+
+test "soils are pasted only if every one is known" {
+  tab = open_stations(mixed_road())
+  paste(tab, cell(1, 4), "12|clay\n12|tuff")
+  expect tab.is_visible("Nothing was changed. \"tuff\" isn't one of the soils: {usual_names}.")
+  expect tab.is_disabled("Undo") and tab.texts(css(".grid-news")).join("") == ""
+  paste(tab, cell(1, 4), "12| Clay \n12|rock")
+  expect tab.texts(css("tbody td:nth-child(5)")) == ["clay", "rock", "sand", "sand"]
+  expect tab.texts(css(".grid-news")) == ["Changed 4 cells"]
 }
