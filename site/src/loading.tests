@@ -1,5 +1,5 @@
 import test_tabs { BrowserTab, css, open_tab }
-import ./small_road { enter, headlines, open_small_road, small_project }
+import ./small_road { add_layer, enter, headlines, open_small_road, small_project }
 import ./survey { River }
 
 with test_tabs
@@ -116,4 +116,25 @@ test "a first survey doesn't warn of the sample's rivers" {
   paste_survey(tab, causeway)
   expect tab.is_visible("Loaded 2 stations and 0 rivers.")
   expect not tab.has_text(css("body"), "Check these rivers")
+}
+
+test "a survey that only gives the formation is refused, with a layer or with none" {
+  tab = open_tab("/")
+  if each(false, true) { add_layer(tab, "base", "500", "2.2") }
+  before = headlines(tab)
+  paste_survey(tab, "chainage,ground,formation,width,soil\n0,100,102,10,sand\n1000,100,102,10,sand")
+  expect tab.texts(css("dialog .alert"))
+    == ["The page needs the height of the finished road's top, in a column headed \"road\"."]
+  expect headlines(tab) == before and tab.texts(css("#length")) == ["20,000 m"]
+}
+
+test "beside the road's column, the formation's isn't read" {
+  tab = open_tab("/")
+  add_layer(tab, "base", "500", "2.2")
+  paste_survey(
+    tab,
+    "chainage,ground,road,width,soil,formation\n0,100,102.5,10,sand,102\n1000,100,102.5,10,sand,102",
+  )
+  expect tab.is_visible("These columns weren't read: formation.")
+  expect tab.texts(css("#to-buy, #tonnes")) == ["32,000 m³", "67,200 t"]
 }
