@@ -138,3 +138,30 @@ test "beside the road's column, the formation's isn't read" {
   expect tab.is_visible("These columns weren't read: formation.")
   expect tab.texts(css("#to-buy, #tonnes")) == ["32,000 m³", "67,200 t"]
 }
+
+// The message if the survey is refused, and otherwise its stations and the columns that weren't
+// read.
+fn outcome(headings: Str, cells: Str) -> Text {
+  file = survey_file.read(
+    "chainage,width,soil,{headings}\n0,10,sand,{cells}\n90,10,sand,{cells}"
+  ) catch refusal {
+    return refusal.message
+  }
+
+  "{file.survey.stations[0].ground} {file.survey.stations[0].road} {file.unread_columns.join(" ")}"
+}
+
+test "no other part that the help's drawings name is read as the road or the ground" {
+  tab = open_tab("/")
+  tab.click("How it works")
+  parts = tab.texts(css(".help svg text")).filter(name => not name.starts_with("surveyed"))
+  expect parts.has("formation") and parts.has("firm ground")
+
+  for part in parts {
+    for title in [part, part.upper_ascii(), "{part} (m)", "{part} level", "{part}_height"] {
+      expect outcome("{title},ground,road", "101,100,102") == "100.000 102.000 {title}"
+      expect outcome("ground,{title}", "100,101") == outcome("ground", "100")
+      expect outcome("{title},road", "101,102") == outcome("road", "102")
+    }
+  }
+}
