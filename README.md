@@ -39,7 +39,7 @@ chainage,ground,road,width,soil,river,span,bridge
 0+900,106.3,102.5,9,rock
 ```
 
-Lengths are in meters, and chainages are rounded to whole ones. The last three columns are optional, and a river may have a row of its own, with no heights, width or soil. Other columns aren't read, and the page says which. Semicolons, tabs and decimal commas work too. A number such as 1,250 or 1.250 is refused unless the rest of the table, or else its separator, shows that the mark is a decimal one. A survey can have 10,001 stations and 1,000 rivers over 200 km.
+Lengths are in meters, and chainages are rounded to whole ones. The last three columns are optional, and a river may have a row of its own, with no heights, width or soil. Other columns aren't read, and the page says which. "road" is the finished road's top, so a column headed "formation" is never read in its place. Semicolons, tabs and decimal commas work too. A number such as 1,250 or 1.250 is refused unless the rest of the table, or else its separator, shows that the mark is a decimal one. A survey can have 10,001 stations and 1,000 rivers over 200 km.
 
 ## How it reckons
 

@@ -19,7 +19,7 @@ pub data Refusal { message: Text }
 table Heading | is_required: Bool | most: Int?            | synonyms: Str {
   chainage    | true              | chainage.max_chainage | "station,distance"
   ground      | true              | 9000                  | "ground height,ground level,terrain"
-  road        | true              | 9000                  | "road height,road level,formation,grade"
+  road        | true              | 9000                  | "road height,road level,grade"
   width       | true              | 100                   | "road width"
   soil        | true              | none                  | "soil type,material"
   river       | false             | none                  | "river name"
@@ -173,6 +173,10 @@ fn columns_of(titles: [Text]) -> Map<Heading, Int> fails Refusal {
       }
     } else if titles.find_where(title => heading.matches(title)) is some(i) {
       columns[heading] = i
+    } else if heading == :road {
+      fail Refusal {
+        message: "The page needs the height of the finished road's top, in a column headed \"road\".",
+      }
     } else if heading.is_required {
       fail Refusal { message: "The first row has no heading \"{heading.name}\"." }
     }
