@@ -165,3 +165,29 @@ test "no other part that the help's drawings name is read as the road or the gro
     }
   }
 }
+
+fn with_notes(first: Str, mark: Str) -> Text {
+  """
+    chainage,ground,road,width,soil,note
+    0,100,102,10,sand,{first}
+    100,100,102,10,sand,{mark}
+    200,100,110,10,sand,{mark}
+    300,100,102,10,sand,road
+    """
+}
+
+test "ditto marks that would hide a station are refused, with their line" {
+  tab = open_small_road()
+  paste_survey(tab, with_notes("field", `"`).replace(",", each(",", "\t")))
+  expect tab.texts(css("dialog .alert")) == [
+    "Line 3: a quote opens a cell that seems to take in the next row. If it's a ditto mark, write out what it stands for.",
+  ]
+  expect headlines(tab) == ["5,820 m³", "6,000 m³"] and tab.is_disabled("Undo")
+}
+
+test "ditto marks that are escaped load, and so does a note of two lines" {
+  tab = open_tab("/")
+  paste_survey(tab, with_notes(each("field", "\"wet field,\nsee log\""), `""""`))
+  expect tab.is_visible("Loaded 4 stations and 0 rivers.")
+  expect headlines(tab) == ["31,333 m³", "0 m³"]
+}
