@@ -205,3 +205,34 @@ test "a river column that's filled in on every row of a long survey is refused" 
   rows = List.filled_by(4001, i => "{i * 5},5,1,8,sand,-")
   expect refusal(header + rows.join("\n")) == "A road can have 1,000 rivers, and this has 4,001."
 }
+
+table Note | text: Str {
+  blank    | ""
+  word     | "field"
+  ditto    | "\""
+  escaped  | "\"\"\"\""
+  long     | "\"a|b|c|d|e\""
+  two_line | "\"a|b|\nc|d\""
+}
+
+type NoteColumn = Int where 0 <= it <= 5
+
+test "whatever its notes, a survey loads with every station or is refused" (
+  notes: [Note; 5],
+  position: NoteColumn,
+) {
+  for separator in [",", ";", "\t", "|"] {
+    for line_end in ["\n", "\r\n", "\r"] {
+      var text = ""
+      for i, note in notes {
+        var cells: List<Text> = ["{i * 100}", "100", "102", "10", "sand"]
+        if i == 0 { cells = ["chainage", "ground", "road", "width", "soil"] }
+        cells.insert(position, note.text)
+        text.add("{cells.join("|")}\n".replace("|", separator).replace("\n", line_end))
+      }
+
+      if notes.has(:ditto) and refusal(text) != "accepted" { continue }
+      expect read(text).survey.stations.map(station => station.at) == [100, 200, 300, 400]
+    }
+  }
+}
