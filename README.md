@@ -41,6 +41,8 @@ chainage,ground,road,width,soil,river,span,bridge
 
 Lengths are in meters, and chainages are rounded to whole ones. The last three columns are optional, and a river may have a row of its own, with no heights, width or soil. Other columns aren't read, and the page says which. "road" is the finished road's top, so a column headed "formation" is never read in its place. Semicolons, tabs and decimal commas work too. A number such as 1,250 or 1.250 is refused unless the rest of the table, or else its separator, shows that the mark is a decimal one. A survey can have 10,001 stations and 1,000 rivers over 200 km.
 
+Two ditto marks (") make one quoted cell of all that's between them, which would hide a station. So a survey is refused, with the line where the cell opens, if a quoted cell holds both a line break and four or more of the table's separators. That refuses a real note like that too. Other quoted cells load. So a ditto mark near the end of a row can still pair with one near the start of the next, with fewer separators between, and is only refused if the joined row is too long or otherwise bad.
+
 ## How it reckons
 
 - Heights and widths change evenly between stations, and a soil holds until the next station. The ground is taken as level across the road.

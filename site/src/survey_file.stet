@@ -105,9 +105,11 @@ fn rows_of(text: Str) -> List<Row> {
   var reader = csv.reader(repaired, separator), rows = List<Row>()
   if not reader.next() { fail Refusal { message: "There's nothing in this to read." } }
 
+  refuse_hidden_rows(reader, separator)
   titles = copy reader.row
   columns = columns_of(titles)
   while reader.next() {
+    refuse_hidden_rows(reader, separator)
     if reader.row.all(cell => cell.is_blank()) { continue }
 
     var row = Row { line: reader.line, cells: Map() }
@@ -130,6 +132,21 @@ fn rows_of(text: Str) -> List<Row> {
 
   refuse_thousands(rows, if separator == ';' { "," } else { "." })
   rows
+}
+
+// Two ditto marks make one quoted cell of all that's between them. That can't always be told from a
+// note, but a station's five cells have four separators.
+fn refuse_hidden_rows(reader: csv.Reader, separator: csv.Separator) fails Refusal {
+  var line: Int = reader.line
+  for cell in reader.row {
+    if (cell.has('\n') or cell.has('\r')) and cell.bytes.count(byte => byte == separator) >= 4 {
+      fail Refusal {
+        message: "Line {line}: a quote opens a cell that seems to take in the next row. If it's a ditto mark, write out what it stands for.",
+      }
+    }
+
+    line += cell.bytes.count(byte => byte == '\n')
+  }
 }
 
 // A cell such as 1,250 could be either of two numbers. Its mark is only taken as a decimal one if

@@ -236,3 +236,10 @@ test "whatever its notes, a survey loads with every station or is refused" (
     }
   }
 }
+
+test "a quoted cell is refused once it has a line break and four separators, at its own line" {
+  start = "chainage,ground,road,width,soil,note,more\n0,1,1,8,sand\n9,1,1,8,sand,"
+  expect refusal("{start}\"a,b,\nc,d;e;f\tg\",\"a,b,c,d,e\"") == "accepted"
+  expect refusal("{start}\"a,b,\nc,d,e\"").starts_with("Line 3: a quote opens a cell")
+  expect refusal("{start}\"a\n\nb\",\"a,b,\nc,d,e\"").starts_with("Line 5: a quote opens a cell")
+}
