@@ -1,4 +1,5 @@
 import test_tabs { BrowserTab, css, open_tab, role }
+import ./chainage { Chainage }
 import ./project { Project }
 import ./small_road { headlines, open_project, small_project }
 import ./survey { Station, Survey }
@@ -193,4 +194,40 @@ test "soils are pasted only if every one is known" {
   paste(tab, cell(1, 4), "12| Clay \n12|rock")
   expect tab.texts(css("tbody td:nth-child(5)")) == ["clay", "rock", "sand", "sand"]
   expect tab.texts(css(".grid-news")) == ["Changed 4 cells"]
+}
+
+// It's an embankment 2 m high, with a station at each of these chainages.
+fn bank_at(chainages: [Chainage]) -> Project {
+  stations = chainages.map(at => Station { at, ground: 100, road: 102, width: 10, soil: "sand" })
+  Project { name: "The bank", survey: Survey { stations } }
+}
+
+const use_load = "Load a survey is the way to add or move stations."
+
+test "rows that are pasted over other chainages are refused whole" {
+  tab = open_stations(bank_at([0, 100, 200, 300]))
+  before = tab.texts(css("tbody td"))
+  paste(
+    tab,
+    cell(1, 1),
+    "0|100|102|10|sand\n20|96|102|10|sand\n40|100|102|10|sand\n100|100|102|10|sand",
+  )
+  expect tab.texts(css("tbody td")) == before and tab.is_disabled("Undo")
+  expect headlines(tab) == ["8,400 m³", "0 m³"] and tab.texts(css(".grid-news")).join("") == ""
+  expect tab.is_visible(
+    "Nothing was changed. The pasted chainage \"20\" lies over the station at 0+100. {use_load}"
+  )
+}
+
+test "a paste is taken if its chainages match, or it has none" {
+  tab = open_stations(bank_at([0, 100, 200, 300]))
+  for (target, text) in [
+    (cell(1, 1), "0|100|102|10|sand\n0+100|96|102|10|sand\n200|100|102|10|sand"),
+    (cell(2, 1), "|96"),
+    (cell(2, 2), "96"),
+  ] {
+    paste(tab, target, text)
+    expect headlines(tab) == ["17,733 m³", "0 m³"]
+    tab.click("Undo")
+  }
 }
