@@ -231,3 +231,29 @@ test "a paste is taken if its chainages match, or it has none" {
     tab.click("Undo")
   }
 }
+
+test "wherever two rows are pasted, each goes to its own chainage or neither is taken" {
+  set_time_limit(120s)
+  var shown: List<Chainage> = [0, 20, 1000]
+  tab = open_stations(bank_at(shown))
+  if each(false, true) {
+    tab.click("Chainage")
+    tab.click("Chainage")
+    shown.reverse()
+  }
+
+  var grounds = Map.of(shown, at => (at, 100)), ground = 10
+  for top in 0..3 {
+    for first in [0, 20, 1000] {
+      for second in [0, 20, 40, 1000] {
+        ground += 2
+        paste(tab, cell(top + 1, 1), "{first}|{ground}\n{chainage.label(second)}|{ground + 1}")
+        if shown[top] == first and shown.get(top + 1) == second {
+          (grounds[first], grounds[second]) = (ground, ground + 1)
+        }
+
+        expect tab.texts(css("tbody td:nth-child(2)")) == shown.map(at => "{grounds[at]}.000")
+      }
+    }
+  }
+}
