@@ -22,7 +22,8 @@ The ticket for the gates doesn't mention rivers, but no haul may cross one that 
 It opens with a sample of twenty kilometers. Try switching on the bridge over the River Tarn.
 
 - **Load a survey** from a CSV file, or paste rows from a spreadsheet. A survey replaces the rivers and the corrections that were made on the page, which warns of any river that no longer stops the trucks. The other settings are kept.
-- **Correct it** under Stations, by typing or pasting. A soil has to be one of the survey's or one that the page knows, by its whole name in any capitals, or picked from the list under the field. Any other word, even the start of a name, changes nothing, and the page says which soils it takes.
+- **Correct it** under Stations. A soil has to be one of the survey's or one that the page knows, by its whole name in any capitals, or picked from the list under the field. Any other word, even the start of a name, changes nothing, and the page says which soils it takes.
+- **Paste rows** under Stations with their chainages or without. If a chainage isn't that of the station it lies over, the whole paste is refused, since only Load a survey adds or moves stations. It can be written as 1250, 1,250 or 1+250, and a point in it is a decimal one. A blank one counts as none.
 - **Set the cursors** by dragging or typing, or click a cutting or an embankment. From may be past To, and the amounts are still those between them.
 - **Zoom** with the buttons, a pinch, Ctrl and the wheel, or + and −. Drag to pan.
 - **Read the figures for a place** by pointing at the drawings, or with Shift and the arrow keys. Enter then does what a click would.

@@ -10,6 +10,7 @@ import widgets/toasts
 import ./chainage
 import ./state
 import ./survey { Station }
+import ./thousands
 
 const columns = [
   column("at", "Chainage"),
@@ -27,13 +28,15 @@ pub view StationGrid() {
     data_table.table(state.survey.stations, station => "{station.at}", columns, is_paged: false)
   live cursor = grid.cursor(@table, can_edit: (_, field) => field != "at", on.edit: correct(value))
 
-  // This hears a paste before the grid does, which would report the cells as changed.
+  // This hears a paste before the grid does, which would pass over its chainages.
   fn check_paste(event: ClipboardEvent) {
-    if @cursor.editing is not none { return }
+    if event.target?.as<HTMLInputElement>() is not none { return }
     block = @cursor.block else return
     text = event.clipboard_data?.get_data("text/plain") else return
-    reason = fault_in(clipboard_text.read(text), block) else return
+    shown = @table.rows_at(@cursor.lines.filter_map(line => line.position()))
+    reason = fault_in(clipboard_text.read(text), block, shown) else return
     event.stop_propagation()
+    @cursor.cancel()  // This clears the grid's report of an earlier paste.
     refuse(reason)
   }
 
@@ -110,13 +113,27 @@ fn not_a_soil(typed: Str) -> Text {
   "\"{typed}\" isn't one of the soils: {@soil_names.keys().join(", ")}."
 }
 
-// Why these rows can't be pasted at the block, if they can't.
-fn fault_in(rows: [List<Text>], block: cells.Block) -> Text? {
+// Why these rows can't be pasted at the block, if they can't. `shown` has the station on each line.
+fn fault_in(rows: [List<Text>], block: cells.Block, shown: [Station]) -> Text? {
+  for (line, text) in pasted_in("at", rows, block) {
+    station = shown.get(line) else return misplaced(text, "past the last row")
+
+    // As in the grid's other cells, only a point can be a decimal mark.
+    at = thousands.parse(text.trim(), ",") else chainage.parse_decimal(text)
+    if at != station.at {
+      return misplaced(text, "over the station at {chainage.label(station.at)}")
+    }
+  }
+
   for (_, text) in pasted_in("soil", rows, block) {
     if soil_called(text) is none { return not_a_soil(text) }
   }
 
   none
+}
+
+fn misplaced(text: Str, place: Str) -> Text {
+  "The pasted chainage \"{text}\" lies {place}. Load a survey is the way to add or move stations."
 }
 
 // The cells that would land in a column, with their lines, leaving out any that are blank. It goes

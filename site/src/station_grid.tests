@@ -257,3 +257,41 @@ test "wherever two rows are pasted, each goes to its own chainage or neither is 
     }
   }
 }
+
+test "a pasted chainage may be written as a spreadsheet shows it, but has to be the station's" {
+  tab = open_stations(bank_at([0, 1, 1000]))
+  for (row, text, is_taken) in [
+    (3, "1,000", true), (3, " 1+000.00 ", true), (3, "999.6", true), (2, "1.000", true),
+    (2, "1,000", false), (3, "1.000", false), (3, "1001", false), (3, "1 km", false),
+  ] {
+    paste(tab, cell(row, 1), "{text}|96")
+    expect tab.texts(cell(row, 2)) == [if is_taken { "96.000" } else { "100.000" }]
+    if is_taken { tab.click("Undo") }
+  }
+}
+
+test "rows for new stations at the end are sent to Load a survey" {
+  tab = open_stations(bank_at([0, 100]))
+  paste(tab, cell(2, 1), "100|96\n200|96")
+  expect tab.is_disabled("Undo")
+  expect tab.is_visible(
+    "Nothing was changed. The pasted chainage \"200\" lies past the last row. {use_load}"
+  )
+}
+
+test "one value that fills a block is a chainage too if the block has that column" {
+  tab = open_stations(bank_at([100, 101]))
+  tab.click(cell(1, 1))
+  tab.press("shift+right")
+  tab.press("shift+down")
+  tab.paste(css(".stations table"), "100")
+  expect tab.has_text(css("body"), "lies over the station at 0+101.")
+}
+
+test "a refused paste doesn't leave the report of the one before" {
+  tab = open_stations(bank_at([0, 100]))
+  paste(tab, cell(1, 1), "0|96")
+  expect tab.texts(css(".grid-news")) == ["Changed 1 cell"]
+  tab.paste(css(".stations table"), "5\t97")
+  expect tab.texts(css(".grid-news")).join("") == "" and tab.texts(cell(1, 2)) == ["96.000"]
+}
