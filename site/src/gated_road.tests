@@ -3,7 +3,7 @@ import test_tabs { BrowserTab, css, open_tab, role }
 import ./layered_road { cut_and_fill }
 import ./project { Project }
 import ./small_road { bank, enter, headlines, open_project }
-import ./survey { River }
+import ./survey { River, Station, Survey }
 
 with test_tabs
 
@@ -130,6 +130,35 @@ test "a row that runs across a river with no bridge has no gate, though each ban
   tab.click("Bridge over Tarn")
   expect routes(tab) == ["0+000 to 1+000|Buy fill|0+300|700"]
   expect not tab.has_text(css(".tables"), "put a cursor at the river")
+}
+
+test "fill is bought for each bank of a river that has no bridge, with gates or without" {
+  tab = open_project(Project { ..bank(), rivers: [River { name: "Tarn", at: 500 }] })
+  expect download(tab)[1..] == ["0,500,Buy fill,14000,29400,", "500,1000,Buy fill,14000,29400,"]
+  enter(tab, "Gates", "250 750")
+  expect download(tab)[1..]
+    == ["0,500,Buy fill,14000,29400,,250,250", "500,1000,Buy fill,14000,29400,,750,250"]
+  expect headlines(tab) == ["28,000 m³", "0 m³"]
+  tab.click("Bridge over Tarn")
+  expect download(tab)[1..] == ["0,1000,Buy fill,28000,58800,,250,750"]
+}
+
+test "each bank of a river that has no bridge dumps its own cutting and stripping" {
+  stations = [0, 200].map(at => Station { at, ground: 102, road: 100, width: 10, soil: "peat" })
+  rivers: List<River> = [River { name: "Tarn", at: 100 }]
+  tab = open_with(Project { name: "Peat", survey: Survey { stations }, rivers }, "0 200")
+  enter(tab, "Depth of peat to strip", "1.00")
+  expect rows(tab) == [
+    "0+000 to 0+100|Dump unsuitable peat|||1,150|0+000|100",
+    "0+000 to 0+100|Dump stripped peat|||1,300|0+000|100",
+    "0+100 to 0+200|Dump unsuitable peat|||1,150|0+200|100",
+    "0+100 to 0+200|Dump stripped peat|||1,300|0+200|100",
+  ]
+}
+
+test "the sample has twelve rows" {
+  tab = open_tab("/")
+  expect download(tab)[1..].size == 12 and headlines(tab) == ["185,557 m³", "233,339 m³"]
 }
 
 test "the list sorts by longest haul, and goes back to its order when that column goes" {
