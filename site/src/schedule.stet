@@ -3,9 +3,13 @@ import csv
 import fields
 import ./chainage { Chainage }
 import ./gates { best_for, is_best, longest_haul, to_farther_end }
+import ./job { Job }
 import ./layers { Layer, LayerIndex, Layers }
 import ./ledger { Entry, Place, Stretch, word }
+import ./pairing { pair }
 import ./plan { Plan }
+import ./project { Project }
+import ./slices { slice_road }
 import ./survey { River }
 import ./weight { Density, tonnes }
 import ./works { Flow, flows_of }
@@ -155,6 +159,20 @@ fn dump_orders(entries: [Entry], stretch: Stretch) -> List<Order> {
     what: "Dump {word(place.column)} {place.soil}",
     dump: place.volume,
   })
+}
+
+// On any road, and wherever the cursors are, all of a row is on one bank of each river that has no
+// bridge.
+pub proof fn rows_keep_to_one_bank(road: Project, stretch: Stretch) {
+  claim if slice_road(road.survey, road.rivers, road.soils, road.slopes, road.layers) returns slices
+      and pair(Job { slices, rivers: road.rivers, reach: road.reach }) returns plan
+      and orders(ledger.entries_of(plan), stretch, road.gravel_density, road.layers) returns rows {
+    every row in rows {
+      every river in road.rivers {
+        river.has_bridge or row.to <= river.at or river.at <= row.from
+      }
+    }
+  }
 }
 
 pub fn through_gates(

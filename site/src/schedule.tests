@@ -143,3 +143,24 @@ test "a thin layer's rows end at each river, whether or not that has a span or a
   expect listed(road, 0, 100).filter(row => row.contains("Buy"))
     == ["0 20 Buy grit layer 2", "20 40 Buy grit layer 2", "50 100 Buy grit layer 5"]
 }
+
+test "rows end at each river that has no bridge, and fill and dumps are divided nowhere else" (
+  sketch: Sketch,
+  one: Along,
+  other: Along,
+) {
+  // A span would end the rows by itself.
+  var road = sketch.project()
+  for edit river in road.rivers { river.span = 0 }
+
+  entries = ledger.entries_of(pair(job_for(road)))
+  stretch = Stretch { from: min(one, other) / 4, to: max(one, other) }
+  rows = orders(entries, stretch, road.gravel_density, road.layers)
+  unbridged = road.rivers.filter(river => not river.has_bridge).map(river => river.at)
+  for row in rows {
+    expect not unbridged.any(at => row.from < at < row.to)
+    if row.layer is none and rows.any(next => next.what == row.what and next.from == row.to) {
+      expect unbridged.any(at => at == row.to)
+    }
+  }
+}
