@@ -10,13 +10,6 @@ It's written in Stet, whose pages are experimental. It has only been tried in Ch
     stet prove             # proves the claims
     stet release           # writes the site to site/dist
 
-## Questions for the owner
-
-The ticket for the gates doesn't mention rivers, but no haul may cross one that has no bridge. The page keeps that rule for the hauls to and from gates, which leaves two things open.
-
-- **Should a row that runs across such a river be split there?** It isn't, since gates only add columns to the list. No one gate reaches both banks, so the row says "none". A cursor at the river gives each bank's gate.
-- **Which bank is a gate on, if it's at the river's own chainage?** The page can't tell, and lets a row on either bank use it. Set it a meter to one side to say which.
-
 ## Using it
 
 It opens with a sample of twenty kilometers. Try switching on the bridge over the River Tarn.
@@ -56,9 +49,10 @@ Two ditto marks (") make one quoted cell of all that's between them, which would
 - The worthwhile distance is read as the point where hauling costs as much as dumping and buying, and the plan is the cheapest on those terms. Costs are counted by the packed cubic meter, the same for every soil. That isn't always the plan that buys least: one short haul can beat two long ones.
 - The plan is always for the whole road. The cursors only choose which part of it is added up.
 - A soil that the page doesn't know is unsuitable until it's ticked, and a river has no bridge unless it's said to. Nothing is dug, filled, laid or stripped along a bridge's span, built or not.
-- Buy and dump has a row for each layer on each stretch between rivers, bridged or not, and one for each unbroken run of a stripped soil. A bridge's span breaks such a run, and a river with no span doesn't. A row that comes to no whole cubic meter is left out.
+- Buy and dump has a row for each layer on each stretch between rivers, bridged or not, and one for each unbroken run of a stripped soil. A bridge's span breaks such a run, and a bridged river with no span doesn't. A row that comes to no whole cubic meter is left out.
+- Every kind of row in Buy and dump is split at each river that has no bridge, whether or not gates are set, and each part gets its own gate. That changes no total, and the drawings' blocks aren't split.
 - While any gate is set, Buy and dump and its download give each row's gate and longest haul. That haul runs along the road from the gate to the farther end of the row, as it's listed between the cursors. The gate is the one that makes it shortest, or the lower of two that tie. The cursors and the worthwhile distance don't limit which is used. Gates change no total, and no haul between a cutting and an embankment.
-- A row can only use a gate that's on the road, and that reaches all of the row without crossing a river that has no bridge. If there's no such gate, it says "none". Along a span, a gate is on the bank that's on its side of the river's chainage.
+- A row can only use a gate that's on the road, and that reaches all of the row without crossing a river that has no bridge. If there's no such gate, it says "none". A gate along a span can be used, built or not, and is on the bank that's on its side of the river's chainage. One at the river's own chainage serves either bank.
 - Ditches aren't counted, and nor is refilling the stripped ground beside an embankment's foot. The soils' percentages start as rules of thumb.
 
 ## The rules, and how they're checked
@@ -93,7 +87,8 @@ The rules work on slices of the road, each at most 20 m long. The files that are
 
 - The rows add up to the amounts between the cursors: the fill and each layer in cubic meters and in tonnes, and what's dumped in cubic meters. So all of every layer is bought.
 - Each total in tonnes is rounded up, and each row's weight is right to within a tonne.
-- The rows are in order, and lie between the cursors. Where each one starts and ends, that its amount is the one for that stretch, and its words, such as "Dump surplus rock", are only tested. The rules for gates take each row's ends as they're listed.
+- No row runs across a river that has no bridge, on any road and wherever the cursors are.
+- The rows are in order, and lie between the cursors. Where else each one starts and ends, that its amount is the one for that stretch, and its words, such as "Dump surplus rock", are only tested. The rules for gates take each row's ends as they're listed.
 - A row's gate is one of those that are set, is on the road, and reaches all of the row without crossing a river that has no bridge. A row only says "none" if there's no such gate.
 - That rule takes a river as one point, and ignores its span. So it allows a gate on a bridge that isn't built, and lets a gate at the river's own chainage serve both banks.
 - No other gate that the row could use would shorten its longest haul, and a tie goes to the lower. The longest haul is the distance from the gate to the row's farther end.
@@ -133,7 +128,8 @@ The rules work on slices of the road, each at most 20 m long. The files that are
 - That each cutting and embankment is as long as it can be and is numbered in order, and that a row of the Hauls list has stretches no wider than its hauls.
 - The running balance inside a slice, and what a bridge or another distance would save.
 - That the rules don't panic on roads as deep, wide and far along as a survey allows.
-- Reading and writing files, the warnings after a load, reordering the layers, saving and undo, and passing the settings on screen to the rules.
+- That a typed or pasted soil is the one that's stored, and that pasted rows only go to their own chainages.
+- Reading and writing files, including the headings and the ditto marks, the warnings after a load, reordering the layers, saving and undo, and passing the settings on screen to the rules.
 - All that's shown. Page tests read the figures, lists and drawings back, on roads that are worked out by hand in small_road.tests, layered_road.tests and gated_road.tests, and the figures and downloads on generated roads too. test/wheel.py zooms the built site with Ctrl and the wheel, which a page test can't do, test/legends.py looks for the cursors' lines in the titles and legends, and test/crash.py kills the browser and looks for the latest changes.
 
 ## The code

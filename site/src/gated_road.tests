@@ -117,10 +117,10 @@ test "no load goes to a gate over a river until that has its bridge" {
   expect routes(tab) == ["0+500 to 0+560|Buy fill|0+650|150"]
 }
 
-test "a row that runs across a river with no bridge has no gate, though each bank's part has" {
+test "each bank of a river with no bridge has its own gate, and one at the river serves both" {
   tab = open_with(bank_with_river(0), "300 900")
-  expect routes(tab) == ["0+000 to 1+000|Buy fill|none|"]
-  expect tab.has_text(css(".tables"), "put a cursor at the river")
+  expect routes(tab) == ["0+000 to 0+600|Buy fill|0+300|300", "0+600 to 1+000|Buy fill|0+900|300"]
+  expect tab.has_text(css(".tables"), "each bank has its own rows")
   enter(tab, "To", "600")
   expect routes(tab) == ["0+000 to 0+600|Buy fill|0+300|300"]
   enter(tab, "From", "1000")
@@ -129,7 +129,16 @@ test "a row that runs across a river with no bridge has no gate, though each ban
   tab.click("Whole road")
   tab.click("Bridge over Tarn")
   expect routes(tab) == ["0+000 to 1+000|Buy fill|0+300|700"]
-  expect not tab.has_text(css(".tables"), "put a cursor at the river")
+  expect not tab.has_text(css(".tables"), "each bank has its own rows")
+
+  tab.click("Bridge over Tarn")
+  enter(tab, "Gates", "600")
+  expect routes(tab) == ["0+000 to 0+600|Buy fill|0+600|600", "0+600 to 1+000|Buy fill|0+600|400"]
+}
+
+test "a gate along a span is used by the bank on its side of the river" {
+  expect routes(open_with(bank_with_river(40), "590"))
+    == ["0+000 to 0+580|Buy fill|0+590|590", "0+620 to 1+000|Buy fill|none|"]
 }
 
 test "fill is bought for each bank of a river that has no bridge, with gates or without" {

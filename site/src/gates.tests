@@ -44,7 +44,7 @@ test "a river with no bridge keeps a row from the gates beyond it" {
   expect gate_for(400, 500, [501], [tarn]) is none
   expect gate_for(400, 500, [0, 501], [River { ..tarn, has_bridge: true }]) == 501
 
-  // A gate at the river may be on either bank, but can't be on both.
+  // A gate at the river serves a row on either bank, but not one that's on both.
   expect gate_for(400, 500, [500], [tarn]) == 500 and gate_for(500, 600, [500], [tarn]) == 500
   expect gate_for(400, 600, [400, 500, 600], [tarn]) is none
 }

@@ -47,8 +47,8 @@ pub view HelpDialog(on.close) {
     <h3>"Gates"</h3>
     <p>
       "Each row of Buy and dump goes through one gate: the one with the shortest haul to the row's "
-      "farther end, or the lower of two that tie. No load crosses a river with no bridge, so a row "
-      "says \"none\" if it has no gate on its own side, or runs across such a river. Gates change "
+      "farther end, or the lower of two that tie. No load crosses a river with no bridge, so the "
+      "rows are split there, and a row says \"none\" if it has no gate on its own side. Gates change "
       "no amount, and the worthwhile distance doesn't limit their hauls."
     </p>
     <h3>"What's left out"</h3>

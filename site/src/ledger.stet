@@ -4,6 +4,7 @@ import ./layers { LayerIndex, max_layers }
 import ./plan { Plan }
 import ./slices { Volume }
 import ./soils { Soil }
+import ./survey { River }
 
 // A part of the road, in meters of chainage.
 pub data Stretch { from: Int, to: Int } where from <= to
@@ -11,6 +12,11 @@ pub data Stretch { from: Int, to: Int } where from <= to
 pub fn Stretch.overlaps(self, other: Stretch) -> Bool { @from < other.to and other.from < @to }
 
 pub spec fn Stretch.holds(self, other: Stretch) -> Bool { @from <= other.from and other.to <= @to }
+
+// All of it is on one side of each river that has no bridge.
+pub spec fn is_on_one_bank(from: Int, to: Int, rivers: [River]) -> Bool {
+  every river in rivers { river.has_bridge or to <= river.at or river.at <= from }
+}
 
 pub fn Stretch.length(self) -> Int { @to - @from }
 
@@ -272,16 +278,31 @@ pub proof fn hauls_leave_alone(plan: Plan, column: Column, stretch: Stretch) {
   }
 }
 
+pub spec fn keep_to_banks(entries: [Entry], rivers: [River]) -> Bool {
+  every entry in entries { is_on_one_bank(entry.from, entry.to, rivers) }
+}
+
 // An unbroken run of road with something in one column. Where that's dug, it's all of one soil,
 // and where it's a layer, it has no river in it.
 pub data Place { column: Column, stretch: Stretch, soil: Text, volume: Int }
 
-pub fn places(entries: [Entry], column: Column, stretch: Stretch) -> List<Place> {
+// A place also ends at each of `rivers` that has no bridge.
+pub fn places(
+  entries: [Entry],
+  column: Column,
+  stretch: Stretch,
+  rivers: [River] = [],
+) -> List<Place> {
   claim result.sum(place => place.volume) == total(entries, column, stretch)
   claim every place in result {
     place.column == column and place.volume > 0 and stretch.holds(place.stretch)
   }
 
+  claim if keep_to_banks(entries, rivers) {
+    every place in result { is_on_one_bank(place.stretch.from, place.stretch.to, rivers) }
+  }
+
+  barriers = Set.of(rivers.filter(river => not river.has_bridge).map(river => river.at))
   var found = List<Place>()
   for i, entry in entries {
     invariant found.sum(place => place.volume)
@@ -290,12 +311,16 @@ pub fn places(entries: [Entry], column: Column, stretch: Stretch) -> List<Place>
       place.column == column and place.volume >= 0 and stretch.holds(place.stretch)
     }
 
+    invariant if keep_to_banks(entries, rivers) {
+      every place in found { is_on_one_bank(place.stretch.from, place.stretch.to, rivers) }
+    }
+
     volume = entry.share(column, stretch)
     if volume == 0 and not entry.carries_on(column, stretch) { continue }
 
     (from, to) = (max(entry.from, stretch.from), min(entry.to, stretch.to))
     soil: Str = if column is :hauled | :bought | :layer(_) { "" } else { entry.soil.name }
-    is_fresh = column is :layer(_) and entry.starts_at_river
+    is_fresh = barriers.has(from) or (column is :layer(_) and entry.starts_at_river)
     if found.last() is some(last)
         and last.stretch.to == from
         and last.soil == soil

@@ -5,7 +5,7 @@ import ./chainage { Chainage }
 import ./gates { best_for, is_best, longest_haul, to_farther_end }
 import ./job { Job }
 import ./layers { Layer, LayerIndex, Layers }
-import ./ledger { Entry, Place, Stretch, word }
+import ./ledger { Entry, Place, Stretch, is_on_one_bank, keep_to_banks, word }
 import ./pairing { pair }
 import ./plan { Plan }
 import ./project { Project }
@@ -33,7 +33,13 @@ pub Order is fields.Fields
 
 pub fn Order.stretch(self) -> Stretch { Stretch { from: @from, to: @to } }
 
-pub fn orders(entries: [Entry], stretch: Stretch, density: Density, layers: Layers) -> List<Order> {
+pub fn orders(
+  entries: [Entry],
+  stretch: Stretch,
+  density: Density,
+  layers: Layers,
+  rivers: [River],
+) -> List<Order> {
   // The rows add up to the headlines.
   spec shown = ledger.tally(entries, stretch)
   claim packed_in(result, none) == shown.bought
@@ -46,8 +52,11 @@ pub fn orders(entries: [Entry], stretch: Stretch, density: Density, layers: Laye
   // Rows could add up and still be wrong, so each is checked by itself too.
   claim every row in result { is_listed(row, stretch, density, layers) }
   claim every i in 1..result.size { result[i - 1].from <= result[i].from }
+  claim if keep_to_banks(entries, rivers) {
+    every row in result { is_on_one_bank(row.from, row.to, rivers) }
+  }
 
-  var rows = purchases(ledger.places(entries, :bought, stretch), "Buy fill", none, density)
+  var rows = purchases(ledger.places(entries, :bought, stretch, rivers), "Buy fill", none, density)
   for i, layer in layers {
     invariant packed_in(rows, none) == shown.bought
     invariant tonnes_in(rows, none) == tonnes(shown.bought, density)
@@ -57,17 +66,22 @@ pub fn orders(entries: [Entry], stretch: Stretch, density: Density, layers: Laye
       (row.layer else -1) < i and is_listed(row, stretch, density, layers)
     }
 
-    places = ledger.places(entries, :layer(i), stretch)
+    invariant if keep_to_banks(entries, rivers) {
+      every row in rows { is_on_one_bank(row.from, row.to, rivers) }
+    }
+
+    places = ledger.places(entries, :layer(i), stretch, rivers)
     more = purchases(places, "Buy {layer.name} layer", i, layer.density)
     prove packed_in(rows, i) == 0 and tonnes_in(rows, i) == 0
     prove every done in 0..i { packed_in(more, done) == 0 and tonnes_in(more, done) == 0 }
     rows.append(more)
   }
 
-  dumps = dump_orders(entries, stretch)
+  dumps = dump_orders(entries, stretch, rivers)
   prove every i in 0..layers.size { packed_in(dumps, i) == 0 and tonnes_in(dumps, i) == 0 }
   prove packed_in(dumps, none) == 0 and tonnes_in(dumps, none) == 0
   rows.append(dumps)
+  prove every i, layer in layers { buys_all(rows, i, layer.density, entries, stretch) }
   rows.sorted_by(row => row.from)
 }
 
@@ -141,7 +155,7 @@ spec fn is_sound(row: Order, density: Density) -> Bool {
   }
 }
 
-fn dump_orders(entries: [Entry], stretch: Stretch) -> List<Order> {
+fn dump_orders(entries: [Entry], stretch: Stretch, rivers: [River]) -> List<Order> {
   claim result.sum(row => row.dump else 0) == ledger.tally(entries, stretch).dumped()
   claim every row in result {
     stretch.from <= row.from <= row.to <= stretch.to
@@ -149,9 +163,13 @@ fn dump_orders(entries: [Entry], stretch: Stretch) -> List<Order> {
       and (row.dump else 0) > 0
   }
 
-  places = ledger.places(entries, :surplus, stretch)
-    + ledger.places(entries, :unsuitable, stretch)
-    + ledger.places(entries, :stripped, stretch)
+  claim if keep_to_banks(entries, rivers) {
+    every row in result { is_on_one_bank(row.from, row.to, rivers) }
+  }
+
+  places = ledger.places(entries, :surplus, stretch, rivers)
+    + ledger.places(entries, :unsuitable, stretch, rivers)
+    + ledger.places(entries, :stripped, stretch, rivers)
   prove places.sum(place => place.volume) == ledger.tally(entries, stretch).dumped()
   places.map(place => Order {
     from: place.stretch.from,
@@ -166,7 +184,13 @@ fn dump_orders(entries: [Entry], stretch: Stretch) -> List<Order> {
 pub proof fn rows_keep_to_one_bank(road: Project, stretch: Stretch) {
   claim if slice_road(road.survey, road.rivers, road.soils, road.slopes, road.layers) returns slices
       and pair(Job { slices, rivers: road.rivers, reach: road.reach }) returns plan
-      and orders(ledger.entries_of(plan), stretch, road.gravel_density, road.layers) returns rows {
+      and orders(
+        ledger.entries_of(plan),
+        stretch,
+        road.gravel_density,
+        road.layers,
+        road.rivers,
+      ) returns rows {
     every row in rows {
       every river in road.rivers {
         river.has_bridge or row.to <= river.at or river.at <= row.from

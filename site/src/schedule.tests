@@ -23,7 +23,7 @@ test "the orders add up to the amounts between the cursors" (
 
   entries = ledger.entries_of(pair(job_of(earth, 100)))
   stretch = Stretch { from: min(one, other), to: max(one, other) }
-  (rows, tally) = (orders(entries, stretch, 2.15, []), ledger.tally(entries, stretch))
+  (rows, tally) = (orders(entries, stretch, 2.15, [], []), ledger.tally(entries, stretch))
   expect rows.sum(row => row.buy else 0) == tally.bought
   expect rows.sum(row => row.tonnes else 0) == tonnes(tally.bought, 2.15)
   expect rows.sum(row => row.dump else 0) == tally.dumped()
@@ -37,7 +37,7 @@ test "each order is all that's bought or dumped between its own ends, and names 
   road = sketch.project()
   entries = ledger.entries_of(pair(job_for(road)))
   stretch = Stretch { from: min(one, other) / 4, to: max(one, other) }
-  for row in orders(entries, stretch, road.gravel_density, road.layers) {
+  for row in orders(entries, stretch, road.gravel_density, road.layers, road.rivers) {
     there = ledger.tally(entries, row.stretch())
     if row.layer is some(i) {
       expect row.what == "Buy {road.layers[i].name} layer"
@@ -89,11 +89,11 @@ fn footpath() -> Project {
 }
 
 fn listed(road: Project, from: Int, to: Int) -> List<Text> {
-  orders(ledger.entries_of(pair(job_for(road))), Stretch { from, to }, 2, road.layers)
+  orders(ledger.entries_of(pair(job_for(road))), Stretch { from, to }, 2, road.layers, road.rivers)
     .map(row => "{row.from} {row.to} {row.what} {row.buy else row.dump else 0}")
 }
 
-test "a run of thin stripping is one row, which only another soil or a span breaks" {
+test "a run of thin stripping is one row, which another soil or a span breaks" {
   expect listed(footpath(), 0, 100)
     == ["0 40 Dump stripped turf 4", "50 70 Dump stripped turf 2", "70 100 Dump stripped moss 3"]
   expect listed(footpath(), 10, 52) == ["10 40 Dump stripped turf 3"]
@@ -124,7 +124,7 @@ test "each layer has a row on each stretch between rivers, and stripping on each
   road = sketch.project()
   entries = ledger.entries_of(pair(job_for(road)))
   stretch = Stretch { from: min(one, other) / 4, to: max(one, other) }
-  rows = orders(entries, stretch, road.gravel_density, road.layers)
+  rows = orders(entries, stretch, road.gravel_density, road.layers, road.rivers)
 
   between_rivers = runs(road, stretch, at => "{road.rivers.count(river => river.at <= at)}")
   for i in 0..road.layers.size {
@@ -132,7 +132,11 @@ test "each layer has a row on each stretch between rivers, and stripping on each
       == between_rivers.filter(it => ledger.total(entries, :layer(i), it) > 0)
   }
 
-  soils = runs(road, stretch, at => road.survey.stations.last_where(it => it.at <= at)?.soil)
+  soils = runs(road, stretch, at => {
+    station = try road.survey.stations.last_where(it => it.at <= at)
+    "{station.soil} {road.rivers.count(river => not river.has_bridge and river.at <= at)}"
+  })
+
   expect rows.filter(row => row.what.starts_with("Dump stripped")).map(row => row.stretch())
     == soils.filter(it => ledger.total(entries, :stripped, it) > 0)
 }
@@ -155,7 +159,7 @@ test "rows end at each river that has no bridge, and fill and dumps are divided 
 
   entries = ledger.entries_of(pair(job_for(road)))
   stretch = Stretch { from: min(one, other) / 4, to: max(one, other) }
-  rows = orders(entries, stretch, road.gravel_density, road.layers)
+  rows = orders(entries, stretch, road.gravel_density, road.layers, road.rivers)
   unbridged = road.rivers.filter(river => not river.has_bridge).map(river => river.at)
   for row in rows {
     expect not unbridged.any(at => row.from < at < row.to)

@@ -38,8 +38,9 @@ pub view Tables() {
 
 view Orders() {
   live has_gates = not state.current.gates.is_empty()
-  live orders =
-    schedule.orders(state.entries, cursors.stretch, state.current.gravel_density, state.layers)
+  live orders = schedule.orders(
+    state.entries, cursors.stretch, state.current.gravel_density, state.layers, state.rivers,
+  )
   live rows = if @has_gates {
     schedule.through_gates(@orders, state.current.gates, state.road, state.rivers)
   } else {
@@ -87,8 +88,7 @@ view Orders() {
   <Footer table={@table}/>
   if @has_gates and state.rivers.any(river => not river.has_bridge) {
     <p class="footnote">
-      "No load crosses a river with no bridge. A row that runs across one has no gate, so put a "
-      "cursor at the river to get each bank's."
+      "No load crosses a river with no bridge, so each bank has its own rows and needs its own gate."
     </p>
   }
 }
