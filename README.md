@@ -35,7 +35,7 @@ chainage,ground,road,width,soil,river,span,bridge
 
 Lengths are in meters, and chainages are rounded to whole ones. The last three columns are optional, and a river may have a row of its own, with no heights, width or soil. Other columns aren't read, and the page says which. "road" is the finished road's top, so a column headed "formation" is never read in its place. Semicolons, tabs and decimal commas work too. A number such as 1,250 or 1.250 is refused unless the rest of the table, or else its separator, shows that the mark is a decimal one. A survey can have 10,001 stations and 1,000 rivers over 200 km.
 
-Two ditto marks (") make one quoted cell of all that's between them, which would hide a station. So a survey is refused, with the line where the cell opens, if a quoted cell holds both a line break and four or more of the table's separators. That refuses a real note like that too. Other quoted cells load. So a ditto mark near the end of a row can still pair with one near the start of the next, with fewer separators between, and is only refused if the joined row is too long or otherwise bad.
+Two ditto marks (") make one quoted cell of all that's between them, which would hide a station. So a survey is refused, with the line where the cell opens, if a quoted cell holds both a line break and four or more of the table's separators. That's so even if the cell is a real note. Other quoted cells load, so the rule misses two marks in different columns with fewer than four separators between them. Their two rows are then read as one, which is only refused if it has too many cells or a bad one.
 
 ## How it reckons
 
@@ -88,7 +88,7 @@ The rules work on slices of the road, each at most 20 m long. The files that are
 - The rows add up to the amounts between the cursors: the fill and each layer in cubic meters and in tonnes, and what's dumped in cubic meters. So all of every layer is bought.
 - Each total in tonnes is rounded up, and each row's weight is right to within a tonne.
 - No row runs across a river that has no bridge, on any road and wherever the cursors are.
-- The rows are in order, and lie between the cursors. Where else each one starts and ends, that its amount is the one for that stretch, and its words, such as "Dump surplus rock", are only tested. The rules for gates take each row's ends as they're listed.
+- The rows are in order, and lie between the cursors. Beyond that, where each one starts and ends, that its amount is the one for that stretch, and its words, such as "Dump surplus rock", are only tested. The rules for gates take each row's ends as they're listed.
 - A row's gate is one of those that are set, is on the road, and reaches all of the row without crossing a river that has no bridge. A row only says "none" if there's no such gate.
 - That rule takes a river as one point, and ignores its span. So it allows a gate on a bridge that isn't built, and lets a gate at the river's own chainage serve both banks.
 - No other gate that the row could use would shorten its longest haul, and a tie goes to the lower. The longest haul is the distance from the gate to the row's farther end.

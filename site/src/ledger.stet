@@ -278,6 +278,7 @@ pub proof fn hauls_leave_alone(plan: Plan, column: Column, stretch: Stretch) {
   }
 }
 
+// This is so of any road's entries, since a slice ends at each river.
 pub spec fn keep_to_banks(entries: [Entry], rivers: [River]) -> Bool {
   every entry in entries { is_on_one_bank(entry.from, entry.to, rivers) }
 }
@@ -286,7 +287,7 @@ pub spec fn keep_to_banks(entries: [Entry], rivers: [River]) -> Bool {
 // and where it's a layer, it has no river in it.
 pub data Place { column: Column, stretch: Stretch, soil: Text, volume: Int }
 
-// A place also ends at each of `rivers` that has no bridge.
+// A place also ends at each of `rivers` that has no bridge. The drawings give none.
 pub fn places(
   entries: [Entry],
   column: Column,

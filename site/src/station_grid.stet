@@ -64,7 +64,8 @@ pub view StationGrid() {
   </Grid>
 }
 
-// `first_text` is the key that began the edit, or else the station's soil, which typing replaces.
+// `first_text` is the key that began the edit, or else the station's soil. That's only shown as a
+// hint, so that typing replaces it.
 view SoilEditor(cursor: grid.cursor<Station>, first_text: Str) {
   var typed: Text = if first_text.char_count() == 1 { first_text } else { "" }
 
@@ -93,7 +94,7 @@ view SoilEditor(cursor: grid.cursor<Station>, first_text: Str) {
   </Combobox>
 }
 
-// A list has room for a hundred.
+// A survey can name thousands of soils, and the list draws all that it's given.
 fn soils_beginning(typed: Str) -> List<Text> {
   start = as_stored(typed)
   names = @soil_names.keys().filter(name => name.starts_with(start))

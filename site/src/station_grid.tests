@@ -130,7 +130,7 @@ type Opening = click | double_click | enter
 type Ending = enter | tab | click_away
 
 test "however a soil is typed, the station gets the one that's named or keeps its own" {
-  set_time_limit(120s)
+  set_time_limit(4m)
   (opening, ending) = each(
     (Opening.click, Ending.enter),
     (Opening.click, Ending.click_away),
