@@ -1,6 +1,7 @@
 import json
-import test_tabs { css, open_blank_tab, open_tab }
-import ./small_road { enter, open_small_road, small_project }
+import test_tabs { css, open_tab }
+import ./page_helpers { enter, open_saved }
+import ./small_road { open_small_road, small_project }
 
 with test_tabs
 
@@ -35,9 +36,7 @@ test "the page fits a phone" {
 }
 
 test "a saved road that has been damaged gives way to the sample, and the page says so" {
-  tab = open_blank_tab()
-  tab.store(:local, "project", json.encode(small_project()).replace(`"at":400`, `"at":4000`))
-  tab.visit("/")
+  tab = open_saved(json.encode(small_project()).replace(`"at":400`, `"at":4000`))
   expect tab.texts(css("#length")) == ["20,000 m"]
   expect tab.has_text(css(".page > .alert"), "Your saved road couldn't be read")
 }

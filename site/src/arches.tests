@@ -1,7 +1,8 @@
 import test_tabs { BoundingBox, BrowserTab, css, open_tab }
 import ./drawings { axis_of, extents_of, number }
+import ./page_helpers { add_layer, enter }
 import ./scale { nearest }
-import ./small_road { add_layer, enter, open_small_road }
+import ./small_road { open_small_road }
 
 with test_tabs
 

@@ -1,29 +1,15 @@
-import test_tabs { BrowserTab, css, open_blank_tab, open_tab, role }
-import ./small_road { bank, enter, open_project }
+import test_tabs { BrowserTab, css, open_tab, role }
+import ./bank { bank, bank_survey }
+import ./page_helpers { enter, open_project, open_saved, open_with_gates, paste_survey }
 
 with test_tabs
 
 const refusal = "Enter up to 20 different chainages, like 4+250 or 4250, with spaces between them."
 
-fn open_bank(typed: Str) -> BrowserTab {
-  tab = open_project(bank())
-  enter(tab, "Gates", typed)
-  tab
-}
-
-fn load_bank(tab: BrowserTab, from: Int, to: Int) {
-  tab.click("Load a survey")
-  tab.type(
-    "Or paste from a spreadsheet",
-    "chainage,ground,road,width,soil\n{from},100,102,10,sand\n{to},100,102,10,sand",
-  )
-  tab.click("Load pasted rows")
-}
-
 fn warning(tab: BrowserTab) -> Text { tab.texts(css("#unused-gates")).join("") }
 
 test "the field shows the gates in order, each once" {
-  tab = open_bank("900 0+300 300 0+550")
+  tab = open_with_gates(bank(), "900 0+300 300 0+550")
   expect tab.value("Gates") == "0+300 0+550 0+900"
 
   // The same gates, written another way, aren't a step to undo.
@@ -34,7 +20,7 @@ test "the field shows the gates in order, each once" {
 }
 
 test "a bad entry of gates is refused whole, and changes nothing" {
-  tab = open_bank("300")
+  tab = open_with_gates(bank(), "300")
   too_many = List.filled_by(21, i => "{i * 10}").join(" ")
   for text in ["500 abc", "12+50", "-5", too_many] {
     enter(tab, "Gates", text)
@@ -59,7 +45,7 @@ test "leaving the field enters the gates, and doesn't hide that an entry was ref
 }
 
 test "gates that are entered and then rubbed out, without leaving the field between, are gone" {
-  tab = open_bank("0+300")
+  tab = open_with_gates(bank(), "0+300")
   for _ in 0..5 { tab.press("backspace") }
   tab.press("tab")
   tab.reload()
@@ -87,28 +73,28 @@ test "an entry moves nothing, so a click that ends it lands where it was aimed" 
 }
 
 test "gates outlast Undo, a reload, and loading the survey again" {
-  tab = open_bank("300")
+  tab = open_with_gates(bank(), "300")
   enter(tab, "Gates", "500")
   expect tab.value("Gates") == "0+500"
   tab.click("Undo")
   expect tab.value("Gates") == "0+300"
   tab.reload()
   expect tab.value("Gates") == "0+300"
-  load_bank(tab, 0, 1000)
+  paste_survey(tab, bank_survey(0, 1000))
   expect tab.texts(css("#road-name")) == ["Pasted survey"] and tab.value("Gates") == "0+300"
 }
 
 test "a gate beyond either end of the road is kept, and the page says that it isn't used" {
-  tab = open_bank("0 500 1+000 1+001")
+  tab = open_with_gates(bank(), "0 500 1+000 1+001")
   expect warning(tab) == "The gate at 1+001 is off the road, and isn't used."
-  load_bank(tab, 1, 999)
+  paste_survey(tab, bank_survey(1, 999))
   expect warning(tab) == "These gates are off the road, and aren't used: 0+000, 1+000, 1+001."
-  load_bank(tab, 0, 1001)
+  paste_survey(tab, bank_survey(0, 1001))
   expect warning(tab) == "" and tab.value("Gates") == "0+000 0+500 1+000 1+001"
 }
 
 test "gates that are set in another tab show here, and can't be undone from here" {
-  tab = open_bank("300")
+  tab = open_with_gates(bank(), "300")
   enter(open_tab("/"), "Gates", "400 800")
   expect tab.value("Gates") == "0+400 0+800" and tab.is_disabled("Undo")
 }
@@ -116,12 +102,8 @@ test "gates that are set in another tab show here, and can't be undone from here
 test "a first visit has no gates, and nor has a project that was saved before there were any" {
   expect open_tab("/", browser: "new").value("Gates") == ""
 
-  tab = open_blank_tab()
-  tab.store(
-    :local,
-    "project",
-    `{"name":"Old","survey":{"stations":[{"at":0,"ground":100.000,"road":102.000,"width":10.00,"soil":"sand"},{"at":1000,"ground":100.000,"road":102.000,"width":10.00,"soil":"sand"}]},"rivers":[],"soils":[{"name":"sand","packs_to":90,"is_suitable":true,"strip":0.00}],"slopes":{"cutting":1.50,"embankment":2.00},"reach":1500,"gravel_density":2.10,"layers":[]}`,
+  tab = open_saved(
+    `{"name":"Old","survey":{"stations":[{"at":0,"ground":100.000,"road":102.000,"width":10.00,"soil":"sand"},{"at":1000,"ground":100.000,"road":102.000,"width":10.00,"soil":"sand"}]},"rivers":[],"soils":[{"name":"sand","packs_to":90,"is_suitable":true,"strip":0.00}],"slopes":{"cutting":1.50,"embankment":2.00},"reach":1500,"gravel_density":2.10,"layers":[]}`
   )
-  tab.visit("/")
   expect tab.texts(css("#road-name, #to-buy")) == ["Old", "28,000 m³"] and tab.value("Gates") == ""
 }

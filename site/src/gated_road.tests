@@ -1,58 +1,42 @@
 // The gate and the longest haul of each row, on roads that are worked out by hand.
 import test_tabs { BrowserTab, css, open_tab, role }
+import ./bank { bank }
 import ./layered_road { cut_and_fill }
+import ./page_helpers { downloaded_lines, enter, headlines, open_with_gates, rows }
 import ./project { Project }
-import ./small_road { bank, enter, headlines, open_project }
-import ./survey { River, Station, Survey }
+import ./survey { River }
 
 with test_tabs
 
 const headings = "from (m),to (m),what,buy (packed m3),buy (t),dump (m3 in the ground)"
-
-fn open_with(project: Project, gates: Str) -> BrowserTab {
-  tab = open_project(project)
-  enter(tab, "Gates", gates)
-  tab
-}
-
-fn rows(tab: BrowserTab) -> List<Text> {
-  tab.texts(css("tbody td")).chunks(tab.count(css("thead th"))).map(cells => cells.join("|"))
-}
 
 // Each row's place, words, gate and longest haul.
 fn routes(tab: BrowserTab) -> List<Text> {
   tab.texts(css("tbody td")).chunks(7).map(cells => (cells[..2] + cells[5..]).join("|"))
 }
 
-fn download(tab: BrowserTab) -> List<Text> {
-  tab.click("Download CSV")
-  file = tab.downloads().last() else panic("a file was downloaded")
-  text = file.text()
-  text.lines().map(line => "{line}")
-}
-
 test "the list and its download have two more columns while a gate is set" {
-  tab = open_with(bank(), "300")
+  tab = open_with_gates(bank(), "300")
   expect tab.value("Gates") == "0+300"
   expect tab.texts(css("thead th"))[5..] == ["Gate", "Longest haul, m"]
   expect rows(tab) == ["0+000 to 1+000|Buy fill|28,000|58,800||0+300|700"]
-  expect download(tab)
+  expect downloaded_lines(tab)
     == ["{headings},gate (m),longest haul (m)", "0,1000,Buy fill,28000,58800,,300,700"]
 
   enter(tab, "Gates", "")
   expect rows(tab) == ["0+000 to 1+000|Buy fill|28,000|58,800|"]
-  expect download(tab) == [headings, "0,1000,Buy fill,28000,58800,"]
+  expect downloaded_lines(tab) == [headings, "0,1000,Buy fill,28000,58800,"]
 }
 
 test "a row's gate makes its longest haul shortest, and a tie goes to the lower" {
-  tab = open_with(bank(), "900 0+300 300 0+550")
+  tab = open_with_gates(bank(), "900 0+300 300 0+550")
   expect routes(tab) == ["0+000 to 1+000|Buy fill|0+550|550"]
   enter(tab, "Gates", "600 400")
   expect routes(tab) == ["0+000 to 1+000|Buy fill|0+400|600"]
 }
 
 test "the gate is for the row between the cursors, and may be outside them or out of reach" {
-  tab = open_with(bank(), "100 900")
+  tab = open_with_gates(bank(), "100 900")
   for distance in ["1500", "0"] {
     enter(tab, "Worthwhile distance", distance)
     expect routes(tab) == ["0+000 to 1+000|Buy fill|0+100|900"]
@@ -64,17 +48,17 @@ test "the gate is for the row between the cursors, and may be outside them or ou
 }
 
 test "a gate that's off the road isn't used, and one at its end is" {
-  tab = open_with(bank(), "1+001")
+  tab = open_with_gates(bank(), "1+001")
   expect tab.is_visible("The gate at 1+001 is off the road, and isn't used.")
   expect routes(tab) == ["0+000 to 1+000|Buy fill|none|"]
-  expect download(tab)[1..] == ["0,1000,Buy fill,28000,58800,,,"]
+  expect downloaded_lines(tab)[1..] == ["0,1000,Buy fill,28000,58800,,,"]
   enter(tab, "Gates", "1+000")
   expect routes(tab) == ["0+000 to 1+000|Buy fill|1+000|1,000"]
-  expect download(tab)[1..] == ["0,1000,Buy fill,28000,58800,,1000,1000"]
+  expect downloaded_lines(tab)[1..] == ["0,1000,Buy fill,28000,58800,,1000,1000"]
 }
 
 test "the layers and the stripping go through gates too" {
-  expect rows(open_with(cut_and_fill(), "100 450")) == [
+  expect rows(open_with_gates(cut_and_fill(), "100 450")) == [
     "0+000 to 0+500|Buy base layer|1,040|2,288||0+100|400",
     "0+000 to 0+500|Buy subbase layer|1,710|3,420||0+100|400",
     "0+000 to 0+500|Dump stripped sand|||4,575|0+100|400",
@@ -85,9 +69,9 @@ test "the layers and the stripping go through gates too" {
 test "gates on the sample change no total and no haul" {
   tab = open_tab("/")
   tab.click(role(:tab, "Hauls"))
-  hauls = download(tab)
+  hauls = downloaded_lines(tab)
   enter(tab, "Gates", "2+000 9+000 14+000 20+000")
-  expect headlines(tab) == ["185,557 m³", "233,339 m³"] and download(tab) == hauls
+  expect headlines(tab) == ["185,557 m³", "233,339 m³"] and downloaded_lines(tab) == hauls
 
   tab.click(role(:tab, "Buy and dump"))
   for route in [
@@ -100,12 +84,10 @@ test "gates on the sample change no total and no haul" {
   }
 }
 
-fn bank_with_river(span: Int) -> Project {
-  Project { ..bank(), rivers: [River { name: "Tarn", at: 600, span }] }
-}
+fn bank_with_river(span: Int) -> Project { bank(rivers: [River { name: "Tarn", at: 600, span }]) }
 
 test "no load goes to a gate over a river until that has its bridge" {
-  tab = open_with(bank_with_river(40), "0 550")
+  tab = open_with_gates(bank_with_river(40), "0 550")
   expect routes(tab) == ["0+000 to 0+580|Buy fill|0+550|550", "0+620 to 1+000|Buy fill|none|"]
 
   // The river counts even when it's outside the cursors.
@@ -118,7 +100,7 @@ test "no load goes to a gate over a river until that has its bridge" {
 }
 
 test "each bank of a river with no bridge has its own gate, and one at the river serves both" {
-  tab = open_with(bank_with_river(0), "300 900")
+  tab = open_with_gates(bank_with_river(0), "300 900")
   expect routes(tab) == ["0+000 to 0+600|Buy fill|0+300|300", "0+600 to 1+000|Buy fill|0+900|300"]
   expect tab.has_text(css(".tables"), "each bank has its own rows")
   enter(tab, "To", "600")
@@ -137,41 +119,12 @@ test "each bank of a river with no bridge has its own gate, and one at the river
 }
 
 test "a gate along a span is used by the bank on its side of the river" {
-  expect routes(open_with(bank_with_river(40), "590"))
+  expect routes(open_with_gates(bank_with_river(40), "590"))
     == ["0+000 to 0+580|Buy fill|0+590|590", "0+620 to 1+000|Buy fill|none|"]
 }
 
-test "fill is bought for each bank of a river that has no bridge, with gates or without" {
-  tab = open_project(Project { ..bank(), rivers: [River { name: "Tarn", at: 500 }] })
-  expect download(tab)[1..] == ["0,500,Buy fill,14000,29400,", "500,1000,Buy fill,14000,29400,"]
-  enter(tab, "Gates", "250 750")
-  expect download(tab)[1..]
-    == ["0,500,Buy fill,14000,29400,,250,250", "500,1000,Buy fill,14000,29400,,750,250"]
-  expect headlines(tab) == ["28,000 m³", "0 m³"]
-  tab.click("Bridge over Tarn")
-  expect download(tab)[1..] == ["0,1000,Buy fill,28000,58800,,250,750"]
-}
-
-test "each bank of a river that has no bridge dumps its own cutting and stripping" {
-  stations = [0, 200].map(at => Station { at, ground: 102, road: 100, width: 10, soil: "peat" })
-  rivers: List<River> = [River { name: "Tarn", at: 100 }]
-  tab = open_with(Project { name: "Peat", survey: Survey { stations }, rivers }, "0 200")
-  enter(tab, "Depth of peat to strip", "1.00")
-  expect rows(tab) == [
-    "0+000 to 0+100|Dump unsuitable peat|||1,150|0+000|100",
-    "0+000 to 0+100|Dump stripped peat|||1,300|0+000|100",
-    "0+100 to 0+200|Dump unsuitable peat|||1,150|0+200|100",
-    "0+100 to 0+200|Dump stripped peat|||1,300|0+200|100",
-  ]
-}
-
-test "the sample has twelve rows" {
-  tab = open_tab("/")
-  expect download(tab)[1..].size == 12 and headlines(tab) == ["185,557 m³", "233,339 m³"]
-}
-
 test "the list sorts by longest haul, and goes back to its order when that column goes" {
-  tab = open_with(bank_with_river(40), "0 1000")
+  tab = open_with_gates(bank_with_river(40), "0 1000")
   tab.click("Longest haul, m")
   expect routes(tab) == ["0+620 to 1+000|Buy fill|1+000|380", "0+000 to 0+580|Buy fill|0+000|580"]
   enter(tab, "Gates", "")

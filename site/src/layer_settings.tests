@@ -1,5 +1,6 @@
 import test_tabs { BrowserTab, css, open_tab, role }
-import ./small_road { add_layer, open_small_road }
+import ./page_helpers { add_layer }
+import ./small_road { open_small_road }
 
 with test_tabs
 

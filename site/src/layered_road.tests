@@ -1,9 +1,11 @@
 // Roads with layers and stripping, whose figures the owner has worked out. They're 10 m wide, with
 // the usual slopes, and each meter of them takes 2.08 m³ of base and 3.42 m³ of subbase.
-import test_tabs { BrowserTab, css, open_blank_tab, open_tab, role }
+import test_tabs { BrowserTab, css, open_tab, role }
 import ./layers { Layer }
+import ./page_helpers {
+  add_layer, downloaded_lines, enter, headlines, open_project, open_saved, paste_survey, rows,
+}
 import ./project { Project }
-import ./small_road { add_layer, enter, headlines, open_project }
 import ./soils { Soil, StripDepth, soil_named }
 import ./survey { Height, River, Station, Survey }
 
@@ -49,10 +51,6 @@ fn laid(tab: BrowserTab) -> List<Text> {
   tab.texts(css(".layers dt, .layers dd"))
     .chunks(2)
     .map(it => it.join(" ").replace("m³ packed, or ", ""))
-}
-
-fn rows(tab: BrowserTab) -> List<Text> {
-  tab.texts(css("tbody td")).chunks(5).map(cells => cells.join("|"))
 }
 
 fn remove_layer(tab: BrowserTab, name: Str) {
@@ -143,16 +141,15 @@ test "nothing is laid or stripped along a span, built or not" {
   }
 
   expect laid(tab) == ["base 832 1,831 t", "subbase 1,368 2,736 t"]
-  tab.click("Download CSV")
-  text = tab.downloads()[0].text()
-  expect text.lines().filter(line => line.contains("layer") or line.contains("stripped")) == [
-    "0,200,Buy base layer,416,916,",
-    "0,200,Buy subbase layer,684,1368,",
-    "0,200,Dump stripped sand,,,1800",
-    "300,500,Buy base layer,416,915,",
-    "300,500,Buy subbase layer,684,1368,",
-    "300,500,Dump stripped sand,,,2000",
-  ]
+  expect downloaded_lines(tab).filter(line => line.contains("layer") or line.contains("stripped"))
+    == [
+      "0,200,Buy base layer,416,916,",
+      "0,200,Buy subbase layer,684,1368,",
+      "0,200,Dump stripped sand,,,1800",
+      "300,500,Buy base layer,416,915,",
+      "300,500,Buy subbase layer,684,1368,",
+      "300,500,Dump stripped sand,,,2000",
+    ]
 }
 
 test "the sample is as it was, until it's given layers and its peat is stripped" {
@@ -209,24 +206,18 @@ test "the layers and the stripping outlast Undo, a reload, and loading the surve
   tab.reload()
   expect_cut_and_fill(tab)
 
-  tab.click("Load a survey")
-  tab.type(
-    "Or paste from a spreadsheet",
+  paste_survey(
+    tab,
     "chainage,ground,road,width,soil\n0,102,100,10,sand\n200,102,100,10,sand\n300,98,100,10,sand\n500,98,100,10,sand",
   )
-  tab.click("Load pasted rows")
   expect tab.texts(css("#road-name")) == ["Pasted survey"]
   expect_cut_and_fill(tab)
 }
 
 test "a project that was saved before there were layers has none, and no stripping" {
-  tab = open_blank_tab()
-  tab.store(
-    :local,
-    "project",
-    `{"name":"Old","survey":{"stations":[{"at":0,"ground":100.000,"road":102.500,"width":10.00,"soil":"sand"},{"at":200,"ground":100.000,"road":102.500,"width":10.00,"soil":"sand"}]},"rivers":[],"soils":[{"name":"sand","packs_to":90,"is_suitable":true}],"slopes":{"cutting":1.50,"embankment":2.00},"reach":1500,"gravel_density":2.15}`,
+  tab = open_saved(
+    `{"name":"Old","survey":{"stations":[{"at":0,"ground":100.000,"road":102.500,"width":10.00,"soil":"sand"},{"at":200,"ground":100.000,"road":102.500,"width":10.00,"soil":"sand"}]},"rivers":[],"soils":[{"name":"sand","packs_to":90,"is_suitable":true}],"slopes":{"cutting":1.50,"embankment":2.00},"reach":1500,"gravel_density":2.15}`
   )
-  tab.visit("/")
   expect headlines(tab) == ["7,500 m³", "0 m³"] and tab.texts(css("#tonnes")) == ["16,125 t"]
   expect laid(tab) == [] and tab.value("Depth of sand to strip") == "0.00"
 }

@@ -1,5 +1,5 @@
-import ./helpers { clay, cut, fill, job_of, level, peat, rock }
 import ./pairing { pair }
+import ./small_jobs { clay, cut, fill, job_of, level, peat, rock }
 
 // The clay makes 850 of the first fill. The rock and the last fill are out of reach.
 fn example() -> List<Entry> {

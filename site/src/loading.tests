@@ -1,5 +1,6 @@
-import test_tabs { BrowserTab, css, open_tab }
-import ./small_road { add_layer, enter, headlines, open_small_road, small_project }
+import test_tabs { css, open_tab }
+import ./page_helpers { add_layer, drop_file, enter, headlines, paste_survey }
+import ./small_road { open_small_road, small_project }
 import ./survey { River }
 
 with test_tabs
@@ -7,17 +8,12 @@ with test_tabs
 // With the small road's upright banks, this needs 3 × 8 × 250 = 6,000 m³.
 const causeway = "chainage,ground,road,width,soil\n5000,1,4,8,sand\n5250,1,4,8,sand\n"
 
-fn drop(tab: BrowserTab, name: Str, bytes: [u8]) {
-  tab.add_file(name, "text/csv", bytes)
-  tab.drop_files(css(".drop-zone"), [name])
-}
-
 test "a file replaces the road and its rivers, keeps the settings, and can be undone" {
   tab = open_small_road()
   enter(tab, "To", "300")
   tab.click("Zoom in")
   tab.click("Load a survey")
-  drop(tab, "causeway.csv", causeway.bytes)
+  drop_file(tab, "causeway.csv", causeway.bytes)
   expect tab.is_visible("Loaded 2 stations and 0 rivers.") and tab.count(css("dialog")) == 0
   expect tab.texts(css("#road-name, .cursor")) == ["causeway.csv", "5+000", "5+250"]
   expect headlines(tab) == ["6,000 m³", "0 m³"] and tab.count(css(".river")) == 0
@@ -30,21 +26,19 @@ test "a file replaces the road and its rivers, keeps the settings, and can be un
 test "a bad file leaves the road as it was, and a mended one can follow it" {
   tab = open_small_road()
   tab.click("Load a survey")
-  drop(tab, "book.xlsx", [80, 75, 3, 4, 0, 0])
+  drop_file(tab, "book.xlsx", [80, 75, 3, 4, 0, 0])
   expect tab.texts(css("dialog .alert"))
     == ["That isn't a text file. In your spreadsheet, save it as CSV."]
-  drop(tab, "road.csv", causeway.replace("5250", "4000").bytes)
+  drop_file(tab, "road.csv", causeway.replace("5250", "4000").bytes)
   expect tab.has_text(css("dialog .alert"), "Line 3: the chainage has to be")
   expect headlines(tab) == ["5,820 m³", "6,000 m³"]
-  drop(tab, "road.csv", causeway.bytes)
+  drop_file(tab, "road.csv", causeway.bytes)
   expect headlines(tab) == ["6,000 m³", "0 m³"]
 }
 
 test "a soil that the page doesn't know is dumped until it's ticked" {
   tab = open_small_road()
-  tab.click("Load a survey")
-  tab.type(css("textarea"), "chainage,ground,road,width,soil\n0,2,0,10,Loess\n20,-2,0,10,loess")
-  tab.click("Load pasted rows")
+  paste_survey(tab, "chainage,ground,road,width,soil\n0,2,0,10,Loess\n20,-2,0,10,loess")
   expect tab.is_visible("New soils count as unsuitable until you tick them: loess.")
   expect headlines(tab) == ["100 m³", "100 m³"]
   tab.click("Use loess as fill")
@@ -53,9 +47,7 @@ test "a soil that the page doesn't know is dumped until it's ticked" {
 
 test "the dialog's own example loads, and so does the sample" {
   tab = open_small_road()
-  tab.click("Load a survey")
-  tab.type(css("textarea"), example)
-  tab.click("Load pasted rows")
+  paste_survey(tab, example)
   expect tab.texts(css("#length, .river strong")) == ["900 m", "Mill Beck"]
   tab.click("Load a survey")
   tab.click("Use the sample road")
@@ -64,19 +56,11 @@ test "the dialog's own example loads, and so does the sample" {
 
 test "a column whose heading isn't known is named, unless it's empty" {
   tab = open_small_road()
-  tab.click("Load a survey")
-  tab.type(
-    css("textarea"),
+  paste_survey(
+    tab,
     "chainage,ground,road,width,soil,Rivers,note,\n0,2,0,10,sand\n10,0,0,10,sand,Ure\n20,-2,0,10,sand,,,x",
   )
-  tab.click("Load pasted rows")
   expect tab.is_visible("These columns weren't read: Rivers, column 8.")
-}
-
-fn paste_survey(tab: BrowserTab, text: Str) {
-  tab.click("Load a survey")
-  tab.type(css("textarea"), text)
-  tab.click("Load pasted rows")
 }
 
 const tarn_is_open =

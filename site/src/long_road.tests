@@ -1,6 +1,6 @@
 // The largest survey that the page accepts.
 import test_tabs { css, open_tab }
-import ./small_road { add_layer, enter }
+import ./page_helpers { add_layer, downloaded_lines, drop_file, enter }
 
 // It's 200 km of rough ground, with 1,000 rivers and a station every 20 m that's off the round
 // numbers.
@@ -21,8 +21,7 @@ test "the largest survey loads, and can be zoomed and replanned" with test_tabs 
   set_time_limit(120s)
   tab = open_tab("/")
   tab.click("Load a survey")
-  tab.add_file("long.csv", "text/csv", longest_survey().bytes)
-  tab.drop_files(css(".drop-zone"), ["long.csv"])
+  drop_file(tab, "long.csv", longest_survey().bytes)
   expect tab.texts(css("#length")) == ["200,000 m"]
   tab.click("Zoom in")
   tab.type("Try a distance", "500")
@@ -39,17 +38,15 @@ test "the largest survey can have the most layers and gates, and the deepest str
   enter(tab, "Depth of peat to strip", "10")
   enter(tab, "Gates", List.filled_by(20, i => "{i * 10_000 + 150}").join(" "))
   tab.click("Load a survey")
-  tab.add_file("long.csv", "text/csv", longest_survey().bytes)
-  tab.drop_files(css(".drop-zone"), ["long.csv"])
+  drop_file(tab, "long.csv", longest_survey().bytes)
 
   // The top layer is 11 m wide in the middle, and each of the others is 4 m wider than the last.
   expect tab.texts(css(".layers strong"))
     == [11, 15, 19, 23, 27, 31].map(width => "{(width * 200_000).with_commas()} m³")
-  tab.click("Download CSV")
-  text = tab.downloads()[0].text()
-  expect text.lines().count(line => line.contains("Buy L6 layer")) == 1001
+  lines = downloaded_lines(tab)
+  expect lines.count(line => line.contains("Buy L6 layer")) == 1001
 
   // No river has a bridge, so each gate only serves the 200 m between two of them.
-  expect text.lines().count(line => line.contains("Buy L6 layer") and line.ends_with(",157")) == 20
-  expect text.lines().count(line => line.contains("Buy L6 layer") and line.ends_with(",,,")) == 981
+  expect lines.count(line => line.contains("Buy L6 layer") and line.ends_with(",157")) == 20
+  expect lines.count(line => line.contains("Buy L6 layer") and line.ends_with(",,,")) == 981
 }

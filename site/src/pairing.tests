@@ -1,7 +1,7 @@
-import ./helpers { Earth, clay, cut, fill, job_of, level, peat }
 import ./sample
 import ./sketches { Sketch, job_for }
 import ./slices { Slice }
+import ./small_jobs { Earth, clay, cut, fill, job_of, level, peat }
 import ./soils { Percent, Soil }
 import ./survey { River }
 

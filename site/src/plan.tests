@@ -1,4 +1,4 @@
-import ./helpers { clay, cut, fill, job_of, level, peat, rock }
+import ./small_jobs { clay, cut, fill, job_of, level, peat, rock }
 import ./survey { River }
 
 fn hauled_once(job: Job) -> Plan {

@@ -1,7 +1,8 @@
 import test_tabs { BrowserTab, css }
 import ./drawings { axis_of, extents_of }
+import ./page_helpers { enter, headlines }
 import ./scale { nearest }
-import ./small_road { enter, headlines, open_small_road }
+import ./small_road { open_small_road }
 
 with test_tabs
 

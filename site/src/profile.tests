@@ -1,8 +1,10 @@
 import test_tabs { BrowserTab, css }
+import ./bank { bank }
 import ./drawings { axis_of, extents_of, number, points_of }
 import ./layered_road { with_river }
+import ./page_helpers { enter, open_project }
 import ./scale { nearest }
-import ./small_road { bank, enter, open_project, open_small_road }
+import ./small_road { open_small_road }
 
 with test_tabs
 

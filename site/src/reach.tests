@@ -1,7 +1,8 @@
 import test_tabs { css, open_tab }
 import ./drawings { number }
+import ./page_helpers { enter, headlines }
 import ./scale { nearest, point }
-import ./small_road { enter, headlines, open_small_road }
+import ./small_road { open_small_road }
 
 with test_tabs
 

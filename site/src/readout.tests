@@ -1,7 +1,8 @@
 import test_tabs { css }
 import ./drawings { axis_of }
 import ./layered_road { level_road, with_river }
-import ./small_road { open_project, open_small_road }
+import ./page_helpers { open_project }
+import ./small_road { open_small_road }
 
 with test_tabs
 

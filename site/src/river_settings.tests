@@ -1,5 +1,6 @@
 import test_tabs { css, open_tab, role }
-import ./small_road { headlines, open_small_road }
+import ./page_helpers { headlines }
+import ./small_road { open_small_road }
 
 with test_tabs
 

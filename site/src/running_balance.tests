@@ -1,6 +1,6 @@
-import ./helpers { Earth, clay, cut, fill, job_of, peat }
 import ./pairing { pair }
 import ./sketches { Sketch, job_for }
+import ./small_jobs { Earth, clay, cut, fill, job_of, peat }
 
 test "the balance counts clay as it's packed, and peat not at all" {
   readings = readings_of(pair(job_of([cut(500, soil: peat), cut(100, soil: clay), fill(200)], 500)))

@@ -1,8 +1,8 @@
-import ./helpers { Earth, clay, job_of, peat }
 import ./layers { Layer }
 import ./pairing { pair }
 import ./project { Project }
 import ./sketches { Sketch, job_for }
+import ./small_jobs { Earth, clay, job_of, peat }
 import ./soils { Soil }
 import ./survey { River, Station, Survey }
 import ./volumes { Slopes }

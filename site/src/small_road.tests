@@ -7,8 +7,8 @@
 //   0+410 to 0+990             11,400 needed
 //   1+000            the river Tarn, with no bridge yet
 //   0+990 to 1+200   rock      4,100 dug, of which 100 is sand on the near bank
-import json
-import test_tabs { BrowserTab, css, open_blank_tab }
+import test_tabs { BrowserTab }
+import ./page_helpers { open_project }
 import ./project { Project }
 import ./survey { Height, River, Station, Survey }
 import ./volumes { Slopes }
@@ -36,36 +36,4 @@ pub fn small_project() -> Project {
   }
 }
 
-// The owner's road for the gates. It's one embankment of 1,000 m, which buys 28 m³ for each.
-pub fn bank() -> Project {
-  stations = [0, 1000].map(at => Station { at, ground: 100, road: 102, width: 10, soil: "sand" })
-  Project { name: "The bank", survey: Survey { stations } }
-}
-
 pub fn open_small_road() -> BrowserTab { open_project(small_project()) }
-
-pub fn open_project(project: Project) -> BrowserTab {
-  tab = open_blank_tab()
-  tab.resize(1500, 900)
-
-  // A test can't write to :unsent before the page has opened.
-  tab.store(:local, "project", json.encode(project))
-  tab.visit("/")
-  tab
-}
-
-// What's to be bought, and what's to be dumped.
-pub fn headlines(tab: BrowserTab) -> List<Text> { tab.texts(css("#to-buy, #to-dump")) }
-
-pub fn enter(tab: BrowserTab, label: Str, text: Str) {
-  tab.type(label, text)
-  tab.press("enter")
-}
-
-pub fn add_layer(tab: BrowserTab, name: Str, millimeters: Str, tonnes: Str) {
-  tab.click("Add a layer")
-  tab.type("Name", name)
-  tab.type("Thickness in millimeters", millimeters)
-  tab.type("Weight in tonnes per packed m³", tonnes)
-  tab.click("Save")
-}

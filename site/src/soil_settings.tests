@@ -1,5 +1,6 @@
 import test_tabs { css, role }
-import ./small_road { enter, headlines, open_small_road }
+import ./page_helpers { enter, headlines }
+import ./small_road { open_small_road }
 
 with test_tabs
 

@@ -1,9 +1,10 @@
 // The rules are proved of a job, and these check that the page gives them the right one.
 import json
-import test_tabs { BrowserTab, css, open_blank_tab, role }
+import test_tabs { BrowserTab, css, role }
+import ./page_helpers { downloaded_lines, enter, headlines, open_saved }
 import ./pairing { pair }
 import ./sketches { Sketch, job_for }
-import ./small_road { enter, headlines, open_small_road }
+import ./small_road { open_small_road }
 
 with test_tabs
 
@@ -11,12 +12,8 @@ fn figure(text: Str) -> Int {
   text.replace(",", "").to_int() else panic("{text} is a figure")
 }
 
-// The cells of the list that's showing. The download has all its pages.
-fn download(tab: BrowserTab) -> List<List<Text>> {
-  tab.click("Download CSV")
-  file = tab.downloads().last() else panic("a file was downloaded")
-  text = file.text()
-  text.lines()[1..].map(line => line.split(',').list().map(cell => "{cell}"))
+fn downloaded_cells(tab: BrowserTab) -> List<List<Text>> {
+  downloaded_lines(tab)[1..].map(line => line.split(',').list().map(cell => "{cell}"))
 }
 
 fn totals(rows: [List<Text>], columns: [Int]) -> List<Int> {
@@ -32,9 +29,7 @@ test "any saved road shows its own plan, and its lists add up to the figures abo
 ) {
   set_time_limit(120s)
   project = sketch.project()
-  tab = open_blank_tab()
-  tab.store(:local, "project", json.encode(project))
-  tab.visit("/")
+  tab = open_saved(json.encode(project))
 
   wanted = pair(job_for(project))
   (placed, hauled) = (wanted.hauls.sum(haul => haul.dug), wanted.hauls.sum(haul => haul.packed))
@@ -50,7 +45,7 @@ test "any saved road shows its own plan, and its lists add up to the figures abo
   expect tab.texts(css(".dump dd")).map(it => figure(it))
     == [placed, dug - placed - unsuitable, unsuitable, stripped, dug + stripped]
 
-  orders = download(tab)
+  orders = downloaded_cells(tab)
   expect totals(orders.filter(cells => not cells[2].ends_with(" layer")), [3, 4, 5])
     == [bought, weight, dumped]
   shown = tab.texts(css(".layers dd"))
@@ -64,7 +59,7 @@ test "any saved road shows its own plan, and its lists add up to the figures abo
   }
 
   tab.click(role(:tab, "Hauls"))
-  expect totals(download(tab), [6, 7]) == [placed, hauled]
+  expect totals(downloaded_cells(tab), [6, 7]) == [placed, hauled]
 }
 
 test "the keys for Undo and Redo take a bridge away and put it back" {
@@ -84,13 +79,12 @@ test "on any road, gates change no figure, and each row has the best that it can
 ) {
   set_time_limit(120s)
   project = sketch.project()
-  tab = open_blank_tab()
-  tab.store(:local, "project", json.encode(project))
-  tab.visit("/")
-  (figures, before) = (tab.texts(css(".summary dd, .summary strong, #arches text")), download(tab))
+  tab = open_saved(json.encode(project))
+  (figures, before) =
+    (tab.texts(css(".summary dd, .summary strong, #arches text")), downloaded_cells(tab))
 
   enter(tab, "Gates", gates.map(at => "{at}").join(" "))
-  after = download(tab)
+  after = downloaded_cells(tab)
   expect tab.texts(css(".summary dd, .summary strong, #arches text")) == figures
   expect after.map(cells => cells[..6].list()) == before
   for cells in after {

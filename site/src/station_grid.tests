@@ -1,7 +1,9 @@
 import test_tabs { BrowserTab, css, open_tab, role }
+import ./bank { bank }
 import ./chainage { Chainage }
+import ./page_helpers { download, headlines, open_project }
 import ./project { Project }
-import ./small_road { headlines, open_project, small_project }
+import ./small_road { small_project }
 import ./survey { Station, Survey }
 import ./survey_file
 
@@ -53,8 +55,7 @@ test "a slipped decimal point, or a cleared soil, changes nothing" {
 
 test "the downloaded survey loads as the same road" {
   tab = open_stations()
-  tab.click("Download CSV")
-  file = survey_file.read(tab.downloads()[0].text())
+  file = survey_file.read(download(tab).text())
   expect (file.survey, file.rivers) == (small_project().survey, small_project().rivers)
 }
 
@@ -196,16 +197,10 @@ test "soils are pasted only if every one is known" {
   expect tab.texts(css(".grid-news")) == ["Changed 4 cells"]
 }
 
-// It's an embankment 2 m high, with a station at each of these chainages.
-fn bank_at(chainages: [Chainage]) -> Project {
-  stations = chainages.map(at => Station { at, ground: 100, road: 102, width: 10, soil: "sand" })
-  Project { name: "The bank", survey: Survey { stations } }
-}
-
 const use_load = "Load a survey is the way to add or move stations."
 
 test "rows that are pasted over other chainages are refused whole" {
-  tab = open_stations(bank_at([0, 100, 200, 300]))
+  tab = open_stations(bank(chainages: [0, 100, 200, 300]))
   before = tab.texts(css("tbody td"))
   paste(
     tab,
@@ -220,7 +215,7 @@ test "rows that are pasted over other chainages are refused whole" {
 }
 
 test "a paste is taken if its chainages match, or it has none" {
-  tab = open_stations(bank_at([0, 100, 200, 300]))
+  tab = open_stations(bank(chainages: [0, 100, 200, 300]))
   for (target, text) in [
     (cell(1, 1), "0|100|102|10|sand\n0+100|96|102|10|sand\n200|100|102|10|sand"),
     (cell(2, 1), "|96"),
@@ -235,7 +230,7 @@ test "a paste is taken if its chainages match, or it has none" {
 test "wherever two rows are pasted, each goes to its own chainage or neither is taken" {
   set_time_limit(120s)
   var shown: List<Chainage> = [0, 20, 1000]
-  tab = open_stations(bank_at(shown))
+  tab = open_stations(bank(chainages: shown))
   if each(false, true) {
     tab.click("Chainage")
     tab.click("Chainage")
@@ -259,7 +254,7 @@ test "wherever two rows are pasted, each goes to its own chainage or neither is 
 }
 
 test "a pasted chainage may be written as a spreadsheet shows it, but has to be the station's" {
-  tab = open_stations(bank_at([0, 1, 1000]))
+  tab = open_stations(bank(chainages: [0, 1, 1000]))
   for (row, text, is_taken) in [
     (3, "1,000", true), (3, " 1+000.00 ", true), (3, "999.6", true), (2, "1.000", true),
     (2, "1,000", false), (3, "1.000", false), (3, "1001", false), (3, "1 km", false),
@@ -271,7 +266,7 @@ test "a pasted chainage may be written as a spreadsheet shows it, but has to be 
 }
 
 test "rows for new stations at the end are sent to Load a survey" {
-  tab = open_stations(bank_at([0, 100]))
+  tab = open_stations(bank(chainages: [0, 100]))
   paste(tab, cell(2, 1), "100|96\n200|96")
   expect tab.is_disabled("Undo")
   expect tab.is_visible(
@@ -280,7 +275,7 @@ test "rows for new stations at the end are sent to Load a survey" {
 }
 
 test "one value that fills a block is a chainage too if the block has that column" {
-  tab = open_stations(bank_at([100, 101]))
+  tab = open_stations(bank(chainages: [100, 101]))
   tab.click(cell(1, 1))
   tab.press("shift+right")
   tab.press("shift+down")
@@ -289,7 +284,7 @@ test "one value that fills a block is a chainage too if the block has that colum
 }
 
 test "a refused paste doesn't leave the report of the one before" {
-  tab = open_stations(bank_at([0, 100]))
+  tab = open_stations(bank(chainages: [0, 100]))
   paste(tab, cell(1, 1), "0|96")
   expect tab.texts(css(".grid-news")) == ["Changed 1 cell"]
   tab.paste(css(".stations table"), "5\t97")

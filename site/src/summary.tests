@@ -1,6 +1,7 @@
 import test_tabs { css, role }
+import ./page_helpers { enter, headlines }
 import ./scale { nearest }
-import ./small_road { enter, headlines, open_small_road }
+import ./small_road { open_small_road }
 
 with test_tabs
 

@@ -1,11 +1,8 @@
-import test_tabs { BrowserTab, css, role }
-import ./small_road { enter, open_small_road }
+import test_tabs { css, open_tab, role }
+import ./page_helpers { downloaded_lines, enter, headlines, rows }
+import ./small_road { open_small_road }
 
 with test_tabs
-
-fn rows(tab: BrowserTab) -> List<Text> {
-  tab.texts(css("tbody td")).chunks(5).map(cells => cells.join("|"))
-}
 
 test "the places to buy and dump are listed along the road" {
   expect rows(open_small_road()) == [
@@ -21,8 +18,7 @@ test "the list and its download stop at the cursors" {
   enter(tab, "To", "800")
   expect rows(tab)
     == ["0+050 to 0+100|Dump unsuitable peat|||1,000", "0+680 to 0+800|Buy fill|2,210|4,641|"]
-  tab.click("Download CSV")
-  expect tab.downloads()[0].text().lines()[1..]
+  expect downloaded_lines(tab)[1..]
     == ["50,100,Dump unsuitable peat,,,1000", "680,800,Buy fill,2210,4641,"]
 
   enter(tab, "From", "200")
@@ -40,8 +36,7 @@ test "the hauls that touch the cursors are listed in full" {
     "C2 0+980 to 1+000|E1 0+980 to 1+000|100|90|0",
   ]
   enter(tab, "To", "150")
-  tab.click("Download CSV")
-  expect tab.downloads()[0].text().lines()[1..] == ["C1,100,420,E1,400,700,6100,5490,300"]
+  expect downloaded_lines(tab)[1..] == ["C1,100,420,E1,400,700,6100,5490,300"]
   enter(tab, "To", "100")
   expect tab.is_visible("Nothing is hauled to or from here.")
 }
@@ -51,4 +46,9 @@ test "a row's chainage finds it in the drawings" {
   tab.click("0+680 to 1+000")
   expect tab.attribute(css(".overview .window"), "d") == "M651,0H1029V10H651Z"
   expect rows(tab).size == 3
+}
+
+test "the sample has twelve rows" {
+  tab = open_tab("/")
+  expect downloaded_lines(tab)[1..].size == 12 and headlines(tab) == ["185,557 m³", "233,339 m³"]
 }

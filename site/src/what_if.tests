@@ -1,5 +1,5 @@
-import ./helpers { Earth, job_of }
 import ./sketches { Sketch, job_for }
+import ./small_jobs { Earth, job_of }
 import ./survey { River }
 
 fn expect_true_savings(job: Job) {

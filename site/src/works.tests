@@ -1,6 +1,6 @@
-import ./helpers { Earth, clay, cut, fill, job_of, level }
 import ./pairing { pair }
 import ./sketches { Sketch, job_for }
+import ./small_jobs { Earth, clay, cut, fill, job_of, level }
 import ./survey { River }
 
 fn flows_in(job: Job) -> List<Flow> { flows_of(pair(job)) }
