@@ -1,4 +1,5 @@
 import test_tabs { css, open_tab }
+import ./bank { bank_survey }
 import ./page_helpers { add_layer, drop_file, enter, headlines, paste_survey }
 import ./small_road { open_small_road, small_project }
 import ./survey { River }
@@ -174,4 +175,19 @@ test "ditto marks that are escaped load, and so does a note of two lines" {
   paste_survey(tab, with_notes(each("field", "\"wet field,\nsee log\""), `""""`))
   expect tab.is_visible("Loaded 4 stations and 0 rivers.")
   expect headlines(tab) == ["31,333 m³", "0 m³"]
+}
+
+test "a file of 5,000,000 bytes loads, and one that's a byte longer leaves the road as it was" {
+  set_time_limit(120s)
+  largest = bank_survey(0, 1000).pad_end(5_000_000)
+  tab = open_tab("/")
+  tab.click("Load a survey")
+  drop_file(tab, "largest.csv", largest.bytes)
+  expect tab.texts(css("#road-name, #to-buy")) == ["largest.csv", "28,000 m³"]
+
+  tab.click("Load a survey")
+  drop_file(tab, "larger.csv", "{largest} ".bytes)
+  expect tab.texts(css("dialog .alert"))
+    == ["That file is over 5 MB, which is too large to be a survey."]
+  expect tab.texts(css("#road-name, #to-buy")) == ["largest.csv", "28,000 m³"]
 }

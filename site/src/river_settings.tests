@@ -1,5 +1,6 @@
-import test_tabs { css, open_tab, role }
-import ./page_helpers { headlines }
+import test_tabs { BrowserTab, css, open_tab, role }
+import ./bank { bank }
+import ./page_helpers { headlines, open_project, rows }
 import ./small_road { open_small_road }
 
 with test_tabs
@@ -85,4 +86,31 @@ test "a river that another tab has changed isn't doubled, or left there without 
   expect tab.texts(css(".river button")) == ["Tarn 1+000"]
   expect tab.texts(role(:alert))
     == ["This river has been changed in another tab. Cancel, and open it again."]
+}
+
+fn add_river_to_bank(span: Str) -> BrowserTab {
+  tab = open_project(bank())
+  tab.click("Add a river")
+  tab.type("Name", "Tarn")
+  tab.type("Chainage", "0+500")
+  tab.type("Span", span)
+  tab.click("Save")
+  tab
+}
+
+test "a span that isn't from 0 to 5,000 whole meters leaves the dialog open, and changes nothing" {
+  tab = add_river_to_bank(each("5001", "-1", "12.5"))
+  expect tab.count(css("dialog")) == 1 and tab.count(css(".river")) == 0
+  expect headlines(tab) == ["28,000 m³", "0 m³"] and tab.is_disabled("Undo")
+}
+
+test "a blank span is 0" {
+  expect rows(add_river_to_bank(""))
+    == ["0+000 to 0+500|Buy fill|14,000|29,400|", "0+500 to 1+000|Buy fill|14,000|29,400|"]
+}
+
+test "a span that's longer than the road leaves nothing to buy" {
+  tab = add_river_to_bank("5000")
+  expect headlines(tab) == ["0 m³", "0 m³"]
+  expect tab.is_visible("There's nothing to buy or dump between the cursors.")
 }

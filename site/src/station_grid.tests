@@ -1,7 +1,7 @@
 import test_tabs { BrowserTab, css, open_tab, role }
 import ./bank { bank }
 import ./chainage { Chainage }
-import ./page_helpers { download, headlines, open_project }
+import ./page_helpers { download, enter, headlines, open_project }
 import ./project { Project }
 import ./small_road { small_project }
 import ./survey { Station, Survey }
@@ -289,4 +289,29 @@ test "a refused paste doesn't leave the report of the one before" {
   expect tab.texts(css(".grid-news")) == ["Changed 1 cell"]
   tab.paste(css(".stations table"), "5\t97")
   expect tab.texts(css(".grid-news")).join("") == "" and tab.texts(cell(1, 2)) == ["96.000"]
+}
+
+test "1,250 is refused where it's typed and taken where it's pasted, and 1.250 is neither" {
+  tab = open_stations(bank(chainages: [0, 1250, 2000]))
+  for text in ["1,250", "1.250"] {
+    enter(tab, "Gates", text)
+    enter(tab, "To", text)
+    expect tab.texts(css(".cursor-fields .danger, #about-gates .danger")) == [
+      "Write it like 4+250, or 4250.",
+      "Enter up to 20 different chainages, like 4+250 or 4250, with spaces between them.",
+    ]
+    expect tab.value("Gates") == "" and headlines(tab) == ["56,000 m³", "0 m³"]
+  }
+
+  enter(tab, "To", "1+250")
+  expect headlines(tab) == ["35,000 m³", "0 m³"]
+
+  tab.click("Whole road")
+  paste(tab, cell(2, 1), "1.250|101|102|10|sand")
+  expect tab.is_visible(
+    "Nothing was changed. The pasted chainage \"1.250\" lies over the station at 1+250. {use_load}"
+  )
+  expect headlines(tab) == ["56,000 m³", "0 m³"]
+  paste(tab, cell(2, 1), "1,250|101|102|10|sand")
+  expect headlines(tab) == ["39,333 m³", "0 m³"]
 }
