@@ -2,9 +2,10 @@ import test_tabs { BrowserTab, css }
 import ./bank { bank }
 import ./drawings { axis_of, extents_of, number, points_of }
 import ./layered_road { with_river }
-import ./page_helpers { enter, open_project }
+import ./page_helpers { add_layer, enter, open_project }
 import ./scale { nearest }
 import ./small_road { open_small_road }
+import ./survey { River }
 
 with test_tabs
 
@@ -78,4 +79,11 @@ test "the gates that are on the road are marked, and named where there's room" {
   for _ in 0..4 { tab.click("Zoom in") }
   expect marked_gates(tab) == [480, 500, 520]
   expect tab.texts(css(".gate text")) == ["0+480", "0+500", "0+520"]
+}
+
+test "a layer is drawn in one piece on each side of a river, and the fill in one across it" {
+  tab = open_project(bank(rivers: [River { name: "Tarn", at: 400, has_bridge: each(false, true) }]))
+  add_layer(tab, "base", "500", "2")
+  expect corners(tab, ".layer-0").map(it => it.0) == [0, 400, 400, 0, 400, 1000, 1000, 400]
+  expect corners(tab, ".fill.tone-bought").map(it => it.0) == [0, 1000, 1000, 0]
 }

@@ -315,3 +315,17 @@ test "1,250 is refused where it's typed and taken where it's pasted, and 1.250 i
   paste(tab, cell(2, 1), "1,250|101|102|10|sand")
   expect headlines(tab) == ["39,333 m³", "0 m³"]
 }
+
+test "the field begins with a first key, but a stored soil is only a hint unless it's one letter" {
+  var project = mixed_road()
+  project.survey.stations[1].soil = "s"
+  tab = open_stations(project)
+  for (row, opened_with) in [(1, ""), (2, "s")] {
+    tab.double_click(cell(row, 5))
+    expect tab.value(css("tbody input")) == opened_with
+    tab.press("escape")
+    press_keys(tab, "silt")
+    tab.press("enter")
+    expect tab.texts(cell(row, 5)) == ["silt"]
+  }
+}

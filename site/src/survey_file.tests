@@ -243,3 +243,16 @@ test "a quoted cell is refused once it has a line break and four separators, at 
   expect refusal("{start}\"a,b,\nc,d,e\"").starts_with("Line 3: a quote opens a cell")
   expect refusal("{start}\"a\n\nb\",\"a,b,\nc,d,e\"").starts_with("Line 5: a quote opens a cell")
 }
+
+fn with_span(cell: Str) -> Text { "{header}0,1,1,8,sand\n90,1,1,8,sand,Tarn,\"{cell}\"" }
+
+test "a span is rounded to whole meters, and may be written as a chainage is" {
+  for (cell, span) in [("", 0), ("12.5", 13), ("12,4", 12), ("0+030", 30), ("5000.4", 5000)] {
+    expect read(with_span(cell)).rivers[0].span == span
+  }
+
+  for cell in ["5000.5", "-1", "wide", "10000000", "9223372036854775807.5"] {
+    expect refusal(with_span(cell))
+      == "Line 3: span is \"{cell}\", but should be from 0 to 5000 meters."
+  }
+}

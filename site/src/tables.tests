@@ -1,5 +1,6 @@
 import test_tabs { css, open_tab, role }
-import ./page_helpers { downloaded_lines, enter, headlines, rows }
+import ./layered_road { with_river }
+import ./page_helpers { downloaded_lines, enter, headlines, open_project, rows }
 import ./small_road { open_small_road }
 
 with test_tabs
@@ -51,4 +52,31 @@ test "a row's chainage finds it in the drawings" {
 test "the sample has twelve rows" {
   tab = open_tab("/")
   expect downloaded_lines(tab)[1..].size == 12 and headlines(tab) == ["185,557 m³", "233,339 m³"]
+}
+
+test "Buy and dump sorts by each amount, with the rows that have none of it last" {
+  tab = open_project(with_river())
+  for (heading, wanted) in [
+    ("Buy, packed m³", "base base subbase subbase fill surplus stripped stripped"),
+    ("Dump, m³ in the ground", "stripped stripped surplus base subbase fill base subbase"),
+    ("Buy, tonnes", "base base subbase subbase fill surplus stripped stripped"),
+    ("Where", "base subbase surplus stripped fill base subbase stripped"),
+  ] {
+    tab.click(heading)
+    expect rows(tab).map(row => "{row.replace("|", " ").words().list()[4]}").join(" ") == wanted
+  }
+}
+
+test "Hauls sorts by each of its columns" {
+  tab = open_small_road()
+  tab.click(role(:tab, "Hauls"))
+  for (heading, first) in [
+    ("Mean haul, m", "C2"), ("From cutting", "C1"), ("Dug, m³", "C2"), ("To embankment", "C1"),
+    ("Packed, m³", "C2"),
+  ] {
+    tab.click(heading)
+    expect rows(tab)[0].starts_with(first)
+    tab.click(heading)
+    expect rows(tab)[1].starts_with(first)
+  }
 }
