@@ -13,9 +13,11 @@ pub fn Stretch.overlaps(self, other: Stretch) -> Bool { @from < other.to and oth
 
 pub spec fn Stretch.holds(self, other: Stretch) -> Bool { @from <= other.from and other.to <= @to }
 
-// All of it is on one side of each river that has no bridge.
-pub spec fn is_on_one_bank(from: Int, to: Int, rivers: [River]) -> Bool {
-  every river in rivers { river.has_bridge or to <= river.at or river.at <= from }
+// A truck can drive from one end to the other without meeting a river that has no bridge.
+pub spec fn is_on_one_bank(stretch: Stretch, rivers: [River]) -> Bool {
+  every river in rivers {
+    river.has_bridge or stretch.to <= river.at or river.at <= stretch.from
+  }
 }
 
 pub fn Stretch.length(self) -> Int { @to - @from }
@@ -280,7 +282,9 @@ pub proof fn hauls_leave_alone(plan: Plan, column: Column, stretch: Stretch) {
 
 // This is so of any road's entries, since a slice ends at each river.
 pub spec fn keep_to_banks(entries: [Entry], rivers: [River]) -> Bool {
-  every entry in entries { is_on_one_bank(entry.from, entry.to, rivers) }
+  every entry in entries {
+    is_on_one_bank(Stretch { from: entry.from, to: entry.to }, rivers)
+  }
 }
 
 // An unbroken run of road with something in one column. Where that's dug, it's all of one soil,
@@ -300,7 +304,7 @@ pub fn places(
   }
 
   claim if keep_to_banks(entries, rivers) {
-    every place in result { is_on_one_bank(place.stretch.from, place.stretch.to, rivers) }
+    every place in result { is_on_one_bank(place.stretch, rivers) }
   }
 
   barriers = Set.of(rivers.filter(river => not river.has_bridge).map(river => river.at))
@@ -313,7 +317,7 @@ pub fn places(
     }
 
     invariant if keep_to_banks(entries, rivers) {
-      every place in found { is_on_one_bank(place.stretch.from, place.stretch.to, rivers) }
+      every place in found { is_on_one_bank(place.stretch, rivers) }
     }
 
     volume = entry.share(column, stretch)

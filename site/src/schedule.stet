@@ -53,7 +53,7 @@ pub fn orders(
   claim every row in result { is_listed(row, stretch, density, layers) }
   claim every i in 1..result.size { result[i - 1].from <= result[i].from }
   claim if keep_to_banks(entries, rivers) {
-    every row in result { is_on_one_bank(row.from, row.to, rivers) }
+    every row in result { is_on_one_bank(row.stretch(), rivers) }
   }
 
   var rows = purchases(ledger.places(entries, :bought, stretch, rivers), "Buy fill", none, density)
@@ -67,7 +67,7 @@ pub fn orders(
     }
 
     invariant if keep_to_banks(entries, rivers) {
-      every row in rows { is_on_one_bank(row.from, row.to, rivers) }
+      every row in rows { is_on_one_bank(row.stretch(), rivers) }
     }
 
     places = ledger.places(entries, :layer(i), stretch, rivers)
@@ -164,7 +164,7 @@ fn dump_orders(entries: [Entry], stretch: Stretch, rivers: [River]) -> List<Orde
   }
 
   claim if keep_to_banks(entries, rivers) {
-    every row in result { is_on_one_bank(row.from, row.to, rivers) }
+    every row in result { is_on_one_bank(row.stretch(), rivers) }
   }
 
   places = ledger.places(entries, :surplus, stretch, rivers)

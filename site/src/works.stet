@@ -1,9 +1,8 @@
 // Gathers slices into whole cuttings and embankments, and hauls into the flows between those.
 import ./job { Job, never_fords }
-import ./ledger { Stretch }
+import ./ledger { Stretch, is_on_one_bank }
 import ./plan { Haul, Plan }
 import ./slices { Slice }
-import ./survey { River }
 
 part proofs/works
 
@@ -65,16 +64,9 @@ spec fn is_in_a_work(slice: Slice, works: [Work]) -> Bool {
 // A river with no bridge can only be in a work of one slice, which nothing is hauled to or from.
 spec fn is_undivided(work: Work, job: Job) -> Bool {
   every slice in job.slices {
-    if work.stretch.holds(extent(slice)) and is_passable(extent(slice), job.rivers) {
-      is_passable(work.stretch, job.rivers)
+    if work.stretch.holds(extent(slice)) and is_on_one_bank(extent(slice), job.rivers) {
+      is_on_one_bank(work.stretch, job.rivers)
     }
-  }
-}
-
-// A truck can drive from one end to the other without meeting a river that has no bridge.
-spec fn is_passable(stretch: Stretch, rivers: [River]) -> Bool {
-  every river in rivers {
-    river.has_bridge or river.at <= stretch.from or stretch.to <= river.at
   }
 }
 
@@ -138,7 +130,7 @@ pub fn flows_of(plan: Plan) -> List<Flow> {
   claim result.sum(flow => flow.packed) == plan.hauls.sum(haul => haul.packed)
 
   // No flow reaches over a river with no bridge, or is on average longer than is worthwhile.
-  claim every flow in result { is_passable(flow.span(), plan.job.rivers) }
+  claim every flow in result { is_on_one_bank(flow.span(), plan.job.rivers) }
   claim every flow in result { is_worthwhile(flow, plan.job) }
 
   // Totals could agree and still be given to the wrong flows, so each is checked by itself too.

@@ -8,7 +8,7 @@ spec fn lies_in(flow: Flow, ends: Ends, cuttings: [Work], embankments: [Work], j
     and ends.1.holds(flow.target)
     and is_named(flow.cutting, ends.0, cuttings)
     and is_named(flow.embankment, ends.1, embankments)
-    and is_passable(ends.0.joined(ends.1), job.rivers)
+    and is_on_one_bank(ends.0.joined(ends.1), job.rivers)
 }
 
 spec fn are_works(ends: Ends, cuttings: [Work], embankments: [Work]) -> Bool {
@@ -78,7 +78,7 @@ proof fn runs_between(
   require is_found_at(job.slices[haul.target], embankment, embankments, job)
   claim runs(haul, cutting.stretch, embankment.stretch, job.slices)
   claim runs_only(haul, (cutting.stretch, embankment.stretch), cuttings, embankments, job)
-  claim is_passable(cutting.stretch.joined(embankment.stretch), job.rivers)
+  claim is_on_one_bank(cutting.stretch.joined(embankment.stretch), job.rivers)
 }
 
 // `flow` is `before`, or nothing, with the haul added.
