@@ -1,7 +1,8 @@
 // Which cuttings feed which embankments, as arches over a strip that stands for the road.
 import ./camera
-import ./ledger { Column, Place, Stretch, word }
+import ./ledger { Column, Stretch, word }
 import ./panel { Panel }
+import ./places { Place }
 import ./soil_colors { hue }
 import ./state
 import ./words
@@ -16,7 +17,7 @@ const earthworks: List<Column> = [:placed, :surplus, :unsuitable, :hauled, :boug
 
 live widest = state.flows.map(flow => flow.span().length()).max() else 1
 live drawn = state.flows.filter(flow => is_legible(flow.span(), 2.0))
-live places = earthworks.flat_map(column => ledger.places(state.entries, column, state.road))
+live blocks = earthworks.flat_map(column => state.blocks(column, state.road))
 
 pub view Arches() {
   <Panel
@@ -42,7 +43,7 @@ pub view Arches() {
     for label in labels() {
       <text class="load" x={label.x} y={label.y}>{label.text}</text>
     }
-    for place in @places key (place.column, place.stretch.from) {
+    for place in @blocks key (place.column, place.stretch.from) {
       if is_legible(place.stretch, 0.5) { <Block place={place}/> }
     }
     for work in state.cuttings + state.embankments {

@@ -58,7 +58,6 @@ pub data Entry {
   bought: Volume,
   laid: [Volume; max_layers],
   is_spanned: Bool,
-  starts_at_river: Bool,
 } where from < to
 
 pub fn entries_of(plan: Plan) -> List<Entry> {
@@ -85,10 +84,11 @@ pub fn entries_of(plan: Plan) -> List<Entry> {
       bought: leftover.bought,
       laid: slice.laid,
       is_spanned: slice.is_spanned,
-      starts_at_river: slice.starts_at_river,
     }
   })
 }
+
+pub fn Entry.stretch(self) -> Stretch { Stretch { from: @from, to: @to } }
 
 pub fn Entry.amount(self, column: Column) -> Int {
   match column {
@@ -278,74 +278,4 @@ pub proof fn hauls_leave_alone(plan: Plan, column: Column, stretch: Stretch) {
     entry.amount(column) == unplanned[i].amount(column)
       and entry.share(column, stretch) == unplanned[i].share(column, stretch)
   }
-}
-
-// This is so of any road's entries, since a slice ends at each river.
-pub spec fn keep_to_banks(entries: [Entry], rivers: [River]) -> Bool {
-  every entry in entries {
-    is_on_one_bank(Stretch { from: entry.from, to: entry.to }, rivers)
-  }
-}
-
-// An unbroken run of road with something in one column. Where that's dug, it's all of one soil,
-// and where it's a layer, it has no river in it.
-pub data Place { column: Column, stretch: Stretch, soil: Text, volume: Int }
-
-// A place also ends at each of `rivers` that has no bridge. The drawings give none.
-pub fn places(
-  entries: [Entry],
-  column: Column,
-  stretch: Stretch,
-  rivers: [River] = [],
-) -> List<Place> {
-  claim result.sum(place => place.volume) == total(entries, column, stretch)
-  claim every place in result {
-    place.column == column and place.volume > 0 and stretch.holds(place.stretch)
-  }
-
-  claim if keep_to_banks(entries, rivers) {
-    every place in result { is_on_one_bank(place.stretch, rivers) }
-  }
-
-  barriers = Set.of(rivers.filter(river => not river.has_bridge).map(river => river.at))
-  var found = List<Place>()
-  for i, entry in entries {
-    invariant found.sum(place => place.volume)
-      == entries[..i].sum(done => done.share(column, stretch))
-    invariant every place in found {
-      place.column == column and place.volume >= 0 and stretch.holds(place.stretch)
-    }
-
-    invariant if keep_to_banks(entries, rivers) {
-      every place in found { is_on_one_bank(place.stretch, rivers) }
-    }
-
-    volume = entry.share(column, stretch)
-    if volume == 0 and not entry.carries_on(column, stretch) { continue }
-
-    (from, to) = (max(entry.from, stretch.from), min(entry.to, stretch.to))
-    soil: Str = if column is :hauled | :bought | :layer(_) { "" } else { entry.soil.name }
-    is_fresh = barriers.has(from) or (column is :layer(_) and entry.starts_at_river)
-    if found.last() is some(last)
-        and last.stretch.to == from
-        and last.soil == soil
-        and not is_fresh {
-      found[found.size - 1] = Place {
-        ..last,
-        stretch: Stretch { from: last.stretch.from, to },
-        volume: last.volume + volume,
-      }
-    } else {
-      found.push(Place { column, stretch: Stretch { from, to }, soil, volume })
-    }
-  }
-
-  found.filter(place => place.volume > 0)
-}
-
-// A layer or thin stripping may come to no whole cubic meter in a slice, which doesn't end its run.
-fn Entry.carries_on(self, column: Column, stretch: Stretch) -> Bool {
-  (column is :layer(_) or (column == :stripped and @soil.strip > 0))
-    and not @is_spanned
-    and stretch.overlaps(Stretch { from: @from, to: @to })
 }

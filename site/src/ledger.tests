@@ -2,7 +2,7 @@ import ./pairing { pair }
 import ./small_jobs { clay, cut, fill, job_of, level, peat, rock }
 
 // The clay makes 850 of the first fill. The rock and the last fill are out of reach.
-fn example() -> List<Entry> {
+pub fn example() -> List<Entry> {
   earth = [
     cut(300, soil: peat),
     cut(1000, soil: clay),
@@ -29,17 +29,4 @@ test "a cursor inside a slice takes its share by length" {
   expect tally(example(), Stretch { from: 90, to: 220 })
     == Tally { placed: 1000, surplus: 0, unsuitable: 30, stripped: 0, hauled: 170, bought: 30 }
   expect tally(example(), Stretch { from: 250, to: 250 }).needed() == 0
-}
-
-test "neighboring slices make one place, which ends at the cursors" {
-  found = places(example(), :bought, Stretch { from: 220, to: 950 })
-  expect found.map(place => (place.stretch.from, place.stretch.to, place.volume))
-    == [(220, 400, 320), (900, 950, 20)]
-}
-
-test "each soil that's dumped has a place of its own" {
-  entries =
-    entries_of(pair(job_of([cut(5, soil: clay), cut(6, soil: clay), cut(7, soil: rock)], 200)))
-  found = places(entries, :surplus, Stretch { from: 0, to: 300 })
-  expect found.map(place => "{place.soil} {place.volume}") == ["clay 11", "rock 7"]
 }

@@ -38,7 +38,7 @@ pub view Overview() {
 }
 
 fn marks(column: Column) -> Text {
-  ledger.places(state.entries, column, state.road).map(place => box(place.stretch, 2, 8)).join("")
+  state.blocks(column, state.road).map(place => box(place.stretch, 2, 8)).join("")
 }
 
 fn box(stretch: Stretch, top: Int, bottom: Int) -> Text {

@@ -2,8 +2,9 @@
 import ./camera
 import ./chainage { Chainage }
 import ./layers { LayerIndex, meters }
-import ./ledger { Column, Place }
+import ./ledger { Column }
 import ./panel { Panel, ticks_of }
+import ./places { Place }
 import ./scale { Scale, point }
 import ./soil_colors { hue }
 import ./state
@@ -157,7 +158,7 @@ fn with_room(gates: [Chainage]) -> List<Chainage> {
   named
 }
 
-fn in_view(column: Column) -> List<Place> { ledger.places(state.entries, column, camera.in_view) }
+fn in_view(column: Column) -> List<Place> { state.blocks(column, camera.in_view) }
 
 fn line(levels: [Levels], height_of: fn(Levels) -> F64) -> Text {
   levels.map(it => point(camera.across.pixel(it.at), @up.pixel(height_of(it)))).join(" ")

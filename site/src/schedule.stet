@@ -5,8 +5,9 @@ import ./chainage { Chainage }
 import ./gates { best_for, is_best, longest_haul, to_farther_end }
 import ./job { Job }
 import ./layers { Layer, LayerIndex, Layers }
-import ./ledger { Entry, Place, Stretch, is_on_one_bank, keep_to_banks, word }
+import ./ledger { Entry, Stretch, is_on_one_bank, word }
 import ./pairing { pair }
+import ./places { Place, keep_to_banks, places_of }
 import ./plan { Plan }
 import ./project { Project }
 import ./slices { slice_road }
@@ -56,7 +57,8 @@ pub fn orders(
     every row in result { is_on_one_bank(row.stretch(), rivers) }
   }
 
-  var rows = purchases(ledger.places(entries, :bought, stretch, rivers), "Buy fill", none, density)
+  var rows =
+    purchases(places_of(:row, entries, :bought, stretch, rivers), "Buy fill", none, density)
   for i, layer in layers {
     invariant packed_in(rows, none) == shown.bought
     invariant tonnes_in(rows, none) == tonnes(shown.bought, density)
@@ -70,7 +72,7 @@ pub fn orders(
       every row in rows { is_on_one_bank(row.stretch(), rivers) }
     }
 
-    places = ledger.places(entries, :layer(i), stretch, rivers)
+    places = places_of(:row, entries, :layer(i), stretch, rivers)
     more = purchases(places, "Buy {layer.name} layer", i, layer.density)
     prove packed_in(rows, i) == 0 and tonnes_in(rows, i) == 0
     prove every done in 0..i { packed_in(more, done) == 0 and tonnes_in(more, done) == 0 }
@@ -167,9 +169,9 @@ fn dump_orders(entries: [Entry], stretch: Stretch, rivers: [River]) -> List<Orde
     every row in result { is_on_one_bank(row.stretch(), rivers) }
   }
 
-  places = ledger.places(entries, :surplus, stretch, rivers)
-    + ledger.places(entries, :unsuitable, stretch, rivers)
-    + ledger.places(entries, :stripped, stretch, rivers)
+  places = places_of(:row, entries, :surplus, stretch, rivers)
+    + places_of(:row, entries, :unsuitable, stretch, rivers)
+    + places_of(:row, entries, :stripped, stretch, rivers)
   prove places.sum(place => place.volume) == ledger.tally(entries, stretch).dumped()
   places.map(place => Order {
     from: place.stretch.from,

@@ -27,7 +27,6 @@ pub data Slice {
   laid: [Volume; max_layers] = [0; max_layers],
   crumb: Crumb = 0,
   is_spanned: Bool = false,
-  starts_at_river: Bool = false,
 } where from < to
 
 // The packed fill that can be made of the cutting here and the crumb, in whole cubic meters.
@@ -82,7 +81,6 @@ pub fn slice_road(
   // of what their soil packs to, and is never over.
   claim every edge in 0..=result.size { 0 <= lost_in_rounding(result[..edge]) < 100 }
 
-  crossings = Set.of(rivers.map(river => river.at))
   var slices = List<Slice>(), crumb: Crumb = 0
   var dug = Rounder {}, needed = Rounder {}, stripped = Rounder {}
   var laid = [Rounder {}; max_layers]
@@ -105,8 +103,7 @@ pub fn slice_road(
 
       to = slice_end(from, after.at, rivers)
       is_spanned = rivers.any(river => river.near_bank() <= from and to <= river.far_bank())
-      starts_at_river = crossings.has(from)
-      var slice = Slice { from, to, soil, dug: 0, needed: 0, crumb, is_spanned, starts_at_river }
+      var slice = Slice { from, to, soil, dug: 0, needed: 0, crumb, is_spanned }
       if not is_spanned {
         (first, last) = (
           ends.0.toward(ends.1, along(from, before, after)),

@@ -2,8 +2,9 @@
 import storage
 import extra/undo { History }
 import ./job { Job, Reach }
-import ./ledger { Stretch }
+import ./ledger { Column, Stretch }
 import ./pairing
+import ./places { Place, places_of }
 import ./project { Project }
 import ./running_balance { readings_of }
 import ./sample
@@ -49,6 +50,11 @@ pub live can_redo = @history.can_redo()
 
 // The end of the road counts as part of the work that runs up to it.
 pub fn work_under(works: [Work], at: Int) -> Work? { work_at(works, min(at, @road.to - 1)) }
+
+// What the drawings show of one column.
+pub fn blocks(column: Column, stretch: Stretch) -> List<Place> {
+  places_of(:block, @entries, column, stretch, @rivers)
+}
 
 pub fn is_spanned(at: Int) -> Bool {
   @sliced[@sliced.partition_point(slice => slice.to <= min(at, @road.to - 1))].is_spanned
