@@ -1,5 +1,6 @@
 // Most of the rules aren't proved never to panic, so this runs them all at a survey's limits.
 import ./chainage { max_chainage }
+import ./flow_list { flow_rows }
 import ./job { Reach }
 import ./ledger { Stretch }
 import ./pairing { pair }
@@ -58,7 +59,7 @@ test "the deepest, widest and furthest roads are planned and listed" (
 
   stretch = Stretch { from: min(start + cursor, end), to: end }
   expect schedule.orders(ledger.entries_of(plan), stretch, 3, layers_of(paving), rivers) returns _
-  expect schedule.trips(flows_of(plan), stretch) returns _
+  expect flow_rows(flows_of(plan), stretch) returns _
   expect reading_at(readings_of(plan), stretch.from).at == stretch.from
   for i in 0..rivers.size { expect what_if.saved_by_bridge(plan.job, i) returns _ }
 }

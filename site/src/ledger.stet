@@ -1,4 +1,5 @@
 // Adds up a plan between two cursors.
+import fields
 import ./chainage { Chainage }
 import ./layers { LayerIndex, max_layers }
 import ./plan { Plan }
@@ -8,6 +9,8 @@ import ./survey { River }
 
 // A part of the road, in meters of chainage.
 pub data Stretch { from: Int, to: Int } where from <= to
+
+pub Stretch is fields.Fields
 
 pub fn Stretch.overlaps(self, other: Stretch) -> Bool { @from < other.to and other.from < @to }
 

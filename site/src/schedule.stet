@@ -1,5 +1,4 @@
-// The rows of the tables, as they're shown and as they're downloaded.
-import csv
+// The rows of Buy and dump.
 import fields
 import ./chainage { Chainage }
 import ./gates { best_for, is_best, longest_haul, to_farther_end }
@@ -8,12 +7,10 @@ import ./layers { Layer, LayerIndex, Layers }
 import ./ledger { Entry, Stretch, is_on_one_bank, word }
 import ./pairing { pair }
 import ./places { Place, keep_to_banks, places_of }
-import ./plan { Plan }
 import ./project { Project }
 import ./slices { slice_road }
 import ./survey { River }
 import ./weight { Density, tonnes }
-import ./works { Flow, flows_of }
 
 // One place to buy or to dump. Each row has only one of the two, so that the columns can be summed.
 pub data Order {
@@ -244,139 +241,4 @@ pub proof fn loads_can_be_driven(
       }
     }
   }
-}
-
-pub fn orders_as_csv(rows: [Order], has_gates: Bool) -> Text {
-  var out = csv.Writer.for_people(',')
-  var headings: List<Text> = [
-    "from (m)",
-    "to (m)",
-    "what",
-    "buy (packed m3)",
-    "buy (t)",
-    "dump (m3 in the ground)",
-  ]
-  if has_gates { headings.extend(["gate (m)", "longest haul (m)"]) }
-  out.write_row(headings)
-  for row in rows {
-    var cells: List<Text> = [
-      "{row.from}",
-      "{row.to}",
-      row.what,
-      cell(row.buy),
-      cell(row.tonnes),
-      cell(row.dump),
-    ]
-    if has_gates { cells.extend([cell(row.gate), cell(row.longest_haul)]) }
-    out.write_row(cells)
-  }
-
-  out.take_text()
-}
-
-fn cell(amount: Int?) -> Text { amount.map(it => "{it}") else "" }
-
-// A flow, with its fields laid out as columns.
-pub data Trip {
-  cutting: Text,
-  cut_from: Int,
-  cut_to: Int,
-  embankment: Text,
-  fill_from: Int,
-  fill_to: Int,
-  dug: Int,
-  packed: Int,
-  distance: Int,
-}
-
-pub Trip is fields.Fields
-
-pub fn Trip.source(self) -> Stretch { Stretch { from: @cut_from, to: @cut_to } }
-
-pub fn Trip.target(self) -> Stretch { Stretch { from: @fill_from, to: @fill_to } }
-
-// The flows that start or end in the stretch, each in full.
-pub fn trips(flows: [Flow], stretch: Stretch) -> List<Trip> {
-  spec listed = flows.filter(flow => touches(flow.source, stretch) or touches(flow.target, stretch))
-  claim result.size == listed.size
-  claim every i, flow in listed { shows(result[i], flow) }
-  claim if every flow in flows { touches(flow.source, stretch) } {
-    result.sum(row => row.dug) == flows.sum(flow => flow.dug)
-      and result.sum(row => row.packed) == flows.sum(flow => flow.packed)
-  }
-
-  flows
-    .filter(flow => flow.source.overlaps(stretch) or flow.target.overlaps(stretch))
-    .map(flow => Trip {
-      cutting: flow.cutting,
-      cut_from: flow.source.from,
-      cut_to: flow.source.to,
-      embankment: flow.embankment,
-      fill_from: flow.target.from,
-      fill_to: flow.target.to,
-      dug: flow.dug,
-      packed: flow.packed,
-      distance: flow.mean_distance(),
-    })
-}
-
-spec fn touches(part: Stretch, stretch: Stretch) -> Bool {
-  not (part.to <= stretch.from or stretch.to <= part.from)
-}
-
-spec fn shows(row: Trip, flow: Flow) -> Bool {
-  (row.cutting, row.cut_from, row.cut_to) == (flow.cutting, flow.source.from, flow.source.to)
-    and (row.embankment, row.fill_from, row.fill_to)
-      == (flow.embankment, flow.target.from, flow.target.to)
-    and (row.dug, row.packed) == (flow.dug, flow.packed)
-    and row.distance == flow.mean_distance()
-}
-
-// Wherever the cursors are, no row of the Hauls list sends a truck over a river with no bridge, or
-// has a mean haul that's longer than is worthwhile.
-pub proof fn trips_can_be_driven(plan: Plan, stretch: Stretch) {
-  claim every row in trips(flows_of(plan), stretch) {
-    0 <= row.distance <= plan.job.reach and every river in plan.job.rivers {
-      river.has_bridge
-        or (row.cut_to <= river.at and row.fill_to <= river.at)
-        or (river.at <= row.cut_from and river.at <= row.fill_from)
-    }
-  }
-}
-
-// For the whole road, the Hauls list adds up to the amounts that are shown as placed and hauled.
-pub proof fn trips_add_up(plan: Plan, road: Stretch) {
-  require every slice in plan.job.slices { road.from <= slice.from and slice.to <= road.to }
-
-  claim if flows_of(plan) returns flows
-      and trips(flows, road) returns rows
-      and ledger.tally(ledger.entries_of(plan), road) returns shown {
-    rows.sum(row => row.dug) == shown.placed and rows.sum(row => row.packed) == shown.hauled
-  }
-
-  // The flows add up to the plan's hauls, and this says that the tally does too.
-  ledger.whole_road_adds_up(plan, road)
-}
-
-pub fn trips_as_csv(rows: [Trip]) -> Text {
-  var out = csv.Writer.for_people(',')
-  out.write_row([
-    "cutting", "cut from (m)", "cut to (m)", "embankment", "fill from (m)", "fill to (m)",
-    "dug (m3)", "packed (m3)", "mean haul (m)",
-  ])
-  for row in rows {
-    out.write_row([
-      row.cutting,
-      "{row.cut_from}",
-      "{row.cut_to}",
-      row.embankment,
-      "{row.fill_from}",
-      "{row.fill_to}",
-      "{row.dug}",
-      "{row.packed}",
-      "{row.distance}",
-    ])
-  }
-
-  out.take_text()
 }

@@ -6,6 +6,8 @@ import widgets/tabs { Panel, Tabs }
 import ./camera
 import ./chainage
 import ./cursors
+import ./downloads { flows_as_csv, orders_as_csv }
+import ./flow_list { flow_rows }
 import ./ledger { Stretch }
 import ./schedule
 import ./state
@@ -15,7 +17,7 @@ import ./words
 
 table Tab  | title: Str {
   orders   | "Buy and dump"
-  hauls    | "Hauls"
+  flows    | "Hauls"
   stations | "Stations"
 }
 
@@ -29,7 +31,7 @@ pub view Tables() {
     <Panel id="lists">
       match @tab {
         :orders => <Orders/>
-        :hauls => <Hauls/>
+        :flows => <Flows/>
         :stations => <Stations/>
       }
     </Panel>
@@ -65,7 +67,7 @@ view Orders() {
   ] + @gate_columns
   live table = data_table.table(@rows, row => "{row.from} {row.what}", @columns)
 
-  <Caption on.download={download("buy-and-dump.csv", schedule.orders_as_csv(@rows, @has_gates))}>
+  <Caption on.download={download("buy-and-dump.csv", orders_as_csv(@rows, @has_gates))}>
     "Each place between the cursors where fill or a layer is bought, or earth is dumped."
   </Caption>
   <Table
@@ -93,28 +95,32 @@ view Orders() {
   }
 }
 
-view Hauls() {
-  live rows = schedule.trips(state.flows, cursors.stretch)
+view Flows() {
+  live rows = flow_rows(state.flows, cursors.stretch)
   live columns = [
-    column("cut_from", "From cutting", cell_class: "place"),
-    column("fill_from", "To embankment", cell_class: "place"),
-    column("dug", "Dug, m³", numeric: true),
-    column("packed", "Packed, m³", numeric: true),
-    column("distance", "Mean haul, m", numeric: true),
+    column("flow.source.from", "From cutting", cell_class: "place"),
+    column("flow.target.from", "To embankment", cell_class: "place"),
+    column("flow.dug", "Dug, m³", numeric: true),
+    column("flow.packed", "Packed, m³", numeric: true),
+    column("mean_distance", "Mean haul, m", numeric: true),
   ]
-  live table = data_table.table(@rows, row => "{row.cutting} {row.embankment}", @columns)
+  live table = data_table.table(@rows, row => row.flow.name(), @columns)
 
-  <Caption on.download={download("hauls.csv", schedule.trips_as_csv(@rows))}>
+  <Caption on.download={download("hauls.csv", flows_as_csv(@rows.map(row => row.flow)))}>
     "Each haul that starts or ends between the cursors, given in full."
   </Caption>
   <Table table={@table} label="Hauls between works" empty="Nothing is hauled to or from here.">
     view cell(row, field) {
       match field {
-        "cut_from" => <span><b>{row.cutting}</b>" "<Locator stretch={row.source()}/></span>
-        "fill_from" => <span><b>{row.embankment}</b>" "<Locator stretch={row.target()}/></span>
-        "dug" => "{figure(row.dug)}"
-        "packed" => "{figure(row.packed)}"
-        else => "{figure(row.distance)}"
+        "flow.source.from" => <span>
+          <b>{row.flow.cutting}</b>" "<Locator stretch={row.flow.source}/>
+        </span>
+        "flow.target.from" => <span>
+          <b>{row.flow.embankment}</b>" "<Locator stretch={row.flow.target}/>
+        </span>
+        "flow.dug" => "{figure(row.flow.dug)}"
+        "flow.packed" => "{figure(row.flow.packed)}"
+        else => "{figure(row.mean_distance)}"
       }
     }
   </Table>

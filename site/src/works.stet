@@ -1,4 +1,5 @@
 // Gathers slices into whole cuttings and embankments, and hauls into the flows between those.
+import fields
 import ./job { Job, never_fords }
 import ./ledger { Stretch, is_on_one_bank }
 import ./plan { Haul, Plan }
@@ -103,6 +104,8 @@ pub data Flow {
   // Each packed cubic meter times the half meters that it travels.
   travel: Int = 0,
 }
+
+pub Flow is fields.Fields
 
 pub fn Flow.name(self) -> Text { "{@cutting} to {@embankment}" }
 
