@@ -1,6 +1,6 @@
 // Buy and dump and the Hauls list, as they're downloaded. survey_file.stet writes the survey.
 import csv
-import ./schedule { Order }
+import ./orders { Order }
 import ./works { Flow }
 
 pub fn orders_as_csv(rows: [Order], has_gates: Bool) -> Text {
@@ -17,14 +17,17 @@ pub fn orders_as_csv(rows: [Order], has_gates: Bool) -> Text {
   out.write_row(headings)
   for row in rows {
     var cells: List<Text> = [
-      "{row.from}",
-      "{row.to}",
+      "{row.stretch.from}",
+      "{row.stretch.to}",
       row.what,
-      cell(row.buy),
-      cell(row.tonnes),
-      cell(row.dump),
+      cell(row.purchase()?.packed),
+      cell(row.purchase()?.tonnes),
+      cell(row.dumped()),
     ]
-    if has_gates { cells.extend([cell(row.gate), cell(row.longest_haul)]) }
+    if has_gates {
+      cells.extend([cell(row.route?.gate), cell(row.route?.longest_haul)])
+    }
+
     out.write_row(cells)
   }
 

@@ -3,10 +3,10 @@ import ./chainage { max_chainage }
 import ./flow_list { flow_rows }
 import ./job { Reach }
 import ./ledger { Stretch }
+import ./orders { orders_of }
 import ./pairing { pair }
 import ./project { Project }
 import ./running_balance { reading_at, readings_of }
-import ./schedule
 import ./sketches { Paving, job_for, layers_of }
 import ./soils { Percent, Soil, StripDepth }
 import ./survey { Height, River, Span, Station, Survey, Width }
@@ -58,7 +58,7 @@ test "the deepest, widest and furthest roads are planned and listed" (
   }))
 
   stretch = Stretch { from: min(start + cursor, end), to: end }
-  expect schedule.orders(ledger.entries_of(plan), stretch, 3, layers_of(paving), rivers) returns _
+  expect orders_of(ledger.entries_of(plan), stretch, 3, layers_of(paving), rivers) returns _
   expect flow_rows(flows_of(plan), stretch) returns _
   expect reading_at(readings_of(plan), stretch.from).at == stretch.from
   for i in 0..rivers.size { expect what_if.saved_by_bridge(plan.job, i) returns _ }

@@ -1,5 +1,5 @@
-// The list that the page calls Hauls. Each row is a flow, which is all the hauls from one cutting to
-// one embankment.
+// The list that the page calls Hauls. Each row is a flow, which is all the hauls from one cutting
+// to one embankment.
 import fields
 import ./ledger { Stretch }
 import ./plan { Plan }
@@ -51,7 +51,8 @@ pub proof fn flows_add_up(plan: Plan, road: Stretch) {
   claim if flows_of(plan) returns flows
       and flow_rows(flows, road) returns rows
       and ledger.tally(ledger.entries_of(plan), road) returns shown {
-    rows.sum(row => row.flow.dug) == shown.placed and rows.sum(row => row.flow.packed) == shown.hauled
+    rows.sum(row => row.flow.dug) == shown.placed
+      and rows.sum(row => row.flow.packed) == shown.hauled
   }
 
   // The flows add up to the plan's hauls, and this says that the tally does too.

@@ -92,5 +92,7 @@ fn boundary_at(river: River) -> Boundary {
 
 // This is so of any road's entries, since a slice ends at each river.
 pub spec fn keep_to_banks(entries: [Entry], rivers: [River]) -> Bool {
-  every entry in entries { is_on_one_bank(entry.stretch(), rivers) }
+  every entry in entries {
+    is_on_one_bank(Stretch { from: entry.from, to: entry.to }, rivers)
+  }
 }

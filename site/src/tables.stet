@@ -1,5 +1,6 @@
 // The plan as lists, under the drawings.
 import browser
+import fields
 import icons { Icon }
 import extra/data_table { Column, Footer, Table, column }
 import widgets/tabs { Panel, Tabs }
@@ -9,7 +10,8 @@ import ./cursors
 import ./downloads { flows_as_csv, orders_as_csv }
 import ./flow_list { flow_rows }
 import ./ledger { Stretch }
-import ./schedule
+import ./orders { Order, Purchase, orders_of }
+import ./routes { through_gates }
 import ./state
 import ./station_grid { StationGrid }
 import ./survey_file { SurveyFile }
@@ -38,36 +40,43 @@ pub view Tables() {
   </section>
 }
 
+// A table can't sort by what's inside a variant, so each case of an order's load is given a field.
+data OrderRow { order: Order, purchase: Purchase?, dumped: Int? }
+
+OrderRow is fields.Fields
+
 view Orders() {
   live has_gates = not state.current.gates.is_empty()
-  live orders = schedule.orders(
+  live orders = orders_of(
     state.entries, cursors.stretch, state.current.gravel_density, state.layers, state.rivers,
   )
-  live rows = if @has_gates {
-    schedule.through_gates(@orders, state.current.gates, state.road, state.rivers)
+  live routed = if @has_gates {
+    through_gates(@orders, state.current.gates, state.road, state.rivers)
   } else {
     @orders
   }
 
   live gate_columns: List<Column> = if @has_gates {
     [
-      column("gate", "Gate", numeric: true),
-      column("longest_haul", "Longest haul, m", numeric: true),
+      column("order.route.gate", "Gate", numeric: true),
+      column("order.route.longest_haul", "Longest haul, m", numeric: true),
     ]
   } else {
     []
   }
 
   live columns = [
-    column("from", "Where", cell_class: "place"),
-    column("what", "What"),
-    column("buy", "Buy, packed m³", numeric: true),
-    column("tonnes", "Buy, tonnes", numeric: true),
-    column("dump", "Dump, m³ in the ground", numeric: true),
+    column("order.stretch.from", "Where", cell_class: "place"),
+    column("order.what", "What"),
+    column("purchase.packed", "Buy, packed m³", numeric: true),
+    column("purchase.tonnes", "Buy, tonnes", numeric: true),
+    column("dumped", "Dump, m³ in the ground", numeric: true),
   ] + @gate_columns
-  live table = data_table.table(@rows, row => "{row.from} {row.what}", @columns)
+  live rows =
+    @routed.map(order => OrderRow { order, purchase: order.purchase(), dumped: order.dumped() })
+  live table = data_table.table(@rows, row => "{row.order.stretch.from} {row.order.what}", @columns)
 
-  <Caption on.download={download("buy-and-dump.csv", orders_as_csv(@rows, @has_gates))}>
+  <Caption on.download={download("buy-and-dump.csv", orders_as_csv(@routed, @has_gates))}>
     "Each place between the cursors where fill or a layer is bought, or earth is dumped."
   </Caption>
   <Table
@@ -77,13 +86,13 @@ view Orders() {
   >
     view cell(row, field) {
       match field {
-        "from" => <Locator stretch={row.stretch()}/>
-        "what" => <span class.buying={row.buy is not none}>{row.what}</span>
-        "buy" => "{figure(row.buy)}"
-        "tonnes" => "{figure(row.tonnes)}"
-        "dump" => "{figure(row.dump)}"
-        "gate" => "{row.gate.map(at => chainage.label(at)) else "none"}"
-        else => "{figure(row.longest_haul)}"
+        "order.stretch.from" => <Locator stretch={row.order.stretch}/>
+        "order.what" => <span class.buying={row.purchase is not none}>{row.order.what}</span>
+        "purchase.packed" => "{figure(row.purchase?.packed)}"
+        "purchase.tonnes" => "{figure(row.purchase?.tonnes)}"
+        "dumped" => "{figure(row.dumped)}"
+        "order.route.gate" => "{row.order.route.map(it => chainage.label(it.gate)) else "none"}"
+        else => "{figure(row.order.route?.longest_haul)}"
       }
     }
   </Table>

@@ -23,10 +23,10 @@ test "the orders add up to the amounts between the cursors" (
 
   entries = ledger.entries_of(pair(job_of(earth, 100)))
   stretch = Stretch { from: min(one, other), to: max(one, other) }
-  (rows, tally) = (orders(entries, stretch, 2.15, [], []), ledger.tally(entries, stretch))
-  expect rows.sum(row => row.buy else 0) == tally.bought
-  expect rows.sum(row => row.tonnes else 0) == tonnes(tally.bought, 2.15)
-  expect rows.sum(row => row.dump else 0) == tally.dumped()
+  (rows, tally) = (orders_of(entries, stretch, 2.15, [], []), ledger.tally(entries, stretch))
+  expect rows.sum(row => row.purchase()?.packed else 0) == tally.bought
+  expect rows.sum(row => row.purchase()?.tonnes else 0) == tonnes(tally.bought, 2.15)
+  expect rows.sum(row => row.dumped() else 0) == tally.dumped()
 }
 
 test "each order is all that's bought or dumped between its own ends, and names the soil there" (
@@ -37,22 +37,23 @@ test "each order is all that's bought or dumped between its own ends, and names 
   road = sketch.project()
   entries = ledger.entries_of(pair(job_for(road)))
   stretch = Stretch { from: min(one, other) / 4, to: max(one, other) }
-  for row in orders(entries, stretch, road.gravel_density, road.layers, road.rivers) {
-    there = ledger.tally(entries, row.stretch())
-    if row.layer is some(i) {
+  for row in orders_of(entries, stretch, road.gravel_density, road.layers, road.rivers) {
+    there = ledger.tally(entries, row.stretch)
+    if row.purchase()?.layer is some(i) {
       expect row.what == "Buy {road.layers[i].name} layer"
-      expect row.buy == ledger.total(entries, :layer(i), row.stretch())
+      expect row.purchase()?.packed == ledger.total(entries, :layer(i), row.stretch)
       continue
     }
 
-    if row.buy is some(packed) {
+    if row.purchase()?.packed is some(packed) {
       expect (row.what, packed) == ("Buy fill", there.bought)
       continue
     }
 
     is_stripped = row.what.starts_with("Dump stripped")
-    expect row.dump == if is_stripped { there.stripped } else { there.surplus + there.unsuitable }
-    for entry in entries.filter(it => it.from < row.to and row.from < it.to) {
+    expect row.dumped()
+      == if is_stripped { there.stripped } else { there.surplus + there.unsuitable }
+    for entry in entries.filter(it => it.from < row.stretch.to and row.stretch.from < it.to) {
       reason = if is_stripped {
         "stripped"
       } else if entry.soil.is_suitable {
@@ -89,8 +90,16 @@ fn footpath() -> Project {
 }
 
 fn listed(road: Project, from: Int, to: Int) -> List<Text> {
-  orders(ledger.entries_of(pair(job_for(road))), Stretch { from, to }, 2, road.layers, road.rivers)
-    .map(row => "{row.from} {row.to} {row.what} {row.buy else row.dump else 0}")
+  orders_of(
+    ledger.entries_of(pair(job_for(road))),
+    Stretch { from, to },
+    2,
+    road.layers,
+    road.rivers,
+  )
+    .map(
+      row => "{row.stretch.from} {row.stretch.to} {row.what} {row.purchase()?.packed else row.dumped() else 0}"
+    )
 }
 
 test "a run of thin stripping is one row, which another soil or a span breaks" {
@@ -124,11 +133,11 @@ test "each layer has a row on each stretch between rivers, and stripping on each
   road = sketch.project()
   entries = ledger.entries_of(pair(job_for(road)))
   stretch = Stretch { from: min(one, other) / 4, to: max(one, other) }
-  rows = orders(entries, stretch, road.gravel_density, road.layers, road.rivers)
+  rows = orders_of(entries, stretch, road.gravel_density, road.layers, road.rivers)
 
   between_rivers = runs(road, stretch, at => "{road.rivers.count(river => river.at <= at)}")
   for i in 0..road.layers.size {
-    expect rows.filter(row => row.layer == i).map(row => row.stretch())
+    expect rows.filter(row => row.purchase()?.layer == i).map(row => row.stretch)
       == between_rivers.filter(it => ledger.total(entries, :layer(i), it) > 0)
   }
 
@@ -137,7 +146,7 @@ test "each layer has a row on each stretch between rivers, and stripping on each
     "{station.soil} {road.rivers.count(river => not river.has_bridge and river.at <= at)}"
   })
 
-  expect rows.filter(row => row.what.starts_with("Dump stripped")).map(row => row.stretch())
+  expect rows.filter(row => row.what.starts_with("Dump stripped")).map(row => row.stretch)
     == soils.filter(it => ledger.total(entries, :stripped, it) > 0)
 }
 
@@ -159,12 +168,13 @@ test "rows end at each river that has no bridge, and fill and dumps are divided 
 
   entries = ledger.entries_of(pair(job_for(road)))
   stretch = Stretch { from: min(one, other) / 4, to: max(one, other) }
-  rows = orders(entries, stretch, road.gravel_density, road.layers, road.rivers)
+  rows = orders_of(entries, stretch, road.gravel_density, road.layers, road.rivers)
   unbridged = road.rivers.filter(river => not river.has_bridge).map(river => river.at)
   for row in rows {
-    expect not unbridged.any(at => row.from < at < row.to)
-    if row.layer is none and rows.any(next => next.what == row.what and next.from == row.to) {
-      expect unbridged.any(at => at == row.to)
+    expect not unbridged.any(at => row.stretch.from < at < row.stretch.to)
+    if row.purchase()?.layer is none
+        and rows.any(next => next.what == row.what and next.stretch.from == row.stretch.to) {
+      expect unbridged.any(at => at == row.stretch.to)
     }
   }
 }
