@@ -1,4 +1,5 @@
 // A place on a road is its distance along the center line, which surveyors call its chainage.
+import ./lengths { whole_meters }
 import ./thousands
 
 pub const max_chainage = 9_999_999
@@ -9,24 +10,30 @@ pub type Chainage = Int where 0 <= it <= max_chainage, "must be from 0 to 9,999,
 // Writes 12,050 meters as "12+050", as it's written on a road's drawings.
 pub fn label(at: Int) -> Text { "{at / 1000}+{(at % 1000).zero_pad(3)}" }
 
-// Reads "12+050" or "12050", and rounds any fraction to the nearest meter. "12.050" is refused,
-// since it's likelier to mean 12+050 than 0+012.
-pub fn parse(text: Str) -> Chainage? {
-  if thousands.parse(text.trim(), ".") is none { parse_decimal(text) } else { none }
+// The three readers below all take 1250, 1+250 and 1250.4. They differ over a mark that could be
+// between thousands, since each has something else to go by.
+//
+//               1,250          1.250          1250,4
+//   typed       refused        refused        refused
+//   pasted      1+250          0+001          refused
+//   surveyed    0+001          0+001          1+250
+
+// For the cursors, the gates and a river. Nothing shows what a mark means there, and "12.050" is
+// likelier to mean 12+050 than 0+012, so it's refused.
+pub fn parse_typed(text: Str) -> Chainage? {
+  if thousands.parse(text.trim(), ".") is not none { return none }
+  Chainage.of(try whole_meters(text))
 }
 
-// The same, for text whose point is known to be a decimal one.
-pub fn parse_decimal(text: Str) -> Chainage? {
-  (whole, fraction) = text.trim().cut('.')
-  meters = try Chainage.of(try parse_whole(whole))
-  digits = fraction else return meters
-  if digits.is_empty() or not digits.bytes.all(byte => byte.is_digit()) { return none }
-  Chainage.of(if digits[0] >= '5' { meters + 1 } else { meters })
+// For a paste under Stations. As in the grid's other cells, only a point is a decimal mark. A wrong
+// guess does no harm, since the paste is refused unless this is the chainage of the station under
+// it.
+pub fn parse_pasted(text: Str) -> Chainage? {
+  Chainage.of(try (thousands.parse(text.trim(), ",") else whole_meters(text)))
 }
 
-// "12+50" is refused, since it's how American drawings write 1,250 feet.
-fn parse_whole(text: Str) -> Int? {
-  (kilometers, some(meters)) = text.cut('+') else return text.parse_digits(10)
-  if meters.size != 3 or kilometers.size > 4 { return none }
-  (try kilometers.parse_digits(10)) * 1000 + (try meters.parse_digits(10))
+// For a survey's cell. Either mark is a decimal one, since survey_file.stet has already refused a
+// table that leaves any doubt of that.
+pub fn parse_surveyed(text: Str) -> Chainage? {
+  Chainage.of(try whole_meters(text.replace(",", ".")))
 }

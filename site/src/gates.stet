@@ -21,7 +21,7 @@ pub fn are_in_order(gates: [Chainage]) -> Bool {
 // Reads chainages that have spaces between them. It's none if any is bad, or there are too many.
 pub fn parse(text: Str) -> Gates? {
   var found = Set<Chainage>()
-  for word in text.words() { found.add(try chainage.parse(word)) }
+  for word in text.words() { found.add(try chainage.parse_typed(word)) }
   Gates.of(found.keys().sorted())
 }
 

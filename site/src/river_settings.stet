@@ -82,7 +82,7 @@ view RiverDialog(before: River?) {
   live is_stale = before is some(river) and not state.rivers.has(river)
 
   fn save() {
-    at = chainage.parse(@place) else -1
+    at = chainage.parse_typed(@place) else -1
     if @is_stale {
       @problem = changed_elsewhere
     } else if @name.is_blank() {

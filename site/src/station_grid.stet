@@ -10,7 +10,6 @@ import widgets/toasts
 import ./chainage
 import ./state
 import ./survey { Station }
-import ./thousands
 
 const columns = [
   column("at", "Chainage"),
@@ -118,10 +117,7 @@ fn not_a_soil(typed: Str) -> Text {
 fn fault_in(rows: [List<Text>], block: cells.Block, shown: [Station]) -> Text? {
   for (line, text) in pasted_in("at", rows, block) {
     station = shown.get(line) else return misplaced(text, "past the last row")
-
-    // As in the grid's other cells, only a point can be a decimal mark.
-    at = thousands.parse(text.trim(), ",") else chainage.parse_decimal(text)
-    if at != station.at {
+    if chainage.parse_pasted(text) != station.at {
       return misplaced(text, "over the station at {chainage.label(station.at)}")
     }
   }

@@ -101,7 +101,7 @@ view CursorField(cursor: Cursor, label: Str) {
   var is_refused = false
 
   fn enter(text: Str) {
-    at = chainage.parse(text)
+    at = chainage.parse_typed(text)
     @is_refused = at is none
     cursors.set_field(cursor, at else return)
   }

@@ -2,6 +2,7 @@
 import csv
 import unicode
 import ./chainage { Chainage }
+import ./lengths { whole_meters }
 import ./survey {
   Height, Hundredths, River, SoilName, Span, Station, Survey, Thousandths, Width, max_length,
   max_rivers, max_stations,
@@ -218,7 +219,7 @@ fn Row.not_a(self, heading: Heading, expected: Str) -> Refusal {
 }
 
 fn Row.chainage(self) -> Chainage fails Refusal {
-  chainage.parse_decimal(@text(:chainage).replace(",", "."))
+  chainage.parse_surveyed(@text(:chainage))
     else fail @not_a(:chainage, "in meters, such as 1250 or 1+250")
 }
 
@@ -244,6 +245,11 @@ fn Row.station(self) -> Station fails Refusal {
   Station { at, ground, road, width, soil }
 }
 
+fn Row.span(self) -> Span? {
+  if @text(:span) == "" { return 0 }
+  Span.of(try whole_meters(@text(:span).replace(",", ".")))
+}
+
 // A row that says anything about a bridge is a river, even if nobody has named that.
 fn Row.is_river(self) -> Bool {
   @text(:river) != "" or @text(:span) != "" or @text(:bridge) != ""
@@ -254,13 +260,7 @@ fn Row.river(self) -> River fails Refusal {
     fail @not_a(:river, "a name, since the row has a span or a bridge")
   }
 
-  meters = if @text(:span) == "" {
-    0
-  } else {
-    chainage.parse_decimal(@text(:span).replace(",", ".")) else -1
-  }
-
-  span = Span.of(meters) else fail @not_a(:span, "from 0 to 5000 meters")
+  span = @span() else fail @not_a(:span, "from 0 to 5000 meters")
   has_bridge = match @text(:bridge).lower_ascii() {
     "yes" | "true" | "1" => true
     "no" | "false" | "0" | "" => false
