@@ -1,13 +1,12 @@
 // The survey as a spreadsheet, in which heights, widths and soils can be corrected.
 import browser
-import unicode
 import extra/data_table { column }
-import extra/data_table/cells
 import extra/data_table/clipboard_text
 import extra/data_table/grid { Edit, Editor, Grid }
 import widgets/combobox { Combobox }
 import widgets/toasts
 import ./chainage
+import ./corrections { fault_in, first_key, not_a_soil, pasted_in, soil_called, soils_beginning }
 import ./state
 import ./survey { Station }
 
@@ -20,7 +19,10 @@ const columns = [
   column("soil", "Soil"),
 ]
 
-live soil_names = Set.of(state.current.soil_names() + state.current.soils.map(soil => soil.name))
+// A survey can name thousands of soils, and the list under the field draws all that it's given.
+const most_soils_listed = 100
+
+live known_soils = corrections.known_soils(state.current)
 
 pub view StationGrid() {
   live table =
@@ -33,7 +35,10 @@ pub view StationGrid() {
     block = @cursor.block else return
     text = event.clipboard_data?.get_data("text/plain") else return
     shown = @table.rows_at(@cursor.lines.filter_map(line => line.position()))
-    reason = fault_in(clipboard_text.read(text), block, shown) else return
+    rows = clipboard_text.read(text)
+    chainages = pasted_in(position_of("at"), rows, block)
+    soils = pasted_in(position_of("soil"), rows, block)
+    reason = fault_in(chainages, soils, shown, @known_soils) else return
     event.stop_propagation()
     @cursor.cancel()  // This clears the grid's report of an earlier paste.
     refuse(reason)
@@ -55,7 +60,7 @@ pub view StationGrid() {
     }
     view editor(editing) {
       if editing.column.field == "soil" {
-        <SoilEditor cursor={@cursor} first_text={editing.text}/>
+        <SoilEditor cursor={@cursor} opened_with={editing.text} stored={editing.record.soil}/>
       } else {
         <Editor cursor={@cursor} editing={editing}/>
       }
@@ -63,10 +68,14 @@ pub view StationGrid() {
   </Grid>
 }
 
-// `first_text` is the key that began the edit, or else the station's soil. That's only shown as a
-// hint, so that typing replaces it.
-view SoilEditor(cursor: grid.cursor<Station>, first_text: Str) {
-  var typed: Text = if first_text.char_count() == 1 { first_text } else { "" }
+fn position_of(field: Str) -> Size {
+  columns.find_where(it => it.field == field) else panic("it's a column")
+}
+
+// The stored soil is only shown as a hint, so that typing replaces it.
+view SoilEditor(cursor: grid.cursor<Station>, opened_with: Str, stored: Str) {
+  var typed: Text = first_key(opened_with, stored) else ""
+  live matches = soils_beginning(@typed, @known_soils)
 
   fn set_text(text: Str) {
     @typed = text
@@ -76,9 +85,9 @@ view SoilEditor(cursor: grid.cursor<Station>, first_text: Str) {
   <Combobox
     id={cursor.editor_id}
     aria-label="Soil"
-    placeholder={first_text}
+    placeholder={opened_with}
     text={@typed}
-    options={soils_beginning(@typed)}
+    options={@matches[..min(@matches.size, most_soils_listed)]}
     on.input={set_text(value)}
     on.pick={
       set_text(value)
@@ -91,59 +100,6 @@ view SoilEditor(cursor: grid.cursor<Station>, first_text: Str) {
   >
     view row(name) { {name} }
   </Combobox>
-}
-
-// A survey can name thousands of soils, and the list draws all that it's given.
-fn soils_beginning(typed: Str) -> List<Text> {
-  start = as_stored(typed)
-  names = @soil_names.keys().filter(name => name.starts_with(start))
-  names[..min(names.size, 100)]
-}
-
-fn as_stored(typed: Str) -> Text { unicode.lower(unicode.trim(typed)) }
-
-// Only a whole name counts, so nothing is guessed from the start of one.
-fn soil_called(typed: Str) -> Text? {
-  if @soil_names.has(typed) { return typed }
-  name = as_stored(typed)
-  if @soil_names.has(name) { name } else { none }
-}
-
-fn not_a_soil(typed: Str) -> Text {
-  "\"{typed}\" isn't one of the soils: {@soil_names.keys().join(", ")}."
-}
-
-// Why these rows can't be pasted at the block, if they can't. `shown` has the station on each line.
-fn fault_in(rows: [List<Text>], block: cells.Block, shown: [Station]) -> Text? {
-  for (line, text) in pasted_in("at", rows, block) {
-    station = shown.get(line) else return misplaced(text, "past the last row")
-    if chainage.parse_pasted(text) != station.at {
-      return misplaced(text, "over the station at {chainage.label(station.at)}")
-    }
-  }
-
-  for (_, text) in pasted_in("soil", rows, block) {
-    if soil_called(text) is none { return not_a_soil(text) }
-  }
-
-  none
-}
-
-fn misplaced(text: Str, place: Str) -> Text {
-  "The pasted chainage \"{text}\" lies {place}. Load a survey is the way to add or move stations."
-}
-
-// The cells that would land in a column, with their lines, leaving out any that are blank. It goes
-// on past the grid's edges, which the grid checks for itself.
-fn pasted_in(field: Str, rows: [List<Text>], block: cells.Block) -> List<(Size, Text)> {
-  (height, width) = (block.bottom - block.top + 1, block.right - block.left + 1)
-  lines = List.filled_by(height + rows.size, i => Size(block.top + i))
-  laid = cells.paste(rows, lines, width + rows.sum(row => row.size), height, width)
-    else panic("there's room")
-  index = (columns.find_where(it => it.field == field) else panic("it's a column")) - block.left
-  laid
-    .filter_map(it => (it.row, "{try it.texts.get(index)}"))
-    .filter(((_, text)) => not text.is_blank())
 }
 
 fn refuse(reason: Str) {
@@ -159,11 +115,12 @@ fn correct(edits: [Edit<Station>]) {
     return
   }
 
-  var corrections = List<(Station, Station)>()
+  var corrected = List<(Station, Station)>()
   for change in edits {
-    soil = soil_called(change.after.soil) else return refuse(not_a_soil(change.after.soil))
-    corrections.push((change.before, Station { ..change.after, soil }))
+    soil = soil_called(change.after.soil, @known_soils)
+      else return refuse(not_a_soil(change.after.soil, @known_soils))
+    corrected.push((change.before, Station { ..change.after, soil }))
   }
 
-  state.change(it => for (before, after) in corrections { it.survey.correct(before, after) })
+  state.change(it => for (before, after) in corrected { it.survey.correct(before, after) })
 }
