@@ -4,5 +4,4 @@
 .layer strong { font-weight: 600; overflow-wrap: anywhere }
 .layer small { flex: none; margin-left: auto; font-variant-numeric: tabular-nums }
 .layer :global(svg) { flex: none; width: 0.8rem; height: 0.8rem; color: var(--muted-foreground) }
-footer .danger { margin-right: auto }
 section > small { margin-top: 0.35rem }

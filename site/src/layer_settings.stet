@@ -2,7 +2,7 @@
 import icons { Icon }
 import unicode
 import extra/sortable { Sortable }
-import widgets/dialog { Dialog }
+import ./item_dialog { ItemDialog }
 import ./layers { Layer, LayerName, is_same_name, max_layers }
 import ./state
 import ./typed
@@ -14,7 +14,6 @@ var form = Form.closed
 live is_full = state.layers.size == max_layers
 
 const most_layers = "A road can have up to six layers."
-const changed_elsewhere = "This layer has been changed in another tab. Cancel, and open it again."
 
 pub view LayerSettings() {
   <section>
@@ -68,13 +67,10 @@ view LayerDialog(before: Layer?) {
   var millimeters: Text = before.map(layer => "{layer.thickness}") else ""
   var tonnes: Text = "{before?.density else state.current.gravel_density}"
   var problem = ""
-  live title = if before is none { "Add a layer" } else { "Change a layer" }
-  live is_stale = before is some(layer) and not state.layers.has(layer)
 
   fn refuse(message: Str) { @problem = message }
 
   fn save() {
-    if @is_stale { return refuse(changed_elsewhere) }
     if before is none and @is_full { return refuse(most_layers) }
 
     trimmed = LayerName.of(unicode.trim(@name)) else return refuse("Give the layer a name.")
@@ -98,33 +94,28 @@ view LayerDialog(before: Layer?) {
   }
 
   fn remove(layer: Layer) {
-    if @is_stale { return refuse(changed_elsewhere) }
-
     state.change(it => it.remove_layer(layer))
     @form = :closed
     Window.focus("add-layer")
   }
 
-  <Dialog aria-label={@title} on.close={@form = :closed}>
-    <form on.submit={save()}>
-      <h3>{@title}</h3>
-      <label>"Name" <input placeholder="base" autocomplete="off" value={edit @name}/></label>
-      <label>
-        "Thickness in millimeters"
-        <input inputmode="numeric" autocomplete="off" value={edit @millimeters}/>
-      </label>
-      <label>
-        "Weight in tonnes per packed m³"
-        <input inputmode="decimal" autocomplete="off" value={edit @tonnes}/>
-      </label>
-      if @problem != "" { <p role="alert" class="alert danger">{@problem}</p> }
-      <footer>
-        if before is some(layer) {
-          <button type="button" class="danger" on.click={remove(layer)}>"Remove"</button>
-        }
-        <button type="button" on.click={@form = :closed}>"Cancel"</button>
-        <button class="primary">"Save"</button>
-      </footer>
-    </form>
-  </Dialog>
+  <ItemDialog
+    noun="layer"
+    is_new={before is none}
+    is_stale={() => before is some(layer) and not state.layers.has(layer)}
+    problem={edit @problem}
+    on.save={save()}
+    on.remove={if before is some(layer) { remove(layer) }}
+    on.close={@form = :closed}
+  >
+    <label>"Name" <input placeholder="base" autocomplete="off" value={edit @name}/></label>
+    <label>
+      "Thickness in millimeters"
+      <input inputmode="numeric" autocomplete="off" value={edit @millimeters}/>
+    </label>
+    <label>
+      "Weight in tonnes per packed m³"
+      <input inputmode="decimal" autocomplete="off" value={edit @tonnes}/>
+    </label>
+  </ItemDialog>
 }

@@ -5,4 +5,3 @@
 .river button small { flex: none }
 .river button :global(svg) { flex: none; width: 0.8rem; height: 0.8rem; color: var(--muted-foreground) }
 .river label { display: flex; flex: none; align-items: center; gap: 0.4rem; font-size: 0.8rem; font-weight: 400 }
-footer .danger { margin-right: auto }

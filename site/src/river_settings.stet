@@ -1,8 +1,8 @@
 // The rivers that the road crosses, and whether each has its bridge yet.
 import icons { Icon }
 import unicode
-import widgets/dialog { Dialog }
-import ./chainage
+import ./chainage { Chainage }
+import ./item_dialog { ItemDialog }
 import ./job { Job }
 import ./state
 import ./survey { River, Span }
@@ -71,68 +71,56 @@ fn describe_saving(saving: Int) -> Text {
   "No haul crosses. With a bridge you'd buy {words.volume(saving.abs())} {if saving > 0 { "less" } else { "more" }}."
 }
 
-const changed_elsewhere = "This river has been changed in another tab. Cancel, and open it again."
-
 view RiverDialog(before: River?) {
   var name: Text = before?.name else ""
   var place: Text = before.map(river => chainage.label(river.at)) else ""
   var span: Span? = before?.span else 0
   var problem = ""
-  live title = if before is none { "Add a river" } else { "Change a river" }
-  live is_stale = before is some(river) and not state.rivers.has(river)
+
+  fn refuse(message: Str) { @problem = message }
 
   fn save() {
-    at = chainage.parse_typed(@place) else -1
-    if @is_stale {
-      @problem = changed_elsewhere
-    } else if @name.is_blank() {
-      @problem = "Give the river a name."
-    } else if not (state.road.from <= at <= state.road.to) {
-      @problem = "Enter a chainage from {words.extent(state.road)}."
-    } else {
-      river = River {
-        name: unicode.trim(@name),
-        at,
-        span: @span else 0,
-        has_bridge: before?.has_bridge else false,
-      }
+    if @name.is_blank() { return refuse("Give the river a name.") }
+    at = place_on_road(@place)
+      else return refuse("Enter a chainage from {words.extent(state.road)}.")
 
-      state.change(it => it.put_river(before, river))
-      @form = :closed
+    river = River {
+      name: unicode.trim(@name),
+      at,
+      span: @span else 0,
+      has_bridge: before?.has_bridge else false,
     }
+
+    state.change(it => it.put_river(before, river))
+    @form = :closed
   }
 
   fn remove(river: River) {
-    if @is_stale {
-      @problem = changed_elsewhere
-      return
-    }
-
     state.change(it => it.remove_river(river))
     @form = :closed
     Window.focus("add-river")
   }
 
-  <Dialog aria-label={@title} on.close={@form = :closed}>
-    <form on.submit={save()}>
-      <h3>{@title}</h3>
-      <label>"Name" <input value={edit @name}/></label>
-      <label>"Chainage" <input placeholder="4+250" value={edit @place}/></label>
-      <label>
-        "Bridge span in meters"
-        <input aria-label="Span" inputmode="numeric" value={edit @span}/>
-        <small>
-          "Nothing is dug or filled along the span, whether or not the bridge is built."
-        </small>
-      </label>
-      if @problem != "" { <p role="alert" class="alert danger">{@problem}</p> }
-      <footer>
-        if before is some(river) {
-          <button type="button" class="danger" on.click={remove(river)}>"Remove"</button>
-        }
-        <button type="button" on.click={@form = :closed}>"Cancel"</button>
-        <button class="primary">"Save"</button>
-      </footer>
-    </form>
-  </Dialog>
+  <ItemDialog
+    noun="river"
+    is_new={before is none}
+    is_stale={() => before is some(river) and not state.rivers.has(river)}
+    problem={edit @problem}
+    on.save={save()}
+    on.remove={if before is some(river) { remove(river) }}
+    on.close={@form = :closed}
+  >
+    <label>"Name" <input value={edit @name}/></label>
+    <label>"Chainage" <input placeholder="4+250" value={edit @place}/></label>
+    <label>
+      "Bridge span in meters"
+      <input aria-label="Span" inputmode="numeric" value={edit @span}/>
+      <small>"Nothing is dug or filled along the span, whether or not the bridge is built."</small>
+    </label>
+  </ItemDialog>
+}
+
+fn place_on_road(typed: Str) -> Chainage? {
+  at = try chainage.parse_typed(typed)
+  if state.road.from <= at <= state.road.to { at } else { none }
 }

@@ -1,0 +1,1 @@
+footer .danger { margin-right: auto }
