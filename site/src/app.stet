@@ -2,10 +2,11 @@ import widgets/shortcuts { Command }
 import widgets/toasts { ToastList }
 import widgets/tooltips { Tooltips }
 import ./chart { Chart }
+import ./hauling_settings { HaulingSettings }
 import ./layer_settings { LayerSettings }
-import ./reach { ReachSetting }
 import ./river_settings { RiverSettings }
-import ./soil_settings { ShapeSettings, SoilSettings }
+import ./slope_and_gravel_settings { SlopeAndGravelSettings }
+import ./soil_settings { SoilSettings }
 import ./state
 import ./summary { Summary }
 import ./tables { Tables }
@@ -39,11 +40,11 @@ view Page() {
     <main>
       <div class="sheet"><Summary/><Chart/></div>
       <aside class="sheet settings" aria-label="Settings">
-        <ReachSetting/>
+        <HaulingSettings/>
         <RiverSettings/>
         <LayerSettings/>
         <SoilSettings/>
-        <ShapeSettings/>
+        <SlopeAndGravelSettings/>
       </aside>
       <Tables/>
     </main>

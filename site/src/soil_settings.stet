@@ -1,4 +1,4 @@
-// How each soil on the road packs, is stripped and may be used, and the shape of the banks.
+// How each soil on the road packs, is stripped and may be used.
 import ./soil_colors { hue }
 import ./soils { Soil, soil_named }
 import ./state
@@ -74,46 +74,4 @@ view SoilSetting(soil: Soil) {
   if @is_refused {
     <p role="alert" class="danger">"Enter a depth from 0.00 to 10.00 m, in whole centimeters."</p>
   }
-}
-
-pub view ShapeSettings() {
-  <section>
-    <h2>"Banks and gravel"</h2>
-    <label class="setting">
-      "Cutting slope"
-      <span class="input">
-        <span>"1:"</span>
-        <input
-          aria-label="Cutting slope"
-          inputmode="decimal"
-          value={state.current.slopes.cutting}
-          on.change={state.change(it => it.slopes.cutting = value)}
-        />
-      </span>
-    </label>
-    <label class="setting">
-      "Embankment slope"
-      <span class="input">
-        <span>"1:"</span>
-        <input
-          aria-label="Embankment slope"
-          inputmode="decimal"
-          value={state.current.slopes.embankment}
-          on.change={state.change(it => it.slopes.embankment = value)}
-        />
-      </span>
-    </label>
-    <label class="setting">
-      "Gravel, per packed m³"
-      <span class="input">
-        <input
-          aria-label="Gravel weight"
-          inputmode="decimal"
-          value={state.current.gravel_density}
-          on.change={state.change(it => it.gravel_density = value)}
-        />
-        <span>"t"</span>
-      </span>
-    </label>
-  </section>
 }

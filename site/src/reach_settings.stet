@@ -1,5 +1,4 @@
 // The worthwhile hauling distance, over a curve of what each distance would leave to buy.
-import ./gate_settings { GateSetting }
 import ./job { Job, Reach, max_reach }
 import ./scale { Scale, point }
 import ./state
@@ -20,35 +19,31 @@ live amounts = List.filled_by(
 )
 
 pub view ReachSetting() {
-  <section>
-    <h2>"Hauling"</h2>
-    <label class="setting">
-      "Worthwhile up to"
-      <span class="input">
-        <input
-          aria-label="Worthwhile distance"
-          inputmode="numeric"
-          value={state.reach}
-          on.change={state.set_reach(value)}
-        />
-        <span>"m"</span>
-      </span>
-    </label>
-    <Curve/>
-    <input
-      type="range"
-      aria-label="Try a distance"
-      min="0"
-      max={@limit}
-      step="50"
-      value={state.reach}
-      on.input={state.try_reach(value)}
-      on.change={state.set_reach(value)}
-    />
-    <p class="ends"><span>"0"</span><span>"{@limit / 1000} km"</span></p>
-    <small>"Any further, and it's cheaper to dump the earth and buy fill."</small>
-    <GateSetting/>
-  </section>
+  <label class="setting">
+    "Worthwhile up to"
+    <span class="input">
+      <input
+        aria-label="Worthwhile distance"
+        inputmode="numeric"
+        value={state.reach}
+        on.change={state.set_reach(value)}
+      />
+      <span>"m"</span>
+    </span>
+  </label>
+  <Curve/>
+  <input
+    type="range"
+    aria-label="Try a distance"
+    min="0"
+    max={@limit}
+    step="50"
+    value={state.reach}
+    on.input={state.try_reach(value)}
+    on.change={state.set_reach(value)}
+  />
+  <p class="ends"><span>"0"</span><span>"{@limit / 1000} km"</span></p>
+  <small>"Any further, and it's cheaper to dump the earth and buy fill."</small>
 }
 
 view Curve() {
