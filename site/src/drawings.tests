@@ -14,8 +14,8 @@ pub fn points_of(tab: BrowserTab, panel: Str, path: Str) -> List<(Int, F64)> {
 }
 
 pub fn axis_of(tab: BrowserTab) -> Scale {
-  labels =
-    tab.texts(css(".axis span")).map(text => F64(chainage.parse_typed(text) else panic("a chainage")))
+  labels = tab.texts(css(".axis span"))
+    .map(text => F64(chainage.parse_typed(text) else panic("a chainage")))
   Scale {
     low: labels[0],
     high: labels[labels.size - 1],

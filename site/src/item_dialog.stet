@@ -20,14 +20,22 @@ pub view ItemDialog(
     @problem = "This {noun} has been changed in another tab. Cancel, and open it again."
   }
 
+  fn save() {
+    if is_stale() { refuse_stale() } else { on.save() }
+  }
+
+  fn remove() {
+    if is_stale() { refuse_stale() } else { on.remove() }
+  }
+
   <Dialog aria-label={@title} on.close={on.close()}>
-    <form on.submit={if is_stale() { refuse_stale() } else { on.save() }}>
+    <form on.submit={save()}>
       <h3>{@title}</h3>
       children()
       if @problem != "" { <p role="alert" class="alert danger">{@problem}</p> }
       <footer>
         if not is_new {
-          <button type="button" class="danger" on.click={if is_stale() { refuse_stale() } else { on.remove() }}>"Remove"</button>
+          <button type="button" class="danger" on.click={remove()}>"Remove"</button>
         }
         <button type="button" on.click={on.close()}>"Cancel"</button>
         <button class="primary">"Save"</button>
