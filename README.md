@@ -189,7 +189,7 @@ All of it is in site/src, with each file's tests and styles beside it. In the co
 | What's loaded or set | survey, soils, layers, gates, weight, project, sample |
 | Reading what's entered | chainage, lengths, thousands, typed, survey_file, corrections |
 | The rules | volumes, slices, job, plan, balance_line, pairing, ledger |
-| What follows from a plan | places, orders, routes, works, flow_list, running_balance, what_if, downloads |
+| What follows from a plan | places, orders, routes, order_list, works, flow_list, running_balance, what_if, downloads |
 | Proofs that stand apart | proofs/works has the lemmas about flows, and proofs/survey_to_rows runs through all the rules |
 | State | state, cursors, camera, pointing |
 | Drawings | chart, panel, profile, arches, balance, readout, overview, with terrain, scale, frame and soil_colors |

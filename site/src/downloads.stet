@@ -1,9 +1,9 @@
 // Buy and dump and the Hauls list, as they're downloaded. survey_file.stet writes the survey.
 import csv
-import ./orders { Order }
+import ./order_list { OrderRow }
 import ./works { Flow }
 
-pub fn orders_as_csv(rows: [Order], has_gates: Bool) -> Text {
+pub fn orders_as_csv(rows: [OrderRow], has_gates: Bool) -> Text {
   var out = csv.Writer.for_people(',')
   var headings: List<Text> = [
     "from (m)",
@@ -20,9 +20,9 @@ pub fn orders_as_csv(rows: [Order], has_gates: Bool) -> Text {
       "{row.stretch.from}",
       "{row.stretch.to}",
       row.what,
-      cell(row.purchase()?.packed),
-      cell(row.purchase()?.tonnes),
-      cell(row.dumped()),
+      cell(row.purchase?.packed),
+      cell(row.purchase?.tonnes),
+      cell(row.dumped),
     ]
     if has_gates {
       cells.extend([cell(row.route?.gate), cell(row.route?.longest_haul)])

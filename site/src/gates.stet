@@ -31,15 +31,18 @@ pub fn label(gates: [Chainage]) -> Text { gates.map(at => chainage.label(at)).jo
 pub fn best_for(row: Stretch, gates: [Chainage], road: Stretch, rivers: [River]) -> Chainage? {
   claim is_best(result, row, gates, road, rivers)
 
+  // The loop runs for every row and river as a cursor moves, and is faster with these read once.
+  (first, last) = (row.from, row.to)
+
   // This narrows to the part of the road that no river cuts off from the row.
   var from = road.from, to = road.to
   for i, river in rivers {
     invariant every at: Int { (from <= at <= to) == can_use(row, at, road, rivers[..i]) }
 
     if river.has_bridge { continue }
-    if row.from < river.at < row.to { return none }
-    if river.at < row.to { from = max(from, river.at) }
-    if river.at > row.from { to = min(to, river.at) }
+    if first < river.at < last { return none }
+    if river.at < last { from = max(from, river.at) }
+    if river.at > first { to = min(to, river.at) }
   }
 
   usable = gates.filter(at => from <= at <= to)

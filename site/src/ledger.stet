@@ -91,8 +91,6 @@ pub fn entries_of(plan: Plan) -> List<Entry> {
   })
 }
 
-pub fn Entry.stretch(self) -> Stretch { Stretch { from: @from, to: @to } }
-
 pub fn Entry.amount(self, column: Column) -> Int {
   match column {
     :placed => @placed

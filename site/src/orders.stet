@@ -19,8 +19,6 @@ pub data Purchase { layer: LayerIndex?, packed: Int, tonnes: Int }
 // The longest haul is in meters, from the gate to the row's farther end.
 pub data Route { gate: Chainage, longest_haul: Int }
 
-pub Order is fields.Fields
-pub Load is fields.Fields
 pub Purchase is fields.Fields
 pub Route is fields.Fields
 
@@ -58,10 +56,12 @@ pub fn orders_of(
     every row in result { is_on_one_bank(row.stretch, rivers) }
   }
 
-  fill = purchases(places_of(:row, entries, :bought, stretch, rivers), "Buy fill", none, density)
-  rows =
-    fill + layer_orders(entries, stretch, layers, rivers) + dump_orders(entries, stretch, rivers)
-  rows.sorted_by(row => row.stretch.from)
+  var rows =
+    purchases(places_of(:row, entries, :bought, stretch, rivers), "Buy fill", none, density)
+  rows.append(layer_orders(entries, stretch, layers, rivers))
+  rows.append(dump_orders(entries, stretch, rivers))
+  rows.sort_by(row => row.stretch.from)
+  rows
 }
 
 fn layer_orders(

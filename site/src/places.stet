@@ -64,7 +64,7 @@ pub fn places_of(
       every place in found { is_on_one_bank(place.stretch, rivers) }
     }
 
-    if not entry.stretch().overlaps(stretch) { continue }
+    if entry.to <= stretch.from or stretch.to <= entry.from { continue }
     volume = entry.share(column, stretch)
     if volume == 0 and not goes_on_through(entry, column) { continue }
 

@@ -1,6 +1,5 @@
 // The plan as lists, under the drawings.
 import browser
-import fields
 import icons { Icon }
 import extra/data_table { Column, Footer, Table, column }
 import widgets/tabs { Panel, Tabs }
@@ -10,7 +9,8 @@ import ./cursors
 import ./downloads { flows_as_csv, orders_as_csv }
 import ./flow_list { flow_rows }
 import ./ledger { Stretch }
-import ./orders { Order, Purchase, orders_of }
+import ./order_list { order_rows }
+import ./orders { orders_of }
 import ./routes { through_gates }
 import ./state
 import ./station_grid { StationGrid }
@@ -40,43 +40,36 @@ pub view Tables() {
   </section>
 }
 
-// A table can't sort by what's inside a variant, so each case of an order's load is given a field.
-data OrderRow { order: Order, purchase: Purchase?, dumped: Int? }
-
-OrderRow is fields.Fields
-
 view Orders() {
   live has_gates = not state.current.gates.is_empty()
   live orders = orders_of(
     state.entries, cursors.stretch, state.current.gravel_density, state.layers, state.rivers,
   )
-  live routed = if @has_gates {
-    through_gates(@orders, state.current.gates, state.road, state.rivers)
+  live rows = if @has_gates {
+    order_rows(through_gates(@orders, state.current.gates, state.road, state.rivers))
   } else {
-    @orders
+    order_rows(@orders)
   }
 
   live gate_columns: List<Column> = if @has_gates {
     [
-      column("order.route.gate", "Gate", numeric: true),
-      column("order.route.longest_haul", "Longest haul, m", numeric: true),
+      column("route.gate", "Gate", numeric: true),
+      column("route.longest_haul", "Longest haul, m", numeric: true),
     ]
   } else {
     []
   }
 
   live columns = [
-    column("order.stretch.from", "Where", cell_class: "place"),
-    column("order.what", "What"),
+    column("stretch.from", "Where", cell_class: "place"),
+    column("what", "What"),
     column("purchase.packed", "Buy, packed m³", numeric: true),
     column("purchase.tonnes", "Buy, tonnes", numeric: true),
     column("dumped", "Dump, m³ in the ground", numeric: true),
   ] + @gate_columns
-  live rows =
-    @routed.map(order => OrderRow { order, purchase: order.purchase(), dumped: order.dumped() })
-  live table = data_table.table(@rows, row => "{row.order.stretch.from} {row.order.what}", @columns)
+  live table = data_table.table(@rows, row => "{row.stretch.from} {row.what}", @columns)
 
-  <Caption on.download={download("buy-and-dump.csv", orders_as_csv(@routed, @has_gates))}>
+  <Caption on.download={download("buy-and-dump.csv", orders_as_csv(@rows, @has_gates))}>
     "Each place between the cursors where fill or a layer is bought, or earth is dumped."
   </Caption>
   <Table
@@ -86,13 +79,13 @@ view Orders() {
   >
     view cell(row, field) {
       match field {
-        "order.stretch.from" => <Locator stretch={row.order.stretch}/>
-        "order.what" => <span class.buying={row.purchase is not none}>{row.order.what}</span>
+        "stretch.from" => <Locator stretch={row.stretch}/>
+        "what" => <span class.buying={row.purchase is not none}>{row.what}</span>
         "purchase.packed" => "{figure(row.purchase?.packed)}"
         "purchase.tonnes" => "{figure(row.purchase?.tonnes)}"
         "dumped" => "{figure(row.dumped)}"
-        "order.route.gate" => "{row.order.route.map(it => chainage.label(it.gate)) else "none"}"
-        else => "{figure(row.order.route?.longest_haul)}"
+        "route.gate" => "{row.route.map(it => chainage.label(it.gate)) else "none"}"
+        else => "{figure(row.route?.longest_haul)}"
       }
     }
   </Table>
